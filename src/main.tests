@@ -1,0 +1,60 @@
+// These tests run the real main on a simulated network and clock.
+import server/scenarios { checkpoint, send_sigterm, wait, write_bytes }
+
+fn with_server(scenario: fn()) {
+  scenarios.run(main, settings: ["--listen", "127.0.0.1:8090"], scenario)
+}
+
+// Sends bytes on the named connection, and returns what arrives within a second.
+fn send(connection: Str, bytes: [u8]) -> Text {
+  write_bytes(connection, bytes, 1s).bytes().utf8_lossy()
+}
+
+const opening = "LENGTH 2\n"
+
+test "records may be split across commands, and a last piece is reported" with scenarios {
+  with_server(() => {
+    expect send("a", opening) == "READY\n"
+    expect send("a", concat(["DATA 3\n", [0xc1, 0x0a, 0xc2]])) == "RECORD 1 \"A\\x0A\"\n"
+    expect send("a", "\n# a comment\nHEX C3 c4\r\n") == "RECORD 2 \"BC\"\n"
+
+    reply = write_bytes("a", "FINISH\n", 1s)
+    expect reply.bytes() == "BAD 3 cut short at 1 of 2 bytes\nEXTRACT records=3\n"
+    expect reply.is_closed()
+  })
+}
+
+test "a bad command is refused, and closes the connection" with scenarios {
+  (command, reason) = each(
+    ("DATA -1", "DATA needs a byte count"),
+    ("DATA 99999999999999999999", "DATA needs a byte count"),
+    ("HEX C1C", "HEX needs two hex digits for each byte"),
+    ("LENGTH 2", "expected DATA, HEX or FINISH"),
+  )
+
+  with_server(() => {
+    expect send("a", opening) == "READY\n"
+    reply = write_bytes("a", "{command}\nFINISH\n", 1s)
+    expect reply.bytes() == "ERROR line {opening.count("\n") + 1}: {reason}\n"
+    expect reply.is_closed()
+  })
+}
+
+test "a client that stalls is told so" with scenarios {
+  with_server(() => {
+    expect send("a", "{opening}DATA 10\n") == "READY\n"
+    wait(61s)
+    expect send("a", "") == "ERROR nothing arrived for too long\n"
+  })
+}
+
+test "a shutdown doesn't wait for an idle client" with scenarios {
+  with_server(() => {
+    expect send("a", opening) == "READY\n"
+    since = checkpoint()
+    send_sigterm()
+    expect since.exit_codes() == [0]
+    expect checkpoint().at - since.at < 1000
+    expect send("a", "") == "ERROR the server is shutting down\n"
+  })
+}

@@ -1,0 +1,8 @@
+// Why the server won't go on with a client. It sends the reason and closes the connection.
+pub data Refusal { reason: Text }
+
+// Reads a whole number from 1 to `most`. `what` names it in the refusal.
+pub fn parse_size(word: Str, most: Int, what: Str) -> Size fails Refusal {
+  if word.parse_digits(10) is some(number) and 1 <= number <= most { return number }
+  fail Refusal { reason: "{what} must be a number from 1 to {most}" }
+}

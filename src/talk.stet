@@ -1,0 +1,114 @@
+// Handles one connection, which describes one extract and then pours it in.
+import codec
+import net
+import tasks
+import server/listener
+import ./extract { Extract }
+import ./refusal { Refusal, parse_size }
+
+const max_record_length = 32_760                      // the longest fixed-width record on z/OS
+const max_line_size = 2 * max_record_length + 16_384  // a record in hex, with spaces to spare
+const piece_size = 64 << 10
+
+// How far a client can get ahead with sending before it has to read some of the report.
+const max_read_ahead = 8 << 20
+
+pub const options: listener.Options = listener.Options {
+  shutdown_timeout: 4s,
+  files_per_connection: 0,
+  memory_per_connection: 1 << 20,
+  limits: tasks.Limits { cpu: :per_slice(10s), memory: 128 << 20 },
+}
+
+// What the server keeps about a conversation: how many commands it has read, so that a refusal can
+// name one, and the part of the report that it hasn't sent.
+type Session { line_number: Int = 0, report: Text = "" }
+
+pub fn handle_connection(edit connection: listener.Connection) {
+  var session = Session {}
+
+  // A refusal closes the connection, since raw bytes may follow that would be taken for commands.
+  session.convert(edit connection) catch Refusal(refusal) {
+    session.report.add("ERROR line {session.line_number}: {refusal.reason}\n")
+  }
+
+  session.send_report(edit connection)
+}
+
+fn Session.convert(edit self, edit connection: listener.Connection) {
+  var extract = Extract.new(@read_length(edit connection))
+  @report.add("READY\n")
+  loop {
+    line = @read_command(edit connection)
+    match line.words().list() {
+      ["DATA", size] => {
+        var left = size.parse_digits(10) else fail Refusal { reason: "DATA needs a byte count" }
+        while left > 0 {
+          bytes = connection.read_some(min(left, piece_size))
+          left -= bytes.size
+          @pour(edit connection, edit extract, bytes)
+        }
+      }
+      ["HEX", ..] => {
+        bytes = codec.from_hex(line.words().list()[1..].join(""))
+          else fail Refusal { reason: "HEX needs two hex digits for each byte" }
+        @pour(edit connection, edit extract, bytes)
+      }
+      ["FINISH"] => return extract.finish(edit @report)
+      else => fail Refusal { reason: "expected DATA, HEX or FINISH" }
+    }
+  }
+}
+
+fn Session.read_length(edit self, edit connection: listener.Connection) -> Size {
+  line = @read_command(edit connection)
+  ["LENGTH", length] = line.words().list() else fail Refusal { reason: "expected LENGTH first" }
+  parse_size(length, max_record_length, "the length")
+}
+
+// Returns the next line that isn't blank or a comment.
+fn Session.read_command(edit self, edit connection: listener.Connection) -> Text {
+  @send_report(edit connection)
+  loop {
+    connection.mark_idle()
+    @line_number += 1
+    line = connection.read_line(max_line_size).into_text()
+      else fail Refusal { reason: "a command must be UTF-8 text" }
+    if not line.is_blank() and not line.trim_start().starts_with("#") { return line }
+  }
+}
+
+fn Session.pour(
+  edit self,
+  edit connection: listener.Connection,
+  edit extract: Extract,
+  bytes: [u8],
+) {
+  var at = 0
+  while at < bytes.size {
+    at += extract.feed(bytes[at..], edit @report)
+    if @report.size >= piece_size { @send_report(edit connection) }
+  }
+
+  @send_report(edit connection)
+}
+
+fn Session.send_report(edit self, edit connection: listener.Connection) {
+  if @report.is_empty() { return }
+  connection.send_while_reading(@report, max_read_ahead)
+  @report = ""
+}
+
+// The listener calls this whenever a connection ends, unless handle_connection returned normally.
+pub fn send_goodbye(socket: net.Conn, reason: listener.EndReason) {
+  message = match reason {
+    :full => "the server is full"
+    :draining => "the server is shutting down"
+    :idle => "nothing arrived for too long"
+    :too_long => "a line is too long"
+    :closed => "the input ended before FINISH"
+    :stopped(_) | :aborted => return
+  }
+
+  _ = Net.write(socket, "ERROR {message}\n")
+}
