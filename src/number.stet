@@ -1,0 +1,135 @@
+// Reads the mainframe's decimal numbers exactly, and writes them for people.
+
+pub const max_digits = 31  // the most that a mainframe's decimal instructions handle
+
+pub type Digits = Int where 1 <= it <= max_digits
+pub type Places = Int where 0 <= it <= max_digits
+
+// A packed number has two digits in a byte, and its sign in the last half byte. A zoned one has a
+// digit in the low half of each byte. Its high halves are F, apart from the last, which is the
+// sign.
+pub type Usage = packed | zoned
+
+// `places` of the digits come after a decimal point that isn't stored.
+pub data Format { usage: Usage, digits: Digits, places: Places, is_signed: Bool }
+
+pub fn Format.size(self) -> Size {
+  match @usage {
+    :packed => @digits / 2 + 1
+    :zoned => @digits
+  }
+}
+
+pub type Flaw = bad_digit | bad_sign
+
+// Returns the number as a count of its last decimal place, so 12.34 is 1234.
+pub fn Format.decode(self, bytes: [u8]) -> i128 fails Flaw {
+  require bytes.size == @size()
+
+  // A bad digit is never read as anything, and a good number is never refused.
+  claim succeeds == (has_good_digits(self, bytes) and has_good_sign(self, bytes))
+  claim if succeeds {
+    magnitude = leading_value(@usage, bytes, digit_count(@usage, bytes))
+    result == if sign_of(@usage, bytes) is 0xb | 0xd { -magnitude } else { magnitude }
+  }
+
+  last = bytes[bytes.size - 1]
+  (magnitude, sign) = match @usage {
+    :packed => {
+      // An even number of digits leaves a spare half byte in front.
+      if @digits % 2 == 0 and bytes[0] >> 4 != 0 { fail Flaw.bad_digit }
+      (packed_magnitude(bytes), last & 0xf)
+    }
+    :zoned => (zoned_magnitude(bytes), last >> 4)
+  }
+
+  match sign {
+    0xa | 0xc | 0xe | 0xf => magnitude
+    0xb | 0xd if @is_signed => -magnitude
+    else => fail Flaw.bad_sign
+  }
+}
+
+fn packed_magnitude(bytes: [u8]) -> i128 fails Flaw {
+  require bytes.size >= 1
+  claim succeeds == every i in 0..2 * bytes.size - 1 { digit_at(:packed, bytes, i) <= 9 }
+  claim if succeeds { result == leading_value(:packed, bytes, 2 * bytes.size - 1) }
+
+  var value: i128 = 0
+  for at in 0..2 * bytes.size - 1 {
+    invariant value == leading_value(:packed, bytes, at)
+    invariant every i in 0..at { digit_at(:packed, bytes, i) <= 9 }
+
+    digit = if at % 2 == 0 { bytes[at / 2] >> 4 } else { bytes[at / 2] & 0xf }
+    if digit > 9 { fail Flaw.bad_digit }
+    value = value * 10 + digit
+  }
+
+  value
+}
+
+fn zoned_magnitude(bytes: [u8]) -> i128 fails Flaw {
+  claim succeeds == every i in 0..bytes.size { is_zoned_digit(bytes, i) }
+  claim if succeeds { result == leading_value(:zoned, bytes, bytes.size) }
+
+  var value: i128 = 0
+  for at, byte in bytes {
+    invariant value == leading_value(:zoned, bytes, at)
+    invariant every i in 0..at { is_zoned_digit(bytes, i) }
+
+    digit = byte & 0xf
+    if digit > 9 or (byte >> 4 != 0xf and at < bytes.size - 1) { fail Flaw.bad_digit }
+    value = value * 10 + digit
+  }
+
+  value
+}
+
+// Writes a count of the last decimal place with its point, so 5 with two places is "0.05".
+pub fn show(units: i128, places: Places) -> Text {
+  if places == 0 { return "{units}" }
+  digits = "{units.abs()}".pad_start(places + 1, '0')
+  point = digits.size - places
+  "{if units < 0 { "-" } else { "" }}{digits[..point]}.{digits[point..]}"
+}
+
+// What the bytes mean, for the claims above.
+
+spec fn digit_count(usage: Usage, bytes: [u8]) -> Int {
+  if usage is :packed { 2 * bytes.size - 1 } else { bytes.size }
+}
+
+spec fn digit_at(usage: Usage, bytes: [u8], i: Int) -> Int {
+  byte = Int(bytes.get(if usage is :packed { i / 2 } else { i }) else 0)
+  if usage is :packed and i % 2 == 0 { byte / 16 } else { byte % 16 }
+}
+
+// The number that the first `count` digits spell.
+spec fn leading_value(usage: Usage, bytes: [u8], count: Int) -> Int {
+  if count <= 0 { return 0 }
+  10 * leading_value(usage, bytes, count - 1) + digit_at(usage, bytes, count - 1)
+}
+
+spec fn sign_of(usage: Usage, bytes: [u8]) -> Int {
+  last = Int(bytes.last() else 0)
+  if usage is :packed { last % 16 } else { last / 16 }
+}
+
+spec fn is_zoned_digit(bytes: [u8], i: Int) -> Bool {
+  digit_at(:zoned, bytes, i) <= 9 and (i == bytes.size - 1 or (bytes.get(i) else 0) >= 0xf0)
+}
+
+spec fn has_good_digits(format: Format, bytes: [u8]) -> Bool {
+  count = digit_count(format.usage, bytes)
+  if format.usage is :zoned {
+    return every i in 0..count { is_zoned_digit(bytes, i) }
+  }
+
+  fits = count == format.digits or digit_at(:packed, bytes, 0) == 0
+  fits and every i in 0..count { digit_at(:packed, bytes, i) <= 9 }
+}
+
+spec fn has_good_sign(format: Format, bytes: [u8]) -> Bool {
+  sign = sign_of(format.usage, bytes)
+  sign >= 0xa and (format.is_signed or sign is not 0xb | 0xd)
+}
