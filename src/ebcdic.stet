@@ -41,5 +41,12 @@ pub fn quoted(field: [u8]) -> Text {
   text
 }
 
+// Returns none if the code page lacks one of the characters.
+pub fn encode(text: Str) -> List<u8>? {
+  var bytes = List<u8>()
+  for char in text.chars { bytes.push(u8(try to_latin1.find(try u8.of(Int(char))))) }
+  bytes
+}
+
 // Returns the bytes as a mainframe's dump would show them.
 pub fn hex(bytes: [u8]) -> Text { codec.hex(bytes).upper_ascii() }

@@ -10,13 +10,13 @@ fn send(connection: Str, bytes: [u8]) -> Text {
   write_bytes(connection, bytes, 1s).bytes().utf8_lossy()
 }
 
-const opening = "LENGTH 2\n"
+const opening = "LENGTH 2\nLAYOUT note\n  CODE N\n  FIELD text X\nEND\nSTART\n"
 
 test "records may be split across commands, and a last piece is reported" with scenarios {
   with_server(() => {
     expect send("a", opening) == "READY\n"
-    expect send("a", concat(["DATA 3\n", [0xc1, 0x0a, 0xc2]])) == "RECORD 1 \"A\\x0A\"\n"
-    expect send("a", "\n# a comment\nHEX C3 c4\r\n") == "RECORD 2 \"BC\"\n"
+    expect send("a", concat(["DATA 3\n", [0xd5, 0x0a, 0xd5]])) == "RECORD 1 note text=\"\\x0A\"\n"
+    expect send("a", "\n# a comment\nHEX C3 c4\r\n") == "RECORD 2 note text=\"C\"\n"
 
     reply = write_bytes("a", "FINISH\n", 1s)
     expect reply.bytes() == "BAD 3 cut short at 1 of 2 bytes\nEXTRACT records=3\n"

@@ -3,10 +3,12 @@ import codec
 import net
 import tasks
 import server/listener
+import ./definition { Definition }
 import ./extract { Extract }
-import ./refusal { Refusal, parse_size }
+import ./layout { Layouts }
+import ./picture { max_record_length }
+import ./refusal { Refusal }
 
-const max_record_length = 32_760                      // the longest fixed-width record on z/OS
 const max_line_size = 2 * max_record_length + 16_384  // a record in hex, with spaces to spare
 const piece_size = 64 << 10
 
@@ -36,7 +38,7 @@ pub fn handle_connection(edit connection: listener.Connection) {
 }
 
 fn Session.convert(edit self, edit connection: listener.Connection) {
-  var extract = Extract.new(@read_length(edit connection))
+  var extract = Extract.new(@read_layouts(edit connection))
   @report.add("READY\n")
   loop {
     line = @read_command(edit connection)
@@ -60,10 +62,12 @@ fn Session.convert(edit self, edit connection: listener.Connection) {
   }
 }
 
-fn Session.read_length(edit self, edit connection: listener.Connection) -> Size {
-  line = @read_command(edit connection)
-  ["LENGTH", length] = line.words().list() else fail Refusal { reason: "expected LENGTH first" }
-  parse_size(length, max_record_length, "the length")
+fn Session.read_layouts(edit self, edit connection: listener.Connection) -> Layouts {
+  var draft = Definition.new()
+  loop {
+    line = @read_command(edit connection)
+    if draft.apply(line.words().list()) is some(layouts) { return layouts }
+  }
 }
 
 // Returns the next line that isn't blank or a comment.

@@ -1,0 +1,35 @@
+import ./helpers { define }
+
+fn reason_for(commands: Str) -> Text {
+  _ = define(commands) catch e { return e.reason }
+  "accepted"
+}
+
+// Returns why a four-byte layout with this after its code is refused.
+fn reason_in_layout(body: Str) -> Text { reason_for("LENGTH 4; LAYOUT a; CODE A; {body}; END") }
+
+expect reason_for("LAYOUT a") == "expected LENGTH first"
+expect reason_for("LENGTH 32761") == "the length must be a number from 1 to 32760"
+expect reason_for("LENGTH 1") == "there are no layouts"
+expect reason_for("LENGTH 1; LAYOUT a; SKIP 1; END") == "a has no CODE"
+expect reason_for("LENGTH 1; LAYOUT a; CODE €").starts_with("a code is 1 to 32 bytes")
+expect reason_for("LENGTH 1; LAYOUT a; CODE X''").starts_with("a code is 1 to 32 bytes")
+
+expect reason_in_layout("FIELD x 9(5) PACKED") == "accepted"
+expect reason_in_layout("FIELD x 9(5)") == "a is longer than 4 bytes"
+expect reason_in_layout("FIELD x 99") == "a covers 3 of the record's 4 bytes"
+expect reason_in_layout("FIELD x 9; FIELD x 99") == "the name x is used twice"
+expect reason_in_layout("FIELD x=1 999") == "a name has at most 30 letters, digits, - and _"
+expect reason_in_layout("FIELD x 999 COMP").starts_with("expected PACKED")
+expect reason_in_layout("CODE B") == "a already has a code"
+
+test "a code picks just one layout" {
+  (second, reason) = each(
+    ("LAYOUT a", "there is already a layout named a"),
+    ("LAYOUT b; CODE X'C1'", "a has that code"),
+    ("LAYOUT b; SKIP 1; CODE B", "every layout's code must have the same place and size"),
+    ("LAYOUT b; CODE BB", "every layout's code must have the same place and size"),
+  )
+
+  expect reason_in_layout("SKIP 3; END; {second}") == reason
+}
