@@ -1,7 +1,7 @@
 // Builds the layouts from a client's commands, and refuses any that could misread a record.
 import codec
 import ./ebcdic
-import ./layout { Field, Layout, Layouts, Span }
+import ./layout { Block, Counter, Field, Group, Layout, Layouts, Span }
 import ./number { Usage }
 import ./picture { max_record_length }
 import ./refusal { Refusal, parse_size }
@@ -10,6 +10,7 @@ const max_layouts = 1_000
 const max_names = 50_000  // over all of the layouts
 const max_name_size = 30  // as in COBOL
 const max_code_size = 32
+const max_nesting = 7  // groups within groups, as in COBOL
 
 pub type Definition {
   length: Size? = none,
@@ -23,10 +24,14 @@ pub type Definition {
 type Draft {
   name: Text,
   code: List<u8>? = none,
-  size: Size = 0,
-  fields: List<Field> = [],
-  names: Set<Text> = Set(),
+  scope: Scope = Scope {},  // the innermost block that is open
+  groups: List<OpenGroup> = [],
 }
+
+type Scope { block: Block = Block {}, names: Set<Text> = Set() }
+
+// A group that hasn't reached its END, and the scope to go back to when it does.
+type OpenGroup { name: Text, times: Size, counter: Counter?, outer: Scope }
 
 pub fn Definition.new() -> Definition { Definition {} }
 
@@ -71,14 +76,21 @@ fn Definition.continue_layout(edit self, take draft: Draft, words: [Str], length
     ["CODE", word] => @add_code(edit draft, parse_code(word))
     ["FIELD", name, _, ..] => {
       @add_name(edit draft, name)
-      draft.add_field(name, words[2], words[3..])
+      draft.scope.add_field(name, words[2], words[3..])
     }
-    ["SKIP", size] => _ = draft.allot(parse_size(size, max_record_length, "a skip"))
+    ["GROUP", name, _, ..] => {
+      @add_name(edit draft, name)
+      draft.begin_group(name, words[2], words[3..])
+    }
+    ["SKIP", size] => _ = draft.scope.allot(parse_size(size, max_record_length, "a skip"))
+    ["END"] if not draft.groups.is_empty() => draft.end_group()
     ["END"] => return @end_layout(draft, length)
-    else => fail Refusal { reason: "expected CODE code, FIELD name picture, SKIP size or END" }
+    else => fail Refusal {
+      reason: "expected CODE code, FIELD name picture, GROUP name times, SKIP size or END",
+    }
   }
 
-  if draft.size > length {
+  if draft.scope.block.size > length {
     fail Refusal { reason: "{draft.name} is longer than {length} bytes" }
   }
 
@@ -87,7 +99,8 @@ fn Definition.continue_layout(edit self, take draft: Draft, words: [Str], length
 
 fn Definition.add_code(edit self, edit draft: Draft, take code: List<u8>) fails Refusal {
   if draft.code is not none { fail Refusal { reason: "{draft.name} already has a code" } }
-  span = draft.allot(code.size)
+  if not draft.groups.is_empty() { fail Refusal { reason: "CODE can't be in a group" } }
+  span = draft.scope.allot(code.size)
   if @code is some(earlier) and earlier != span {
     fail Refusal { reason: "every layout's code must have the same place and size" }
   }
@@ -99,29 +112,68 @@ fn Definition.add_code(edit self, edit draft: Draft, take code: List<u8>) fails 
 
 fn Definition.add_name(edit self, edit draft: Draft, name: Str) fails Refusal {
   check_name(name)
-  if not draft.names.add(name) { fail Refusal { reason: "the name {name} is used twice" } }
-  if @names >= max_names { fail Refusal { reason: "more than {max_names} fields" } }
+  if not draft.scope.names.add(name) { fail Refusal { reason: "the name {name} is used twice" } }
+  if @names >= max_names {
+    fail Refusal { reason: "more than {max_names} fields and groups" }
+  }
+
   @names += 1
 }
 
 // A layout has to account for every byte, since a field left out would shift all that follow it.
 fn Definition.end_layout(edit self, take draft: Draft, length: Size) fails Refusal {
   code = draft.code else fail Refusal { reason: "{draft.name} has no CODE" }
-  if draft.size != length {
-    fail Refusal { reason: "{draft.name} covers {draft.size} of the record's {length} bytes" }
+  body = draft.scope.block
+  if body.size != length {
+    fail Refusal { reason: "{draft.name} covers {body.size} of the record's {length} bytes" }
   }
 
-  @by_code[code] = Layout { name: draft.name, fields: draft.fields }
+  @by_code[code] = Layout { name: draft.name, body }
+}
+
+fn Draft.begin_group(edit self, name: Str, times_word: Str, options: [Str]) fails Refusal {
+  if @groups.size >= max_nesting {
+    fail Refusal { reason: "groups nest at most {max_nesting} deep" }
+  }
+
+  times = parse_size(times_word, max_record_length, "a group's repeat")
+  counter: Counter? = match options {
+    [] => none
+    ["USING", field] => @scope.find_counter(field)
+    else => fail Refusal { reason: "expected USING field or nothing after the repeat" }
+  }
+
+  outer = replace(edit @scope, Scope {})
+  @groups.push(OpenGroup { name, times, counter, outer })
+}
+
+fn Draft.end_group(edit self) fails Refusal {
+  OpenGroup { name, times, counter, outer } = @groups.pop() else panic("a group is open")
+  item = replace(edit @scope, outer).block
+  if item.size == 0 { fail Refusal { reason: "the group {name} is empty" } }
+  span = @scope.allot(times * item.size)
+  @scope.block.members.push(:group(Group { name, span, times, counter, item }))
+}
+
+fn Scope.find_counter(self, name: Str) -> Counter fails Refusal {
+  for member in @block.members {
+    :field(field) = member else continue
+    if field.name == name and field.picture is :number(format) and format.places == 0 {
+      return Counter { name, span: field.span, format }
+    }
+  }
+
+  fail Refusal { reason: "USING must name an earlier whole number at the group's own level" }
 }
 
 // Returns the span of the next `size` bytes.
-fn Draft.allot(edit self, size: Size) -> Span {
-  span = Span { offset: @size, size }
-  @size += size
+fn Scope.allot(edit self, size: Size) -> Span {
+  span = Span { offset: @block.size, size }
+  @block.size += size
   span
 }
 
-fn Draft.add_field(edit self, name: Str, picture_word: Str, options: [Str]) fails Refusal {
+fn Scope.add_field(edit self, name: Str, picture_word: Str, options: [Str]) fails Refusal {
   usage: Usage = match options {
     [] => :zoned
     ["PACKED"] => :packed
@@ -130,7 +182,7 @@ fn Draft.add_field(edit self, name: Str, picture_word: Str, options: [Str]) fail
 
   parsed = picture.parse(picture_word, usage)
   span = @allot(parsed.size())
-  @fields.push(Field { name, span, picture: parsed })
+  @block.members.push(:field(Field { name, span, picture: parsed }))
 }
 
 fn check_name(name: Str) fails Refusal {

@@ -33,3 +33,15 @@ test "a code picks just one layout" {
 
   expect reason_in_layout("SKIP 3; END; {second}") == reason
 }
+
+expect reason_in_layout("FIELD n 9; GROUP g 2 USING n; FIELD n X; END") == "accepted"
+expect reason_in_layout("GROUP g 2; FIELD x XX; END") == "a is longer than 4 bytes"
+expect reason_in_layout("GROUP g 0") == "a group's repeat must be a number from 1 to 32760"
+expect reason_in_layout("GROUP g 3; END") == "the group g is empty"
+expect reason_in_layout("GROUP g 1; ".repeat(8)) == "groups nest at most 7 deep"
+expect reason_for("LENGTH 1; LAYOUT a; GROUP g 1; CODE A") == "CODE can't be in a group"
+
+test "a group's counter is a whole number beside it" {
+  before = each("FIELD m 9", "FIELD n X", "FIELD n V9", "FIELD n 9; GROUP outer 1")
+  expect reason_in_layout("{before}; GROUP g 2 USING n").starts_with("USING must name")
+}

@@ -33,7 +33,8 @@ fn describe(layouts: Layouts, position: Int, bytes: [u8]) -> Text {
     return "BAD {position} {found.name} {bad.path}: {bad.problem}\n"
   }
 
-  "RECORD {position} {found.name}{reading.shown}\n"
+  gap = if reading.shown.is_empty() { "" } else { " " }
+  "RECORD {position} {found.name}{gap}{reading.shown}\n"
 }
 
 pub fn Extract.finish(take self, edit report: Text) {
