@@ -1,9 +1,10 @@
 // Builds the layouts from a client's commands, and refuses any that could misread a record.
 import codec
 import ./ebcdic
-import ./layout { Block, Counter, Field, Group, Layout, Layouts, Span }
-import ./number { Usage }
-import ./picture { max_record_length }
+import ./layout { Block, Counter, Field, Group, Kind, Layout, Layouts, Role, Span }
+import ./money
+import ./number { Format, Places, Usage }
+import ./picture { Picture, max_record_length }
 import ./refusal { Refusal, parse_size }
 
 const max_layouts = 1_000
@@ -18,11 +19,16 @@ pub type Definition {
   by_code: Map<List<u8>, Layout> = Map(),
   open: Draft? = none,
   names: Size = 0,
+
+  // The most digits that any amount or sum has before its point, and after it.
+  whole_digits: Int = 0,
+  places: Places = 0,
 }
 
 // A layout that hasn't reached its END.
 type Draft {
   name: Text,
+  kind: Kind,
   code: List<u8>? = none,
   scope: Scope = Scope {},  // the innermost block that is open
   groups: List<OpenGroup> = [],
@@ -49,25 +55,27 @@ pub fn Definition.apply(edit self, words: [Str]) -> Layouts? fails Refusal {
   }
 
   match words {
-    ["LAYOUT", name] => @begin_layout(name)
+    ["LAYOUT", name, kind] => @begin_layout(name, kind)
     ["START"] => {
       code = @code else fail Refusal { reason: "there are no layouts" }
-      return Layouts { length, code, by_code: @by_code }
+      return Layouts { length, code, by_code: @by_code, places: @places }
     }
-    else => fail Refusal { reason: "expected LAYOUT name or START" }
+    else => fail Refusal { reason: "expected LAYOUT name kind or START" }
   }
 
   none
 }
 
-fn Definition.begin_layout(edit self, name: Str) fails Refusal {
+fn Definition.begin_layout(edit self, name: Str, kind_word: Str) fails Refusal {
   check_name(name)
+  kind = Kind.all.first_where(each => each.word == kind_word)
+    else fail Refusal { reason: "a layout's kind is HEADER, DETAIL, TRAILER or OTHER" }
   if @by_code.any((_, layout) => layout.name == name) {
     fail Refusal { reason: "there is already a layout named {name}" }
   }
 
   if @by_code.size >= max_layouts { fail Refusal { reason: "more than {max_layouts} layouts" } }
-  @open = Draft { name }
+  @open = Draft { name, kind }
 }
 
 fn Definition.continue_layout(edit self, take draft: Draft, words: [Str], length: Size)
@@ -76,7 +84,7 @@ fn Definition.continue_layout(edit self, take draft: Draft, words: [Str], length
     ["CODE", word] => @add_code(edit draft, parse_code(word))
     ["FIELD", name, _, ..] => {
       @add_name(edit draft, name)
-      draft.scope.add_field(name, words[2], words[3..])
+      @add_field(edit draft, name, words[2], words[3..])
     }
     ["GROUP", name, _, ..] => {
       @add_name(edit draft, name)
@@ -110,6 +118,28 @@ fn Definition.add_code(edit self, edit draft: Draft, take code: List<u8>) fails 
   draft.code = code
 }
 
+fn Definition.add_field(edit self, edit draft: Draft, name: Str, picture_word: Str, options: [Str])
+    fails Refusal {
+  (usage, role) = parse_field_options(options)
+  parsed = picture.parse(picture_word, usage)
+  if role is some(given) {
+    draft.check_role(given, parsed)
+    if given is :amount | :sum and parsed is :number(format) { @make_room_for(format) }
+  }
+
+  span = draft.scope.allot(parsed.size())
+  draft.scope.block.members.push(:field(Field { name, span, picture: parsed, role }))
+}
+
+// Amounts and sums are compared at the finest of their places, where each still has to fit.
+fn Definition.make_room_for(edit self, format: Format) fails Refusal {
+  @whole_digits = max(@whole_digits, format.digits - format.places)
+  @places = max(@places, format.places)
+  if @whole_digits + @places > money.max_digits {
+    fail Refusal { reason: "amounts and sums span more than {money.max_digits} digits together" }
+  }
+}
+
 fn Definition.add_name(edit self, edit draft: Draft, name: Str) fails Refusal {
   check_name(name)
   if not draft.scope.names.add(name) { fail Refusal { reason: "the name {name} is used twice" } }
@@ -128,7 +158,27 @@ fn Definition.end_layout(edit self, take draft: Draft, length: Size) fails Refus
     fail Refusal { reason: "{draft.name} covers {body.size} of the record's {length} bytes" }
   }
 
-  @by_code[code] = Layout { name: draft.name, body }
+  if draft.kind is :trailer and not (body.has_role(:count) and body.has_role(:sum)) {
+    fail Refusal { reason: "a trailer needs a COUNT field and a SUM field" }
+  }
+
+  @by_code[code] = Layout { name: draft.name, kind: draft.kind, body }
+}
+
+fn Draft.check_role(self, role: Role, given: Picture) fails Refusal {
+  if role.belongs_in != @kind {
+    fail Refusal { reason: "{role.word} belongs in a {role.belongs_in.word} layout" }
+  }
+
+  :number(format) = given else fail Refusal { reason: "{role.word} must be a number" }
+  if role is :amount { return }
+  if role is :count and format.places > 0 {
+    fail Refusal { reason: "COUNT must be a whole number" }
+  }
+
+  if not @groups.is_empty() or @scope.block.has_role(role) {
+    fail Refusal { reason: "a trailer has one {role.word}, outside any group" }
+  }
 }
 
 fn Draft.begin_group(edit self, name: Str, times_word: Str, options: [Str]) fails Refusal {
@@ -173,16 +223,16 @@ fn Scope.allot(edit self, size: Size) -> Span {
   span
 }
 
-fn Scope.add_field(edit self, name: Str, picture_word: Str, options: [Str]) fails Refusal {
-  usage: Usage = match options {
-    [] => :zoned
-    ["PACKED"] => :packed
-    else => fail Refusal { reason: "expected PACKED or nothing after the picture" }
+fn parse_field_options(options: [Str]) -> (Usage, Role?) fails Refusal {
+  is_packed = options.first() == "PACKED"
+  usage: Usage = if is_packed { :packed } else { :zoned }
+  rest = if is_packed { options[1..] } else { options }
+  if rest.is_empty() { return (usage, none) }
+  if rest is [word] and Role.all.first_where(each => each.word == word) is some(role) {
+    return (usage, role)
   }
 
-  parsed = picture.parse(picture_word, usage)
-  span = @allot(parsed.size())
-  @block.members.push(:field(Field { name, span, picture: parsed }))
+  fail Refusal { reason: "expected [PACKED] [AMOUNT, COUNT or SUM] after the picture" }
 }
 
 fn check_name(name: Str) fails Refusal {

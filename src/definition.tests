@@ -6,29 +6,31 @@ fn reason_for(commands: Str) -> Text {
 }
 
 // Returns why a four-byte layout with this after its code is refused.
-fn reason_in_layout(body: Str) -> Text { reason_for("LENGTH 4; LAYOUT a; CODE A; {body}; END") }
+fn reason_in_layout(body: Str) -> Text {
+  reason_for("LENGTH 4; LAYOUT a DETAIL; CODE A; {body}; END")
+}
 
-expect reason_for("LAYOUT a") == "expected LENGTH first"
+expect reason_for("LAYOUT a DETAIL") == "expected LENGTH first"
 expect reason_for("LENGTH 32761") == "the length must be a number from 1 to 32760"
 expect reason_for("LENGTH 1") == "there are no layouts"
-expect reason_for("LENGTH 1; LAYOUT a; SKIP 1; END") == "a has no CODE"
-expect reason_for("LENGTH 1; LAYOUT a; CODE €").starts_with("a code is 1 to 32 bytes")
-expect reason_for("LENGTH 1; LAYOUT a; CODE X''").starts_with("a code is 1 to 32 bytes")
+expect reason_for("LENGTH 1; LAYOUT a DETAIL; SKIP 1; END") == "a has no CODE"
+expect reason_for("LENGTH 1; LAYOUT a DETAIL; CODE €").starts_with("a code is 1 to 32 bytes")
+expect reason_for("LENGTH 1; LAYOUT a DETAIL; CODE X''").starts_with("a code is 1 to 32 bytes")
 
 expect reason_in_layout("FIELD x 9(5) PACKED") == "accepted"
 expect reason_in_layout("FIELD x 9(5)") == "a is longer than 4 bytes"
 expect reason_in_layout("FIELD x 99") == "a covers 3 of the record's 4 bytes"
 expect reason_in_layout("FIELD x 9; FIELD x 99") == "the name x is used twice"
 expect reason_in_layout("FIELD x=1 999") == "a name has at most 30 letters, digits, - and _"
-expect reason_in_layout("FIELD x 999 COMP").starts_with("expected PACKED")
+expect reason_in_layout("FIELD x 999 COMP").starts_with("expected [PACKED]")
 expect reason_in_layout("CODE B") == "a already has a code"
 
 test "a code picks just one layout" {
   (second, reason) = each(
-    ("LAYOUT a", "there is already a layout named a"),
-    ("LAYOUT b; CODE X'C1'", "a has that code"),
-    ("LAYOUT b; SKIP 1; CODE B", "every layout's code must have the same place and size"),
-    ("LAYOUT b; CODE BB", "every layout's code must have the same place and size"),
+    ("LAYOUT a DETAIL", "there is already a layout named a"),
+    ("LAYOUT b DETAIL; CODE X'C1'", "a has that code"),
+    ("LAYOUT b DETAIL; SKIP 1; CODE B", "every layout's code must have the same place and size"),
+    ("LAYOUT b DETAIL; CODE BB", "every layout's code must have the same place and size"),
   )
 
   expect reason_in_layout("SKIP 3; END; {second}") == reason
@@ -39,9 +41,27 @@ expect reason_in_layout("GROUP g 2; FIELD x XX; END") == "a is longer than 4 byt
 expect reason_in_layout("GROUP g 0") == "a group's repeat must be a number from 1 to 32760"
 expect reason_in_layout("GROUP g 3; END") == "the group g is empty"
 expect reason_in_layout("GROUP g 1; ".repeat(8)) == "groups nest at most 7 deep"
-expect reason_for("LENGTH 1; LAYOUT a; GROUP g 1; CODE A") == "CODE can't be in a group"
+expect reason_for("LENGTH 1; LAYOUT a DETAIL; GROUP g 1; CODE A") == "CODE can't be in a group"
 
 test "a group's counter is a whole number beside it" {
   before = each("FIELD m 9", "FIELD n X", "FIELD n V9", "FIELD n 9; GROUP outer 1")
   expect reason_in_layout("{before}; GROUP g 2 USING n").starts_with("USING must name")
+}
+
+expect reason_in_layout("FIELD x XXX AMOUNT") == "AMOUNT must be a number"
+expect reason_in_layout("FIELD x 999 SUM") == "SUM belongs in a TRAILER layout"
+
+expect reason_for("LENGTH 99; LAYOUT a DETAIL; FIELD x 9(31) AMOUNT; FIELD y V9(4) AMOUNT")
+  == "amounts and sums span more than 34 digits together"
+
+test "a trailer states one count and one sum" {
+  (body, reason) = each(
+    ("FIELD n 99 COUNT", "a trailer needs a COUNT field and a SUM field"),
+    ("FIELD s 99 SUM", "a trailer needs a COUNT field and a SUM field"),
+    ("FIELD n 9V9 COUNT", "COUNT must be a whole number"),
+    ("FIELD s 9 SUM; FIELD t 9 SUM", "a trailer has one SUM, outside any group"),
+    ("GROUP g 2; FIELD n 9 COUNT", "a trailer has one COUNT, outside any group"),
+  )
+
+  expect reason_for("LENGTH 3; LAYOUT t TRAILER; CODE T; {body}; END") == reason
 }

@@ -1,48 +1,119 @@
-// Cuts one extract's bytes into records, and writes the report on them. Nothing here waits.
+// Cuts one extract's bytes into records and batches, and writes the report on them. Nothing here
+// waits.
+import ./batch { Batch, Trailer }
 import ./ebcdic
-import ./layout { Layouts }
+import ./layout { Kind, Layouts }
+import ./number { show }
 import ./record
+import ./refusal { Refusal }
 
 pub type Extract {
   layouts: Layouts,
   partial: List<u8> = [],  // the start of a record whose end hasn't arrived
-  records: Int = 0,
+  tally: Tally,
 }
 
-pub fn Extract.new(take layouts: Layouts) -> Extract { Extract { layouts } }
+pub fn Extract.new(take layouts: Layouts) -> Extract {
+  tally = Tally { places: layouts.places }
+  Extract { layouts, tally }
+}
 
 // Takes bytes from the front of `bytes`, up to the end of one record, and returns how many it took.
 // Stopping there lets the caller send the report before it grows large.
-pub fn Extract.feed(edit self, bytes: [u8], edit report: Text) -> Size {
+pub fn Extract.feed(edit self, bytes: [u8], edit report: Text) -> Size fails Refusal {
   taken = min(@layouts.length - @partial.size, bytes.size)
   @partial.extend(bytes[..taken])
   if @partial.size == @layouts.length {
-    @records += 1
-    report.add(describe(@layouts, @records, @partial))
+    @tally.add_record(@layouts, @partial, edit report)
     @partial.clear()
   }
 
   taken
 }
 
-fn describe(layouts: Layouts, position: Int, bytes: [u8]) -> Text {
-  code = layouts.code.within(bytes)
-  found =
-    layouts.by_code.get(code) else return "BAD {position} unknown type code X'{ebcdic.hex(code)}'\n"
-  reading = record.read(found, bytes) catch bad {
-    return "BAD {position} {found.name} {bad.path}: {bad.problem}\n"
+pub fn Extract.finish(edit self, edit report: Text) {
+  if not @partial.is_empty() {
+    @tally.add_unknown("cut short at {@partial.size} of {@layouts.length} bytes", edit report)
   }
 
-  gap = if reading.shown.is_empty() { "" } else { " " }
-  "RECORD {position} {found.name}{gap}{reading.shown}\n"
+  @tally.finish(edit report)
 }
 
-pub fn Extract.finish(take self, edit report: Text) {
-  var records = @records
-  if not @partial.is_empty() {
-    records += 1
-    report.add("BAD {records} cut short at {@partial.size} of {@layouts.length} bytes\n")
+// What the records so far have come to.
+type Tally {
+  places: number.Places,
+  records: Int = 0,
+  bad_records: Int = 0,
+  batches: Int = 0,
+  rejected_batches: Int = 0,
+  open: Batch? = none,
+}
+
+fn Tally.add_record(edit self, layouts: Layouts, bytes: [u8], edit report: Text) fails Refusal {
+  code = layouts.code.within(bytes)
+  found = layouts.by_code.get(code)
+    else return @add_unknown("unknown type code X'{ebcdic.hex(code)}'", edit report)
+
+  if found.kind is :header { @close_batch(none, edit report) }
+  reading = record.read(found, @places, bytes) catch bad {
+    return @add_bad(found.kind, "{found.name} {bad.path}: {bad.problem}", edit report)
   }
 
-  report.add("EXTRACT records={records}\n")
+  @records += 1
+  gap = if reading.shown.is_empty() { "" } else { " " }
+  report.add("RECORD {@records} {found.name}{gap}{reading.shown}\n")
+  if found.kind is :other { return }
+
+  edit current = @current_batch()
+  if found.kind is :detail { current.add_detail(reading.amounts) }
+  if found.kind is :trailer { @close_batch(reading.trailer(), edit report) }
+}
+
+// A record whose kind can't be told may have been a detail, so it counts against a batch.
+fn Tally.add_unknown(edit self, problem: Str, edit report: Text) {
+  @add_bad(:detail, problem, edit report)
+}
+
+fn Tally.add_bad(edit self, kind: Kind, problem: Str, edit report: Text) {
+  @records += 1
+  @bad_records += 1
+  report.add("BAD {@records} {problem}\n")
+  if kind is :other { return }
+
+  @current_batch().add_bad_record()
+  if kind is :trailer { @close_batch(none, edit report) }
+}
+
+// A batch needs no header. It begins with the first record that belongs in one.
+fn Tally.current_batch(edit self) -> edit Batch {
+  if @open is none { @open = Batch.new() }
+  @open else panic("a batch is open")
+}
+
+fn Tally.close_batch(edit self, trailer: Trailer?, edit report: Text) {
+  closed = @open.take() else return
+  verdict = closed.verdict(trailer)
+  @batches += 1
+  if verdict is not :confirmed { @rejected_batches += 1 }
+
+  figures = "count={closed.count} sum={show(closed.sum, @places)}"
+  outcome = match verdict {
+    :confirmed => "CONFIRMED {figures}"
+    :has_bad_records => "REJECTED unreadable bad_records={closed.bad_records}"
+    :has_no_trailer => "REJECTED no-trailer {figures}"
+    :differs_from(stated) => "REJECTED mismatch {figures} trailer_count={stated.count} trailer_sum={show(stated.sum, @places)}"
+  }
+
+  report.add("BATCH {@batches} {outcome}\n")
+}
+
+fn Tally.finish(edit self, edit report: Text) {
+  @close_batch(none, edit report)
+
+  // An extract with no batch at all is more likely a failed transfer than a quiet day.
+  is_confirmed = @batches > 0 and @rejected_batches == 0 and @bad_records == 0
+  report.add("EXTRACT {if is_confirmed { "CONFIRMED" } else { "REJECTED" }} records={@records}")
+  report.add(
+    " bad_records={@bad_records} batches={@batches} rejected_batches={@rejected_batches}\n"
+  )
 }

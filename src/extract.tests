@@ -2,8 +2,8 @@ import ./helpers { define, from_hex, report_on, report_on_pieces }
 
 const two_layouts = """
   LENGTH 6;
-  LAYOUT name; SKIP 1; CODE N; FIELD who X(4); END;
-  LAYOUT rate; FIELD band 9; CODE X'01'; FIELD percent S9V9(4) PACKED; SKIP 1; END
+  LAYOUT name DETAIL; SKIP 1; CODE N; FIELD who X(4); END;
+  LAYOUT rate DETAIL; FIELD band 9; CODE X'01'; FIELD percent S9V9(4) PACKED; SKIP 1; END
   """
 
 test "the type code picks the layout" {
@@ -32,4 +32,66 @@ test "every record gets a line, however the bytes are split" (pieces: List<List<
     .filter(line => line.starts_with("RECORD") or line.starts_with("BAD"))
     .filter_map(line => line.words().get(1)?.to_int())
   expect numbers == List.filled_by(bytes.size.ceil_div(6), i => i + 1)
+}
+
+// The trailer's sum has one more decimal place than an amount.
+const batched = """
+  LENGTH 4;
+  LAYOUT file OTHER; CODE F; FIELD day 999; END;
+  LAYOUT head HEADER; CODE H; FIELD day 999; END;
+  LAYOUT item DETAIL; CODE D; FIELD amount S9(4)V9 PACKED AMOUNT; END;
+  LAYOUT foot TRAILER; CODE T; FIELD count 9 PACKED COUNT; FIELD sum S9V99 PACKED SUM; END
+  """
+
+const file = "C6F0F0F1"
+const head = "C8F0F0F1"
+const plus_2 = "C400020C"
+const minus_3 = "C400030D"
+
+fn lines_of(word: Str, records: [Str]) -> List<Text> {
+  report_on(batched, records.join(" ")).filter(line => line.starts_with(word))
+}
+
+fn verdicts(records: [Str]) -> List<Text> { lines_of("BATCH", records) }
+
+expect verdicts([head, plus_2, file, minus_3, "E32C100D"])
+  == ["BATCH 1 CONFIRMED count=2 sum=-1.00"]
+
+expect verdicts(["E30C000D"]) == ["BATCH 1 CONFIRMED count=0 sum=0.00"]
+
+test "a count or a sum that is off by the least amount is rejected" {
+  (trailer, stated) = each(
+    ("E32C200C", "trailer_count=2 trailer_sum=2.00"),
+    ("E31C201C", "trailer_count=1 trailer_sum=2.01"),
+    ("E31C200D", "trailer_count=1 trailer_sum=-2.00"),
+  )
+
+  expect verdicts([plus_2, trailer]) == ["BATCH 1 REJECTED mismatch count=1 sum=2.00 {stated}"]
+}
+
+test "a bad record rejects its own batch, even if the rest matches the trailer" {
+  bad = each("C4000A0C", "C4404040", "E9000000", "C8F0F040")
+  expect verdicts([bad, plus_2, each("E31C200C", "E32C200C"), plus_2, "E31C200C"])
+    == ["BATCH 1 REJECTED unreadable bad_records=1", "BATCH 2 CONFIRMED count=1 sum=2.00"]
+}
+
+expect verdicts(["E30C000F", "E30C0000", "E30C000C"]) == [
+  "BATCH 1 CONFIRMED count=0 sum=0.00",
+  "BATCH 2 REJECTED unreadable bad_records=1",
+  "BATCH 3 CONFIRMED count=0 sum=0.00",
+]
+
+expect verdicts([head, plus_2, head, plus_2, "E31C200C", minus_3]) == [
+  "BATCH 1 REJECTED no-trailer count=1 sum=2.00",
+  "BATCH 2 CONFIRMED count=1 sum=2.00",
+  "BATCH 3 REJECTED no-trailer count=1 sum=-3.00",
+]
+
+fn is_confirmed(records: [Str]) -> Bool { lines_of("EXTRACT CONFIRMED", records).size == 1 }
+
+test "an extract is confirmed only if it has batches and nothing is wrong" {
+  expect is_confirmed([file, head, plus_2, "E31C200C", file])
+  expect not is_confirmed([])
+  expect not is_confirmed([file])
+  expect not is_confirmed([plus_2, "E31C200C", each(head, "C6404040", "C4", "E31C000C")])
 }

@@ -10,7 +10,7 @@ fn send(connection: Str, bytes: [u8]) -> Text {
   write_bytes(connection, bytes, 1s).bytes().utf8_lossy()
 }
 
-const opening = "LENGTH 2\nLAYOUT note\n  CODE N\n  FIELD text X\nEND\nSTART\n"
+const opening = "LENGTH 2\nLAYOUT note OTHER\n  CODE N\n  FIELD text X\nEND\nSTART\n"
 
 test "records may be split across commands, and a last piece is reported" with scenarios {
   with_server(() => {
@@ -19,7 +19,12 @@ test "records may be split across commands, and a last piece is reported" with s
     expect send("a", "\n# a comment\nHEX C3 c4\r\n") == "RECORD 2 note text=\"C\"\n"
 
     reply = write_bytes("a", "FINISH\n", 1s)
-    expect reply.bytes() == "BAD 3 cut short at 1 of 2 bytes\nEXTRACT records=3\n"
+    expect reply.bytes() == """
+      BAD 3 cut short at 1 of 2 bytes
+      BATCH 1 REJECTED unreadable bad_records=1
+      EXTRACT REJECTED records=3 bad_records=1 batches=1 rejected_batches=1
+
+      """
     expect reply.is_closed()
   })
 }

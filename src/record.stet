@@ -1,16 +1,25 @@
 // Decodes one record by its layout.
+import ./batch { Trailer }
 import ./ebcdic
 import ./layout { Block, Field, Group, Layout }
-import ./number
+import ./money { Money }
+import ./number { Places }
 
-// `shown` is every field's name and value.
-pub data Reading { shown: Text = "" }
+pub type Reading {
+  places: Places,                 // of the amounts and the sum
+  pub readonly shown: Text = "",  // every field's name and value
+  pub readonly amounts: List<Money> = [],
+  count: i128? = none,
+  sum: Money? = none,
+}
+
+pub fn Reading.trailer(self) -> Trailer? { Trailer { count: try @count, sum: try @sum } }
 
 // The first field of a record that couldn't be read. `path` names it, as in entry[2].amount.
 pub data BadField { path: Text, problem: Text }
 
-pub fn read(layout: Layout, bytes: [u8]) -> Reading fails BadField {
-  var reading = Reading {}
+pub fn read(layout: Layout, places: Places, bytes: [u8]) -> Reading fails BadField {
+  var reading = Reading { places }
   reading.add_block(layout.body, bytes)
   reading
 }
@@ -19,9 +28,22 @@ fn Reading.add_block(edit self, block: Block, bytes: [u8]) fails BadField {
   for at, member in block.members {
     if at > 0 { @shown.push(' ') }
     match member {
-      :field(field) => @shown.add("{field.name}={show(field, bytes)}")
+      :field(field) => @add_field(field, field.span.within(bytes))
       :group(group) => @add_group(group, bytes)
     }
+  }
+}
+
+fn Reading.add_field(edit self, field: Field, raw: [u8]) fails BadField {
+  :number(format) = field.picture else return @shown.add("{field.name}={ebcdic.quoted(raw)}")
+  value = decode(field.name, format, raw)
+  @shown.add("{field.name}={number.show(value, format.places)}")
+
+  role = field.role else return
+  match role {
+    :amount => @amounts.push(money.scale(value, format.places, @places))
+    :count => @count = value
+    :sum => @sum = money.scale(value, format.places, @places)
   }
 }
 
@@ -47,14 +69,6 @@ fn items_in_use(group: Group, bytes: [u8]) -> Size fails BadField {
   used = decode(counter.name, counter.format, counter.span.within(bytes))
   if 0 <= used <= group.times { return Int(used) }
   fail BadField { path: counter.name, problem: "{used} isn't from 0 to {group.times}" }
-}
-
-fn show(field: Field, bytes: [u8]) -> Text fails BadField {
-  match field.picture {
-    :text(_) => ebcdic.quoted(field.span.within(bytes))
-    :number(format) =>
-      number.show(decode(field.name, format, field.span.within(bytes)), format.places)
-  }
 }
 
 fn decode(name: Str, format: number.Format, raw: [u8]) -> i128 fails BadField {

@@ -1,13 +1,13 @@
 import ./helpers { define, from_hex }
 
 const nested = """
-  LENGTH 9; LAYOUT a; CODE A; FIELD used S9 PACKED;
+  LENGTH 9; LAYOUT a DETAIL; CODE A; FIELD used S9 PACKED;
   GROUP day 2 USING used; FIELD tag X; GROUP hour 2; FIELD n S9 PACKED; END; END;
   FIELD last X; END
   """
 
 fn read_nested(hex: Str) -> Text {
-  read(define(nested).by_code.values()[0], from_hex(hex)).shown
+  read(define(nested).by_code.values()[0], 0, from_hex(hex)).shown
 }
 
 expect read_nested("C1 2C D41C2C E33D4C E9")
