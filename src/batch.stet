@@ -1,32 +1,33 @@
-// Keeps a batch's count and sum, and checks them against its trailer.
+// Keeps a batch's count and sums, and checks them against its trailer.
 import ./money { Money }
 import ./refusal { Refusal }
+import ./subtotals { Posting, Subtotals }
 
 pub data Trailer { count: i128, sum: Money }
 
 pub type Batch {
   pub readonly count: Int = 0,  // its detail records
-  pub readonly sum: Money = 0,
+  pub readonly sums: Subtotals = Subtotals.new(),
   pub readonly bad_records: Size = 0,
 }
 
 pub type Verdict = confirmed | has_bad_records | has_no_trailer | differs_from(Trailer)
 
 pub fn Batch.new() -> Batch {
-  claim result.count == 0 and result.sum == 0 and result.bad_records == 0
+  claim result.count == 0 and result.sums.total == 0 and result.bad_records == 0
 
   Batch {}
 }
 
-pub fn Batch.add_detail(edit self, amounts: [Money]) fails Refusal {
+pub fn Batch.add_detail(edit self, postings: [Posting]) fails Refusal {
   claim if succeeds {
-    @count == old @count + 1 and @sum == old @sum + amounts.sum()
+    @count == old @count + 1 and @sums.total == old @sums.total + postings.sum(each => each.amount)
   }
 
   claim @bad_records == old @bad_records
 
   @count += 1
-  for amount in amounts { @sum = money.add(@sum, amount) }
+  for posting in postings { @sums.add(posting.category, posting.amount) }
 }
 
 pub fn Batch.add_bad_record(edit self) {
@@ -41,10 +42,10 @@ pub fn Batch.verdict(self, trailer: Trailer?) -> Verdict {
     == (@bad_records == 0
       and trailer is some(stated)
       and stated.count == @count
-      and stated.sum == @sum)
+      and stated.sum == @sums.total)
 
   if @bad_records > 0 { return :has_bad_records }
   stated = trailer else return :has_no_trailer
-  if stated.count != @count or stated.sum != @sum { return :differs_from(stated) }
+  if stated.count != @count or stated.sum != @sums.total { return :differs_from(stated) }
   :confirmed
 }

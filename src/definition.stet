@@ -11,6 +11,7 @@ const max_layouts = 1_000
 const max_names = 50_000  // over all of the layouts
 const max_name_size = 30  // as in COBOL
 const max_code_size = 32
+const max_category_size = 64
 const max_nesting = 7  // groups within groups, as in COBOL
 
 pub type Definition {
@@ -128,7 +129,9 @@ fn Definition.add_field(edit self, edit draft: Draft, name: Str, picture_word: S
   }
 
   span = draft.scope.allot(parsed.size())
-  draft.scope.block.members.push(:field(Field { name, span, picture: parsed, role }))
+  field = Field { name, span, picture: parsed, role }
+  if role == :category { draft.scope.block.category = field }
+  draft.scope.block.members.push(:field(field))
 }
 
 // Amounts and sums are compared at the finest of their places, where each still has to fit.
@@ -170,6 +173,7 @@ fn Draft.check_role(self, role: Role, given: Picture) fails Refusal {
     fail Refusal { reason: "{role.word} belongs in a {role.belongs_in.word} layout" }
   }
 
+  if role is :category { return @scope.check_category(given) }
   :number(format) = given else fail Refusal { reason: "{role.word} must be a number" }
   if role is :amount { return }
   if role is :count and format.places > 0 {
@@ -205,6 +209,16 @@ fn Draft.end_group(edit self) fails Refusal {
   @scope.block.members.push(:group(Group { name, span, times, counter, item }))
 }
 
+fn Scope.check_category(self, given: Picture) fails Refusal {
+  if @block.category is some(other) {
+    fail Refusal { reason: "{other.name} is already the CATEGORY" }
+  }
+
+  if given.size() > max_category_size {
+    fail Refusal { reason: "a CATEGORY has at most {max_category_size} bytes" }
+  }
+}
+
 fn Scope.find_counter(self, name: Str) -> Counter fails Refusal {
   for member in @block.members {
     :field(field) = member else continue
@@ -232,7 +246,7 @@ fn parse_field_options(options: [Str]) -> (Usage, Role?) fails Refusal {
     return (usage, role)
   }
 
-  fail Refusal { reason: "expected [PACKED] [AMOUNT, COUNT or SUM] after the picture" }
+  fail Refusal { reason: "expected [PACKED] [AMOUNT, CATEGORY, COUNT or SUM] after the picture" }
 }
 
 fn check_name(name: Str) fails Refusal {

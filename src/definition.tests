@@ -65,3 +65,6 @@ test "a trailer states one count and one sum" {
 
   expect reason_for("LENGTH 3; LAYOUT t TRAILER; CODE T; {body}; END") == reason
 }
+
+expect reason_in_layout("FIELD x X CATEGORY; FIELD y X CATEGORY") == "x is already the CATEGORY"
+expect reason_in_layout("FIELD x X(65) CATEGORY") == "a CATEGORY has at most 64 bytes"

@@ -3,9 +3,10 @@
 import ./batch { Batch, Trailer }
 import ./ebcdic
 import ./layout { Kind, Layouts }
-import ./number { show }
+import ./number { Places, show }
 import ./record
 import ./refusal { Refusal }
+import ./subtotals { Subtotals }
 
 pub type Extract {
   layouts: Layouts,
@@ -41,7 +42,7 @@ pub fn Extract.finish(edit self, edit report: Text) {
 
 // What the records so far have come to.
 type Tally {
-  places: number.Places,
+  places: Places,
   records: Int = 0,
   bad_records: Int = 0,
   batches: Int = 0,
@@ -65,7 +66,7 @@ fn Tally.add_record(edit self, layouts: Layouts, bytes: [u8], edit report: Text)
   if found.kind is :other { return }
 
   edit current = @current_batch()
-  if found.kind is :detail { current.add_detail(reading.amounts) }
+  if found.kind is :detail { current.add_detail(reading.postings) }
   if found.kind is :trailer { @close_batch(reading.trailer(), edit report) }
 }
 
@@ -96,7 +97,7 @@ fn Tally.close_batch(edit self, trailer: Trailer?, edit report: Text) {
   @batches += 1
   if verdict is not :confirmed { @rejected_batches += 1 }
 
-  figures = "count={closed.count} sum={show(closed.sum, @places)}"
+  figures = "count={closed.count} sum={show(closed.sums.total, @places)}"
   outcome = match verdict {
     :confirmed => "CONFIRMED {figures}"
     :has_bad_records => "REJECTED unreadable bad_records={closed.bad_records}"
@@ -105,6 +106,9 @@ fn Tally.close_batch(edit self, trailer: Trailer?, edit report: Text) {
   }
 
   report.add("BATCH {@batches} {outcome}\n")
+  if verdict is :confirmed {
+    add_summary("batch={@batches}", closed.sums, @places, edit report)
+  }
 }
 
 fn Tally.finish(edit self, edit report: Text) {
@@ -116,4 +120,14 @@ fn Tally.finish(edit self, edit report: Text) {
   report.add(
     " bad_records={@bad_records} batches={@batches} rejected_batches={@rejected_batches}\n"
   )
+}
+
+fn add_summary(scope: Str, sums: Subtotals, places: Places, edit report: Text) {
+  summary = sums.in_thousands(places)
+  for share in summary.shares {
+    report.add("SUBTOTAL {scope} category={share.subtotal.category}")
+    report.add(" exact={show(share.subtotal.exact, places)} thousands={share.rounded}\n")
+  }
+
+  report.add("TOTAL {scope} exact={show(sums.total, places)} thousands={summary.rounded_total}\n")
 }

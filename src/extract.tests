@@ -95,3 +95,25 @@ test "an extract is confirmed only if it has batches and nothing is wrong" {
   expect not is_confirmed([file])
   expect not is_confirmed([plus_2, "E31C200C", each(head, "C6404040", "C4", "E31C000C")])
 }
+
+const categorized = """
+  LENGTH 7;
+  LAYOUT item DETAIL; CODE D; FIELD kind XX CATEGORY; FIELD amount S9(5)V99 PACKED AMOUNT; END;
+  LAYOUT foot TRAILER; CODE T; FIELD count 99 COUNT; FIELD sum S9(5)V99 PACKED SUM; END
+  """
+
+// Its subtotals are C 1,300.00, A 1,400.00 and B 1,400.01.
+const three_categories = "C4C3400130000C C4C1400200000C C4C2400140001C C4C1400060000D"
+
+fn totals(hex: Str) -> List<Text> {
+  report_on(categorized, hex).filter(line => line.contains("TOTAL"))
+}
+
+test "only a confirmed batch gets subtotals" {
+  expect totals("{three_categories} E3F0F40410001C {three_categories} E3F0F40410000C") == [
+    `SUBTOTAL batch=1 category="A" exact=1400.00 thousands=1`,
+    `SUBTOTAL batch=1 category="B" exact=1400.01 thousands=2`,
+    `SUBTOTAL batch=1 category="C" exact=1300.00 thousands=1`,
+    "TOTAL batch=1 exact=4100.01 thousands=4",
+  ]
+}

@@ -9,11 +9,13 @@ pub fn Span.within(self, bytes: [u8]) -> [u8] { bytes[@offset..@offset + @size] 
 
 pub data Field { name: Text, span: Span, picture: Picture, role: Role? }
 
-// What a field means to its batch: an amount to add up, or the count or sum that a trailer states.
-pub table Role | word: Str | belongs_in: Kind {
-  amount       | "AMOUNT"  | :detail
-  count        | "COUNT"   | :trailer
-  sum          | "SUM"     | :trailer
+// What a field means to its batch: an amount to add up, the category to put amounts in, or the
+// count or sum that a trailer states.
+pub table Role | word: Str  | belongs_in: Kind {
+  amount       | "AMOUNT"   | :detail
+  category     | "CATEGORY" | :detail
+  count        | "COUNT"    | :trailer
+  sum          | "SUM"      | :trailer
 }
 
 // Where a record stands in a batch. An `other` record, such as a file's own header, is in none.
@@ -24,8 +26,9 @@ pub table Kind | word: Str {
   other        | "OTHER"
 }
 
-// A whole record, or one item of a repeated group.
-pub data Block { size: Size = 0, members: List<Member> = [] }
+// A whole record, or one item of a repeated group. Its `category` field, if it has one, covers the
+// amounts in it and in any of its groups that have none of their own.
+pub data Block { size: Size = 0, members: List<Member> = [], category: Field? = none }
 
 pub fn Block.has_role(self, role: Role) -> Bool {
   @members.any(member => member is :field(field) and field.role == role)

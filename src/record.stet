@@ -4,57 +4,69 @@ import ./ebcdic
 import ./layout { Block, Field, Group, Layout }
 import ./money { Money }
 import ./number { Places }
+import ./subtotals { Posting }
+
+// An amount that no CATEGORY field covers goes with those whose category is blank.
+const blank_category = `""`
 
 pub type Reading {
   places: Places,                 // of the amounts and the sum
   pub readonly shown: Text = "",  // every field's name and value
-  pub readonly amounts: List<Money> = [],
+  pub readonly postings: List<Posting> = [],
   count: i128? = none,
   sum: Money? = none,
 }
 
 pub fn Reading.trailer(self) -> Trailer? { Trailer { count: try @count, sum: try @sum } }
 
-// The first field of a record that couldn't be read. `path` names it, as in entry[2].amount.
+// A field that couldn't be read. `path` names it, as in entry[2].amount.
 pub data BadField { path: Text, problem: Text }
 
 pub fn read(layout: Layout, places: Places, bytes: [u8]) -> Reading fails BadField {
   var reading = Reading { places }
-  reading.add_block(layout.body, bytes)
+  reading.add_block(layout.body, bytes, blank_category)
   reading
 }
 
-fn Reading.add_block(edit self, block: Block, bytes: [u8]) fails BadField {
+fn Reading.add_block(edit self, block: Block, bytes: [u8], outer_category: Str) fails BadField {
+  category = if block.category is some(field) {
+    show(field, field.span.within(bytes))
+  } else {
+    copy outer_category
+  }
+
   for at, member in block.members {
     if at > 0 { @shown.push(' ') }
     match member {
-      :field(field) => @add_field(field, field.span.within(bytes))
-      :group(group) => @add_group(group, bytes)
+      :field(field) => @add_field(field, field.span.within(bytes), category)
+      :group(group) => @add_group(group, bytes, category)
     }
   }
 }
 
-fn Reading.add_field(edit self, field: Field, raw: [u8]) fails BadField {
-  :number(format) = field.picture else return @shown.add("{field.name}={ebcdic.quoted(raw)}")
-  value = decode(field.name, format, raw)
-  @shown.add("{field.name}={number.show(value, format.places)}")
+fn Reading.add_field(edit self, field: Field, raw: [u8], category: Str) fails BadField {
+  @shown.add("{field.name}={show(field, raw)}")
 
   role = field.role else return
+  :number(format) = field.picture else return
+  value = decode(field.name, format, raw)
   match role {
-    :amount => @amounts.push(money.scale(value, format.places, @places))
+    :amount =>
+      @postings.push(Posting { category, amount: money.scale(value, format.places, @places) })
     :count => @count = value
     :sum => @sum = money.scale(value, format.places, @places)
+    :category => {}  // add_block has read it, since it may come after its amounts.
   }
 }
 
 // Items that aren't in use aren't read, since a mainframe often leaves them blank.
-fn Reading.add_group(edit self, group: Group, bytes: [u8]) fails BadField {
+fn Reading.add_group(edit self, group: Group, bytes: [u8], category: Str) fails BadField {
   items = group.span.within(bytes)
   size = group.item.size
   @shown.add("{group.name}=[")
   for at in 0..items_in_use(group, bytes) {
     @shown.add(if at > 0 { " \{" } else { "\{" })
-    @add_block(group.item, items[at * size..(at + 1) * size]) catch bad {
+    @add_block(group.item, items[at * size..(at + 1) * size], category) catch bad {
       fail BadField { ..bad, path: "{group.name}[{at + 1}].{bad.path}" }
     }
 
@@ -69,6 +81,13 @@ fn items_in_use(group: Group, bytes: [u8]) -> Size fails BadField {
   used = decode(counter.name, counter.format, counter.span.within(bytes))
   if 0 <= used <= group.times { return Int(used) }
   fail BadField { path: counter.name, problem: "{used} isn't from 0 to {group.times}" }
+}
+
+fn show(field: Field, raw: [u8]) -> Text fails BadField {
+  match field.picture {
+    :text(_) => ebcdic.quoted(raw)
+    :number(format) => number.show(decode(field.name, format, raw), format.places)
+  }
 }
 
 fn decode(name: Str, format: number.Format, raw: [u8]) -> i128 fails BadField {

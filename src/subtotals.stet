@@ -1,0 +1,72 @@
+// Adds up amounts by category, and rounds the results to thousands.
+import ./money { Money }
+import ./number { Places }
+import ./refusal { Refusal }
+import ./rounding { Share, Subtotal }
+
+const max_categories = 50_000
+
+pub data Posting { category: Text, amount: Money }
+
+pub type Subtotals {
+  pub readonly by_category: Map<Text, Money> = Map(),
+  pub readonly total: Money = 0,
+}
+  claim @total == @by_category.values().sum()
+
+pub fn Subtotals.new() -> Subtotals {
+  claim result.by_category.is_empty() and result.total == 0
+
+  Subtotals {}
+}
+
+pub fn Subtotals.add(edit self, category: Str, amount: Money) fails Refusal {
+  claim if succeeds { @total == old @total + amount }
+  claim if succeeds {
+    @by_category.get(category) == ((old @by_category).get(category) else 0) + amount
+  }
+
+  claim every other: Text {
+    other == category or @by_category.get(other) == (old @by_category).get(other)
+  }
+
+  if @by_category.size >= max_categories and not @by_category.has(category) {
+    fail Refusal { reason: "more than {max_categories} categories" }
+  }
+
+  subtotal = money.add(@by_category.get(category) else 0, amount)
+  @total = money.add(@total, amount)
+  @by_category[category] = subtotal
+}
+
+// The rounded figures count thousands.
+pub data Summary { shares: List<Share>, rounded_total: i128 }
+
+// `places` is how many decimal places the amounts have.
+pub fn Subtotals.in_thousands(self, places: Places) -> Summary {
+  spec thousand = 1000 * pow10(places)
+
+  // The rounded total is the nearest thousand, and the rounded subtotals add up to it.
+  claim -thousand <= 2 * (result.rounded_total * thousand - @total) <= thousand
+  claim result.shares.sum(share => share.rounded) == result.rounded_total
+
+  // Each subtotal moves by less than a thousand.
+  claim every share in result.shares {
+    -thousand < share.rounded * thousand - share.subtotal.exact < thousand
+  }
+
+  // Each category is there once, with its own subtotal.
+  claim is_permutation(result.shares.map(share => share.subtotal), @listed())
+
+  unit = 1000 * money.power_of_ten(places)
+  rounded_total = rounding.nearest(@total, unit)
+  Summary { shares: rounding.share_out(@listed(), unit, rounded_total), rounded_total }
+}
+
+fn Subtotals.listed(self) -> List<Subtotal> {
+  claim result.sum(each => each.exact) == @total
+  claim result.map(each => each.category) == @by_category.keys()
+  claim every each in result { @by_category.get(each.category) == each.exact }
+
+  @by_category.entry_list().map(entry => Subtotal { category: entry.key, exact: entry.value })
+}
