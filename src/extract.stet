@@ -5,7 +5,6 @@ import ./ebcdic
 import ./layout { Kind, Layouts }
 import ./number { Places, show }
 import ./record
-import ./refusal { Refusal }
 import ./subtotals { Subtotals }
 
 pub type Extract {
@@ -21,7 +20,7 @@ pub fn Extract.new(take layouts: Layouts) -> Extract {
 
 // Takes bytes from the front of `bytes`, up to the end of one record, and returns how many it took.
 // Stopping there lets the caller send the report before it grows large.
-pub fn Extract.feed(edit self, bytes: [u8], edit report: Text) -> Size fails Refusal {
+pub fn Extract.feed(edit self, bytes: [u8], edit report: Text) -> Size {
   taken = min(@layouts.length - @partial.size, bytes.size)
   @partial.extend(bytes[..taken])
   if @partial.size == @layouts.length {
@@ -48,9 +47,10 @@ type Tally {
   batches: Int = 0,
   rejected_batches: Int = 0,
   open: Batch? = none,
+  confirmed: Subtotals = Subtotals.new(),  // over all of the confirmed batches
 }
 
-fn Tally.add_record(edit self, layouts: Layouts, bytes: [u8], edit report: Text) fails Refusal {
+fn Tally.add_record(edit self, layouts: Layouts, bytes: [u8], edit report: Text) {
   code = layouts.code.within(bytes)
   found = layouts.by_code.get(code)
     else return @add_unknown("unknown type code X'{ebcdic.hex(code)}'", edit report)
@@ -102,12 +102,16 @@ fn Tally.close_batch(edit self, trailer: Trailer?, edit report: Text) {
     :confirmed => "CONFIRMED {figures}"
     :has_bad_records => "REJECTED unreadable bad_records={closed.bad_records}"
     :has_no_trailer => "REJECTED no-trailer {figures}"
-    :differs_from(stated) => "REJECTED mismatch {figures} trailer_count={stated.count} trailer_sum={show(stated.sum, @places)}"
+    :differs_from(stated) => {
+      stated_sum = show(stated.sum, @places)
+      "REJECTED mismatch {figures} trailer_count={stated.count} trailer_sum={stated_sum}"
+    }
   }
 
   report.add("BATCH {@batches} {outcome}\n")
   if verdict is :confirmed {
     add_summary("batch={@batches}", closed.sums, @places, edit report)
+    @confirmed.add_all(closed.sums)
   }
 }
 
@@ -116,10 +120,11 @@ fn Tally.finish(edit self, edit report: Text) {
 
   // An extract with no batch at all is more likely a failed transfer than a quiet day.
   is_confirmed = @batches > 0 and @rejected_batches == 0 and @bad_records == 0
-  report.add("EXTRACT {if is_confirmed { "CONFIRMED" } else { "REJECTED" }} records={@records}")
-  report.add(
-    " bad_records={@bad_records} batches={@batches} rejected_batches={@rejected_batches}\n"
-  )
+  if is_confirmed { add_summary("batch=all", @confirmed, @places, edit report) }
+
+  outcome = if is_confirmed { "CONFIRMED" } else { "REJECTED" }
+  report.add("EXTRACT {outcome} records={@records} bad_records={@bad_records}")
+  report.add(" batches={@batches} rejected_batches={@rejected_batches}\n")
 }
 
 fn add_summary(scope: Str, sums: Subtotals, places: Places, edit report: Text) {

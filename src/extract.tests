@@ -117,3 +117,13 @@ test "only a confirmed batch gets subtotals" {
     "TOTAL batch=1 exact=4100.01 thousands=4",
   ]
 }
+
+test "the extract's subtotals are rounded from exact amounts, and not from each batch's thousands" {
+  one_batch = "{three_categories} E3F0F40410001C"
+  expect totals("{one_batch} {one_batch}").filter(line => line.contains("batch=all")) == [
+    `SUBTOTAL batch=all category="A" exact=2800.00 thousands=3`,
+    `SUBTOTAL batch=all category="B" exact=2800.02 thousands=3`,
+    `SUBTOTAL batch=all category="C" exact=2600.00 thousands=2`,
+    "TOTAL batch=all exact=8200.02 thousands=8",
+  ]
+}

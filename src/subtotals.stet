@@ -39,6 +39,17 @@ pub fn Subtotals.add(edit self, category: Str, amount: Money) fails Refusal {
   @by_category[category] = subtotal
 }
 
+pub fn Subtotals.add_all(edit self, more: Subtotals) fails Refusal {
+  claim if succeeds { @total == old @total + more.total }
+
+  subtotals = more.listed()
+  for at, subtotal in subtotals {
+    invariant @total == old @total + subtotals[..at].sum(each => each.exact)
+
+    @add(subtotal.category, subtotal.exact)
+  }
+}
+
 // The rounded figures count thousands.
 pub data Summary { shares: List<Share>, rounded_total: i128 }
 
