@@ -1,4 +1,5 @@
 // These tests run the real main on a simulated network and clock.
+import tasks
 import server/scenarios { checkpoint, send_sigterm, wait, write_bytes }
 
 fn with_server(scenario: fn()) {
@@ -26,6 +27,22 @@ test "records may be split across commands, and a last piece is reported" with s
 
       """
     expect reply.is_closed()
+  })
+}
+
+test "clients that act at once each keep their own layouts and totals" with scenarios {
+  with_server(() => {
+    reports = simulate(only: [], () => tasks.map_index(3, i => {
+      client = "client-{i}"
+      _ = send(client, "LENGTH 3\nLAYOUT d{i} DETAIL\nCODE D\nFIELD n 99 AMOUNT\nEND\n")
+      _ = send(client, "LAYOUT t TRAILER\nCODE T\nFIELD c 9 COUNT\nFIELD s 9 SUM\nEND\nSTART\n")
+      send(client, "HEX C4F0F{i}\n") + send(client, "HEX E3F1F{i}\n")
+    }))
+
+    for i, report in reports {
+      expect report.starts_with("RECORD 1 d{i} n={i}\n")
+      expect report.contains("BATCH 1 CONFIRMED count=1 sum={i}\n")
+    }
   })
 }
 

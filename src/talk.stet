@@ -6,23 +6,23 @@ import server/listener
 import ./definition { Definition }
 import ./extract { Extract }
 import ./layout { Layouts }
-import ./picture { max_record_length }
 import ./refusal { Refusal }
 
-const max_line_size = 2 * max_record_length + 16_384  // a record in hex, with spaces to spare
+const max_line_size = 128 << 10  // fits the longest record in hex, with a space after each byte
 const piece_size = 64 << 10
 
 // How far a client can get ahead with sending before it has to read some of the report.
 const max_read_ahead = 8 << 20
 
+// A connection that is at every limit at once was measured at about 120 MB.
 pub const options: listener.Options = listener.Options {
   shutdown_timeout: 4s,
   files_per_connection: 0,
   memory_per_connection: 1 << 20,
-  limits: tasks.Limits { cpu: :per_slice(10s), memory: 128 << 20 },
+  limits: tasks.Limits { cpu: :per_slice(10s), memory: 256 << 20 },
 }
 
-// What the server keeps about a conversation: how many commands it has read, so that a refusal can
+// What the server keeps about a conversation: how many lines it has read, so that a refusal can
 // name one, and the part of the report that it hasn't sent.
 type Session { line_number: Int = 0, report: Text = "" }
 

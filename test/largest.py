@@ -1,0 +1,104 @@
+#!/usr/bin/env python3
+"""Runs large extracts through the built server, and tries each limit at its edge."""
+import sys
+import time
+
+sys.dont_write_bytecode = True
+from converter import converse, packed, request, running, text
+
+LAYOUTS = """LENGTH 81
+LAYOUT item DETAIL
+  CODE D
+  FIELD kind X(64) CATEGORY
+  FIELD amount S9(29)V99 PACKED AMOUNT
+END
+LAYOUT foot TRAILER
+  CODE T
+  FIELD count 9(9) PACKED COUNT
+  FIELD sum S9(29)V99 PACKED SUM
+  SKIP 59
+END"""
+
+
+def item(kind, cents):
+    return text("D" + kind, 65) + packed(cents, 31)
+
+
+def foot(count, cents):
+    return text("T", 1) + packed(count, 9) + packed(cents, 31) + bytes(59)
+
+
+def a_million_records():
+    data = item("FEES", 123) * 1_000_000 + foot(1_000_000, 123_000_000)
+    report = converse(request(LAYOUTS, data))
+    assert len(report) == 1_000_008
+    assert report[-2] == "TOTAL batch=all exact=1230000.00 thousands=1230"
+
+
+def a_client_that_sends_8_mb_before_it_reads():
+    data = item("F" * 64, 1) * 100_000 + foot(100_000, 100_000)
+    assert converse(request(LAYOUTS, data), sends_first=True)[-1].startswith("EXTRACT CONFIRMED")
+
+
+def the_most_categories():
+    # Each byte that can't be printed takes four to show.
+    data = b"".join(item("\1" * 59 + "%05d" % i, 40_000) for i in range(50_000))
+    report = converse(request(LAYOUTS, data + foot(50_000, 50_000 * 40_000)))
+    shares = [line.split("=")[-1] for line in report if line.startswith("SUBTOTAL batch=all")]
+    assert shares == ["1"] * 20_000 + ["0"] * 30_000
+    report = converse(request(LAYOUTS, data + item("one more", 1)))
+    assert report[-1] == "ERROR line 14: more than 50000 categories"
+
+
+def the_largest_sum():
+    up, down = item("A", 10**31 - 1), item("A", 1 - 10**31)
+    report = converse(request(LAYOUTS, up * 1000 + down * 1000 + foot(2000, 0)))
+    assert report[-1].startswith("EXTRACT CONFIRMED")
+    report = converse(request(LAYOUTS, up * 1001))
+    assert report[-1] == "ERROR line 14: a sum has more than 34 digits"
+
+
+def the_longest_line():
+    name = "n" * 30
+    layouts = (
+        f"LENGTH 32760\nLAYOUT a DETAIL\nCODE A\nFIELD kind X(64) CATEGORY\nGROUP {name} 32695\n"
+        + f"GROUP {name} 1\n" * 6 + f"FIELD {name} 9 AMOUNT\n" + "END\n" * 8
+    )
+    record = text("A" + "\1" * 64 + "7" * 32695, 32760)
+    report = converse(request(layouts, record * 4))
+    assert [line.count("=7") for line in report[1:5]] == [32695] * 4
+    assert report[5] == f"BATCH 1 REJECTED no-trailer count=4 sum={4 * 7 * 32695}"
+    assert converse(f"{layouts}START\nHEX {record.hex(' ')}\nFINISH\n".encode())[1] == report[1]
+    assert converse(b"#" * 200_000) == ["ERROR a line is too long"]
+
+
+def the_most_layouts_and_fields():
+    fields = "".join(f"FIELD f{i:029} X\n" for i in range(50))
+    layouts = "LENGTH 53\n" + "".join(
+        f"LAYOUT a{i} OTHER\nCODE {i:03}\n{fields}END\n" for i in range(1000)
+    )
+    assert converse(request(layouts, text("999", 53)))[1].startswith("RECORD 1 a999 ")
+    report = converse(request(layouts + "LAYOUT b OTHER"))
+    assert report == ["ERROR line 53002: more than 1000 layouts"]
+    report = converse(request(layouts.removesuffix("END\n") + "FIELD g X"))
+    assert report == ["ERROR line 53001: more than 50000 fields and groups"]
+
+
+def input_that_ends_early():
+    report = converse(request(LAYOUTS, item("A", 1) * 2)[:-20])
+    assert report[1:] == ['RECORD 1 item kind="A" amount=0.01', "ERROR the input ended before FINISH"]
+
+
+with running():
+    for case in [
+        a_million_records,
+        a_client_that_sends_8_mb_before_it_reads,
+        the_most_categories,
+        the_largest_sum,
+        the_longest_line,
+        the_most_layouts_and_fields,
+        input_that_ends_early,
+    ]:
+        began = time.monotonic()
+        case()
+        print(f"{case.__name__}: {time.monotonic() - began:.1f} s")
