@@ -15,3 +15,17 @@ SPEC.md is silent on these, so each has a working answer for the owner to confir
 4. The rounded subtotals add up to the rounded total.
 5. Rounding moves each subtotal by less than one thousand.
 6. No record goes missing from the report, however the bytes were split on the way.
+
+## Other rules
+- The signs A, C, E and F are positive, and B and D are negative. A negative sign is bad in a picture without `S`. Negative zero is shown as zero.
+- Spaces and low values in a number are bad digits or signs. So is anything but 0 in the spare half byte of a packed number with an even count of digits.
+- A `USING` counter that is negative, or more than its group has room for, makes the record bad.
+- A `BAD` line names one problem, and none of that record's amounts is added.
+- Text is shown without its trailing spaces. A byte that can't be printed is shown as `\x` and its EBCDIC hex, and doesn't make the record bad.
+- A batch needs no header, and ends at its trailer. A header, or the end of the extract, rejects a batch that's still open.
+- A record with an unknown code, or one that's cut short, rejects the batch that it's in, or the next if it's between two. A bad `OTHER` record rejects only the extract.
+- Amounts and sums may have different decimal places. They're compared and totalled at the finest, and layouts are refused if a field would then need more than 34 digits.
+- A sum's limit of 34 digits includes its decimal places, and applies to the running sum.
+- Amounts with no `CATEGORY` go under the blank category, `""`. Categories are the same if they're shown the same, so the text `"12"` isn't the number `12`.
+- Subtotals are listed in order of category as shown, by UTF-8 bytes. All are rounded down, and then those that lost the most are rounded up. In a tie, the one listed first goes up.
+- The extract's subtotals are rounded from the exact amounts, so they may differ from the sum of the batches' rounded ones.
