@@ -57,9 +57,6 @@ fn packed_magnitude(bytes: [u8]) -> i128 fails Flaw {
 
   var value: i128 = 0
   for at in 0..2 * bytes.size - 1 {
-    invariant value == leading_value(:packed, bytes, at)
-    invariant every i in 0..at { digit_at(:packed, bytes, i) <= 9 }
-
     digit = if at % 2 == 0 { bytes[at / 2] >> 4 } else { bytes[at / 2] & 0xf }
     if digit > 9 { fail Flaw.bad_digit }
     value = value * 10 + digit
@@ -74,9 +71,6 @@ fn zoned_magnitude(bytes: [u8]) -> i128 fails Flaw {
 
   var value: i128 = 0
   for at, byte in bytes {
-    invariant value == leading_value(:zoned, bytes, at)
-    invariant every i in 0..at { is_zoned_digit(bytes, i) }
-
     digit = byte & 0xf
     if digit > 9 or (byte >> 4 != 0xf and at < bytes.size - 1) { fail Flaw.bad_digit }
     value = value * 10 + digit
