@@ -23,7 +23,7 @@ SPEC.md is silent on these, so each has a working answer for the owner to confir
 - A `BAD` line names one problem, and none of that record's amounts is added.
 - Text is shown without its trailing spaces. A byte that can't be printed is shown as `\x` and its EBCDIC hex, and doesn't make the record bad.
 - A batch needs no header, and ends at its trailer. A header, or the end of the extract, rejects a batch that's still open.
-- A record with an unknown code, or one that's cut short, rejects the batch that it's in, or the next if it's between two. A bad `OTHER` record rejects only the extract.
+- A record with an unknown code, or one that's cut short, rejects the batch that it's in, and begins one if none is open. A bad `OTHER` record rejects only the extract.
 - Amounts and sums may have different decimal places. They're compared and totalled at the finest, and layouts are refused if a field would then need more than 34 digits.
 - A sum's limit of 34 digits includes its decimal places, and applies to the running sum.
 - Amounts with no `CATEGORY` go under the blank category, `""`. Categories are the same if they're shown the same, so the text `"12"` isn't the number `12`.

@@ -87,6 +87,9 @@ expect verdicts([head, plus_2, head, plus_2, "E31C200C", minus_3]) == [
   "BATCH 3 REJECTED no-trailer count=1 sum=-3.00",
 ]
 
+expect verdicts(["E9000000", head, plus_2, "E31C200C"])
+  == ["BATCH 1 REJECTED unreadable bad_records=1", "BATCH 2 CONFIRMED count=1 sum=2.00"]
+
 fn is_confirmed(records: [Str]) -> Bool { lines_of("EXTRACT CONFIRMED", records).size == 1 }
 
 test "an extract is confirmed only if it has batches and nothing is wrong" {
