@@ -130,3 +130,51 @@ test "the extract's subtotals are rounded from exact amounts, and not from each 
     "TOTAL batch=all exact=8200.02 thousands=8",
   ]
 }
+
+// Each of the three fields is the finest in some cases, and is defined first in others.
+test "amounts and sums are compared by value, whatever their decimal places" {
+  (fee, tax, sum) = (each(0..3), each(0..3), each(0..3))
+  detail = "LAYOUT item DETAIL; CODE D; FIELD fee {five_digits(fee)} AMOUNT;"
+    + "FIELD tax {five_digits(tax)} AMOUNT; END"
+  trailer =
+    "LAYOUT foot TRAILER; CODE T; FIELD count 9(5) COUNT;" + "FIELD sum {five_digits(sum)} SUM; END"
+  layouts = define(each("LENGTH 11; {detail}; {trailer}", "LENGTH 11; {trailer}; {detail}"))
+
+  // The amounts come to 3, so a trailer that says 30 or 300 has the right digits but is wrong.
+  stated = each(3, 30, 300)
+  records = "D{whole(1, fee)}{whole(2, tax)}T00001{whole(stated, sum)}"
+  report = report_on_pieces(layouts, [ebcdic.encode(records) else panic("digits are EBCDIC")])
+
+  fraction = ["", ".0", ".00"][max(fee, max(tax, sum))]
+  figures = "count=1 sum=3{fraction}"
+  expect report[2]
+    == if stated == 3 {
+      "BATCH 1 CONFIRMED {figures}"
+    } else {
+      "BATCH 1 REJECTED mismatch {figures} trailer_count=1 trailer_sum={stated}{fraction}"
+    }
+}
+
+fn five_digits(places: Int) -> Text { "9({5 - places})V{"9".repeat(places)}" }
+
+// Returns the digits of a whole number in such a field.
+fn whole(value: Int, places: Int) -> Text { (value * 10.pow(places)).zero_pad(5) }
+
+test "each of a record's amounts reaches its own category, in its batch and in the extract" {
+  layouts = """
+    LENGTH 7;
+    LAYOUT item DETAIL; CODE D; GROUP entry 3; FIELD kind X CATEGORY; FIELD n 9 AMOUNT; END; END;
+    LAYOUT foot TRAILER; CODE T; FIELD count 999 COUNT; FIELD sum 999 SUM; END
+    """
+
+  report = report_on(layouts, "C4 C1F1 C2F2 C1F4 E3F0F0F1F0F0F7 C4 C3F1 C2F3 C3F5 E3F0F0F1F0F0F9")
+  expect report.filter(line => line.starts_with("SUBTOTAL")) == [
+    `SUBTOTAL batch=1 category="A" exact=5 thousands=0`,
+    `SUBTOTAL batch=1 category="B" exact=2 thousands=0`,
+    `SUBTOTAL batch=2 category="B" exact=3 thousands=0`,
+    `SUBTOTAL batch=2 category="C" exact=6 thousands=0`,
+    `SUBTOTAL batch=all category="A" exact=5 thousands=0`,
+    `SUBTOTAL batch=all category="B" exact=5 thousands=0`,
+    `SUBTOTAL batch=all category="C" exact=6 thousands=0`,
+  ]
+}
