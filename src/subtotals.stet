@@ -14,6 +14,9 @@ pub type Subtotals {
 }
   claim @total == @by_category.values().sum()
 
+// A category that has had no amount has a subtotal of 0.
+pub spec fn Subtotals.under(self, category: Str) -> Int { @by_category.get(category) else 0 }
+
 pub fn Subtotals.new() -> Subtotals {
   claim result.by_category.is_empty() and result.total == 0
 
@@ -21,6 +24,12 @@ pub fn Subtotals.new() -> Subtotals {
 }
 
 pub fn Subtotals.add(edit self, category: Str, amount: Money) fails Refusal {
+  // An amount is refused only at the limits that README.md gives.
+  claim succeeds
+    == (((old @by_category).size < 50_000 or (old @by_category).has(category))
+      and ((old self).under(category) + amount).abs() < pow10(34)
+      and (old @total + amount).abs() < pow10(34))
+
   claim if succeeds { @total == old @total + amount }
   claim if succeeds {
     @by_category.get(category) == ((old @by_category).get(category) else 0) + amount
@@ -42,9 +51,24 @@ pub fn Subtotals.add(edit self, category: Str, amount: Money) fails Refusal {
 pub fn Subtotals.add_all(edit self, more: Subtotals) fails Refusal {
   claim if succeeds { @total == old @total + more.total }
 
+  // Each subtotal goes to its own category, and no category is lost or made up.
+  claim if succeeds {
+    every category: Text {
+      @under(category) == (old self).under(category) + more.under(category)
+        and @by_category.has(category)
+          == ((old @by_category).has(category) or more.by_category.has(category))
+    }
+  }
+
   subtotals = more.listed()
   for at, subtotal in subtotals {
     invariant @total == old @total + subtotals[..at].sum(each => each.exact)
+    invariant every category: Text {
+      is_done = subtotals[..at].any(each => each.category == category)
+      @under(category)
+          == (old self).under(category) + (if is_done { more.under(category) } else { 0 })
+        and @by_category.has(category) == ((old @by_category).has(category) or is_done)
+    }
 
     @add(subtotal.category, subtotal.exact)
   }
