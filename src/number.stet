@@ -27,11 +27,8 @@ pub fn Format.decode(self, bytes: [u8]) -> i128 fails Flaw {
   require bytes.size == @size()
 
   // A bad digit is never read as anything, and a good number is never refused.
-  claim succeeds == (has_good_digits(self, bytes) and has_good_sign(self, bytes))
-  claim if succeeds {
-    magnitude = leading_value(@usage, bytes, digit_count(@usage, bytes))
-    result == if sign_of(@usage, bytes) is 0xb | 0xd { -magnitude } else { magnitude }
-  }
+  claim succeeds == @is_valid(bytes)
+  claim if succeeds { result == @value_of(bytes) }
 
   last = bytes[bytes.size - 1]
   (magnitude, sign) = match @usage {
@@ -87,7 +84,18 @@ pub fn show(units: i128, places: Places) -> Text {
   "{if units < 0 { "-" } else { "" }}{digits[..point]}.{digits[point..]}"
 }
 
-// What the bytes mean, for the claims above.
+// What the bytes mean, for claims.
+
+pub spec fn Format.is_valid(self, bytes: [u8]) -> Bool {
+  opaque
+  has_good_digits(self, bytes) and has_good_sign(self, bytes)
+}
+
+pub spec fn Format.value_of(self, bytes: [u8]) -> Int {
+  opaque
+  magnitude = leading_value(@usage, bytes, digit_count(@usage, bytes))
+  if sign_of(@usage, bytes) is 0xb | 0xd { -magnitude } else { magnitude }
+}
 
 spec fn digit_count(usage: Usage, bytes: [u8]) -> Int {
   if usage is :packed { 2 * bytes.size - 1 } else { bytes.size }

@@ -1,5 +1,6 @@
 // Decodes one record by its layout.
 import ./batch { Trailer }
+import ./contents
 import ./ebcdic
 import ./layout { Block, Field, Group, Layout }
 import ./money { Money }
@@ -23,12 +24,17 @@ pub fn Reading.trailer(self) -> Trailer? { Trailer { count: try @count, sum: try
 pub data BadField { path: Text, problem: Text }
 
 pub fn read(layout: Layout, places: Places, bytes: [u8]) -> Reading fails BadField {
+  // One bad digit, sign or counter anywhere in use makes the record bad, and nothing else does.
+  claim succeeds == contents.is_readable(layout.body, bytes)
+
   var reading = Reading { places }
   reading.add_block(layout.body, bytes, blank_category)
   reading
 }
 
 fn Reading.add_block(edit self, block: Block, bytes: [u8], outer_category: Str) fails BadField {
+  claim succeeds == contents.is_readable(block, bytes)
+
   category = if block.category is some(field) {
     show(field, field.span.within(bytes))
   } else {
@@ -45,6 +51,8 @@ fn Reading.add_block(edit self, block: Block, bytes: [u8], outer_category: Str) 
 }
 
 fn Reading.add_field(edit self, field: Field, raw: [u8], category: Str) fails BadField {
+  claim succeeds == contents.is_good_field(field, raw)
+
   @shown.add("{field.name}={show(field, raw)}")
 
   role = field.role else return
@@ -61,6 +69,8 @@ fn Reading.add_field(edit self, field: Field, raw: [u8], category: Str) fails Ba
 
 // Items that aren't in use aren't read, since a mainframe often leaves them blank.
 fn Reading.add_group(edit self, group: Group, bytes: [u8], category: Str) fails BadField {
+  claim succeeds == contents.is_good_group(group, bytes)
+
   items = group.span.within(bytes)
   size = group.item.size
   @shown.add("{group.name}=[")
@@ -77,6 +87,9 @@ fn Reading.add_group(edit self, group: Group, bytes: [u8], category: Str) fails 
 }
 
 fn items_in_use(group: Group, bytes: [u8]) -> Size fails BadField {
+  claim succeeds == contents.has_good_counter(group, bytes)
+  claim if succeeds { result == contents.used_items(group, bytes) }
+
   counter = group.counter else return group.times
   used = decode(counter.name, counter.format, counter.span.within(bytes))
   if 0 <= used <= group.times { return Int(used) }
