@@ -1,5 +1,9 @@
 // What a record's bytes hold, according to its layout. This is only for claims, and never runs.
-import ./layout { Block, Field, Group, Member, Span }
+import ./ebcdic
+import ./layout { Block, Field, Group, Member, Role, Span }
+import ./number
+import ./picture { Picture }
+import ./subtotals { Posting }
 
 // True if each number in use has good digits and a good sign, and each counter fits its group.
 pub spec fn is_readable(block: Block, bytes: [u8]) -> Bool {
@@ -28,6 +32,68 @@ pub spec fn has_good_counter(group: Group, bytes: [u8]) -> Bool {
   counter = group.counter else return true
   counter.format.is_valid(bytes_at(counter.span, bytes))
     and 0 <= used_items(group, bytes) <= group.times
+}
+
+// A number that has a role. A count is whole, and other values are in the extract's last place.
+pub spec data Figure { role: Role, category: List<u8>, value: Int }
+
+// The figures in use in a block, in order. `outer` is the category of the block around it, and
+// `places` is the extract's.
+pub spec fn figures(block: Block, bytes: [u8], outer: [u8], places: Int) -> [Figure] {
+  category = category_of(block, bytes, outer)
+  block.members.flat_map(member => member_figures(member, bytes, category, places))
+}
+
+pub spec fn member_figures(member: Member, bytes: [u8], category: [u8], places: Int) -> [Figure] {
+  match member {
+    :field(field) => field_figures(field, bytes_at(field.span, bytes), category, places)
+    :group(group) => item_figures(group, bytes, used_items(group, bytes), category, places)
+  }
+}
+
+pub spec fn field_figures(field: Field, raw: [u8], category: [u8], places: Int) -> [Figure] {
+  role = field.role else return []
+  :number(format) = field.picture else return []
+  if role is :category { return [] }
+  scale = if role is :count { 1 } else { pow10(places - format.places) }
+  [Figure { role, category, value: format.value_of(raw) * scale }]
+}
+
+// The figures in a group's first `count` items.
+pub spec fn item_figures(
+  group: Group,
+  bytes: [u8],
+  count: Int,
+  category: [u8],
+  places: Int,
+) -> [Figure] {
+  if count <= 0 { return [] }
+  item_figures(group, bytes, count - 1, category, places)
+    + figures(group.item, item_bytes(group, bytes, count - 1), category, places)
+}
+
+pub spec fn category_of(block: Block, bytes: [u8], outer: [u8]) -> [u8] {
+  field = block.category else return outer
+  raw = bytes_at(field.span, bytes)
+  if raw.size > Size.max_items() { return [] }  // No list in the code is that long.
+  (category_name(field.picture, raw) else "").bytes
+}
+
+// Categories are the same if they're shown the same, so this one function calls the real code.
+fn category_name(picture: Picture, raw: [u8]) -> Text? {
+  :number(format) = picture else return ebcdic.quoted(raw)
+  number.show(format.decode(raw) catch _ { return none }, format.places)
+}
+
+pub spec fn amounts(found: [Figure]) -> [Figure] { found.filter(each => each.role is :amount) }
+
+pub spec fn as_figures(postings: [Posting]) -> [Figure] {
+  postings.map(each => Figure { role: :amount, category: each.category.bytes, value: each.amount })
+}
+
+// The count or the sum that a trailer states. Its layout has one of each.
+pub spec fn stated(role: Role, found: [Figure]) -> Int? {
+  found.filter(each => each.role == role).last()?.value
 }
 
 pub spec fn used_items(group: Group, bytes: [u8]) -> Int {

@@ -1,6 +1,6 @@
 // Decodes one record by its layout.
 import ./batch { Trailer }
-import ./contents
+import ./contents { Figure }
 import ./ebcdic
 import ./layout { Block, Field, Group, Layout }
 import ./money { Money }
@@ -16,7 +16,10 @@ pub type Reading {
   pub readonly postings: List<Posting> = [],
   count: i128? = none,
   sum: Money? = none,
+  pub readonly figures: ProofOnly<List<Figure>> = proof_only([]),  // those that have been read
 }
+  claim contents.as_figures(@postings) == contents.amounts(@figures)
+  claim @count == contents.stated(:count, @figures) and @sum == contents.stated(:sum, @figures)
 
 pub fn Reading.trailer(self) -> Trailer? { Trailer { count: try @count, sum: try @sum } }
 
@@ -27,6 +30,11 @@ pub fn read(layout: Layout, places: Places, bytes: [u8]) -> Reading fails BadFie
   // One bad digit, sign or counter anywhere in use makes the record bad, and nothing else does.
   claim succeeds == contents.is_readable(layout.body, bytes)
 
+  // Every amount, count and sum is read once, at its exact value and under its own category.
+  claim if succeeds {
+    result.figures == contents.figures(layout.body, bytes, `""`, places)
+  }
+
   var reading = Reading { places }
   reading.add_block(layout.body, bytes, blank_category)
   reading
@@ -34,6 +42,10 @@ pub fn read(layout: Layout, places: Places, bytes: [u8]) -> Reading fails BadFie
 
 fn Reading.add_block(edit self, block: Block, bytes: [u8], outer_category: Str) fails BadField {
   claim succeeds == contents.is_readable(block, bytes)
+  claim @places == old @places
+  claim if succeeds {
+    @figures == old @figures + contents.figures(block, bytes, outer_category, @places)
+  }
 
   category = if block.category is some(field) {
     show(field, field.span.within(bytes))
@@ -41,7 +53,13 @@ fn Reading.add_block(edit self, block: Block, bytes: [u8], outer_category: Str) 
     copy outer_category
   }
 
+  prove category == contents.category_of(block, bytes, outer_category)
   for at, member in block.members {
+    invariant @figures
+      == old @figures + block.members[..at].flat_map(
+        each => contents.member_figures(each, bytes, category, @places)
+      )
+
     if at > 0 { @shown.push(' ') }
     match member {
       :field(field) => @add_field(field, field.span.within(bytes), category)
@@ -52,6 +70,9 @@ fn Reading.add_block(edit self, block: Block, bytes: [u8], outer_category: Str) 
 
 fn Reading.add_field(edit self, field: Field, raw: [u8], category: Str) fails BadField {
   claim succeeds == contents.is_good_field(field, raw)
+  claim if succeeds {
+    @figures == old @figures + contents.field_figures(field, raw, category, @places)
+  }
 
   @shown.add("{field.name}={show(field, raw)}")
 
@@ -65,16 +86,24 @@ fn Reading.add_field(edit self, field: Field, raw: [u8], category: Str) fails Ba
     :sum => @sum = money.scale(value, format.places, @places)
     :category => {}  // add_block has read it, since it may come after its amounts.
   }
+
+  @figures = proof_only(@figures + contents.field_figures(field, raw, category, @places))
 }
 
 // Items that aren't in use aren't read, since a mainframe often leaves them blank.
 fn Reading.add_group(edit self, group: Group, bytes: [u8], category: Str) fails BadField {
   claim succeeds == contents.is_good_group(group, bytes)
+  claim @places == old @places
+  claim if succeeds {
+    @figures == old @figures + contents.member_figures(:group(group), bytes, category, @places)
+  }
 
   items = group.span.within(bytes)
   size = group.item.size
   @shown.add("{group.name}=[")
   for at in 0..items_in_use(group, bytes) {
+    invariant @figures == old @figures + contents.item_figures(group, bytes, at, category, @places)
+
     @shown.add(if at > 0 { " \{" } else { "\{" })
     @add_block(group.item, items[at * size..(at + 1) * size], category) catch bad {
       fail BadField { ..bad, path: "{group.name}[{at + 1}].{bad.path}" }
