@@ -1,7 +1,7 @@
 // Builds the layouts from a client's commands, and refuses any that could misread a record.
 import codec
 import ./ebcdic
-import ./layout { Block, Counter, Field, Group, Kind, Layout, Layouts, Role, Span }
+import ./layout { Block, Counter, Field, Group, Kind, Layout, Layouts, Role, Room, Span }
 import ./money
 import ./number { Format, Places, Usage }
 import ./picture { Picture, max_record_length }
@@ -40,10 +40,18 @@ type Scope { block: Block = Block {}, names: Set<Text> = Set() }
 // A group that hasn't reached its END, and the scope to go back to when it does.
 type OpenGroup { name: Text, times: Size, counter: Counter?, outer: Scope }
 
-pub fn Definition.new() -> Definition { Definition {} }
+pub fn Definition.new() -> Definition {
+  claim result.is_sound()
+
+  Definition {}
+}
 
 // Applies one command. Returns the layouts if it was START, which ends the definition.
 pub fn Definition.apply(edit self, words: [Str]) -> Layouts? fails Refusal {
+  proved require @is_sound()
+  claim if succeeds { @is_sound() }
+  claim if succeeds and result is some(layouts) { layouts.are_sound() }
+
   length = @length else {
     ["LENGTH", word] = words else fail Refusal { reason: "expected LENGTH first" }
     @length = parse_size(word, max_record_length, "the length")
@@ -81,6 +89,9 @@ fn Definition.begin_layout(edit self, name: Str, kind_word: Str) fails Refusal {
 
 fn Definition.continue_layout(edit self, take draft: Draft, words: [Str], length: Size)
     fails Refusal {
+  proved require @is_sound() and draft.is_sound(@room()) and @length == length and @open is none
+  claim if succeeds { @is_sound() }
+
   match words {
     ["CODE", word] => @add_code(edit draft, parse_code(word))
     ["FIELD", name, _, ..] => {
@@ -121,6 +132,9 @@ fn Definition.add_code(edit self, edit draft: Draft, take code: List<u8>) fails 
 
 fn Definition.add_field(edit self, edit draft: Draft, name: Str, picture_word: Str, options: [Str])
     fails Refusal {
+  proved require @is_sound() and draft.is_sound(@room()) and @open is none
+  claim if succeeds { @is_sound() and draft.is_sound(@room()) }
+
   (usage, role) = parse_field_options(options)
   parsed = picture.parse(picture_word, usage)
   if role is some(given) {
@@ -186,6 +200,10 @@ fn Draft.check_role(self, role: Role, given: Picture) fails Refusal {
 }
 
 fn Draft.begin_group(edit self, name: Str, times_word: Str, options: [Str]) fails Refusal {
+  claim every room: Room {
+    if succeeds and (old self).is_sound(room) { @is_sound(room) }
+  }
+
   if @groups.size >= max_nesting {
     fail Refusal { reason: "groups nest at most {max_nesting} deep" }
   }
@@ -202,6 +220,10 @@ fn Draft.begin_group(edit self, name: Str, times_word: Str, options: [Str]) fail
 }
 
 fn Draft.end_group(edit self) fails Refusal {
+  claim every room: Room {
+    if succeeds and (old self).is_sound(room) { @is_sound(room) }
+  }
+
   OpenGroup { name, times, counter, outer } = @groups.pop() else panic("a group is open")
   item = replace(edit @scope, outer).block
   if item.size == 0 { fail Refusal { reason: "the group {name} is empty" } }
@@ -266,4 +288,29 @@ fn parse_code(word: Str) -> List<u8> fails Refusal {
 
   if code is some(bytes) and 1 <= bytes.size <= max_code_size { return bytes }
   fail Refusal { reason: "a code is 1 to {max_code_size} bytes, as text or as hex such as X'01'" }
+}
+
+// What holds between commands, until one is refused.
+
+pub spec fn Definition.is_sound(self) -> Bool {
+  @whole_digits + @places <= money.max_digits
+    and if @length is some(length) {
+      length >= 1
+        and (@code is not some(code) or code.end() <= length)
+        and (every _, layout in @by_code {
+          layout.body.size == length and layout.body.is_sound(@room())
+        })
+        and (@open is not some(draft) or draft.is_sound(@room()))
+    } else {
+      @code is none and @by_code.is_empty() and @open is none
+    }
+}
+
+spec fn Definition.room(self) -> Room { Room { whole_digits: @whole_digits, places: @places } }
+
+spec fn Draft.is_sound(self, room: Room) -> Bool {
+  @scope.block.is_sound(room) and every group in @groups {
+    group.outer.block.is_sound(room)
+      and (group.counter is not some(counter) or counter.ends_by(group.outer.block.size))
+  }
 }

@@ -1,4 +1,5 @@
 // The layouts of an extract's records, once definition.stet has checked them.
+import ./money
 import ./number { Format, Places }
 import ./picture { Picture }
 
@@ -47,3 +48,71 @@ pub data Layout { name: Text, kind: Kind, body: Block }
 // Every record is `length` bytes long, and its type code at `code` chooses its layout. `places`
 // is the most decimal places that any amount or sum has.
 pub data Layouts { length: Size, code: Span, by_code: Map<List<u8>, Layout>, places: Places }
+
+// What definition.stet makes sure of, for claims.
+
+// Each layout covers a whole record, and every amount and sum can be brought to `places` exactly.
+pub spec fn Layouts.are_sound(self) -> Bool {
+  @length >= 1 and @code.end() <= @length and every _, layout in @by_code {
+    layout.body.size == @length and layout.body.is_sound(Room.at(@places))
+  }
+}
+
+// The most digits that an amount or a sum may have before its point, and after it.
+pub spec data Room { whole_digits: Int, places: Int }
+
+pub spec fn Room.at(places: Int) -> Room {
+  Room { whole_digits: money.max_digits - places, places }
+}
+
+// Its members lie inside it, in order, and no two share a byte.
+pub spec fn Block.is_sound(self, room: Room) -> Bool {
+  (@category is not some(field)
+      or (field.span.end() <= @size and field.span.size == field.picture.size()))
+    and every member in @members { member.span().end() <= @size and member.is_sound(room) }
+    and every at in 1..@members.size { @members[at - 1].span().end() <= @members[at].span().offset }
+}
+
+pub spec fn Member.is_sound(self, room: Room) -> Bool {
+  match self {
+    :field(field) => field.is_sound(room)
+    :group(group) => group.span.size == group.times * group.item.size
+      and (group.counter is not some(counter) or counter.ends_by(group.span.offset))
+      and group.item.is_sound(room)
+  }
+}
+
+pub spec fn Field.is_sound(self, room: Room) -> Bool {
+  @span.size == @picture.size()
+    and if @role is some(:amount | :sum) and @picture is :number(format) {
+      format.places <= room.places and format.digits - format.places <= room.whole_digits
+    }
+}
+
+pub spec fn Counter.ends_by(self, end: Int) -> Bool {
+  @span.size == @format.size() and @span.end() <= end
+}
+
+pub spec fn Member.span(self) -> Span {
+  match self {
+    :field(field) => field.span
+    :group(group) => group.span
+  }
+}
+
+pub spec fn Span.end(self) -> Int { @offset + @size }
+
+// More room does no harm.
+pub proof fn stays_sound(block: Block, room: Room, more: Room) {
+  about block.is_sound(room), block.is_sound(more)
+
+  require room.whole_digits <= more.whole_digits and room.places <= more.places
+
+  claim if block.is_sound(room) { block.is_sound(more) }
+
+  prove every member in block.members {
+    if member.is_sound(room) { member.is_sound(more) }
+  } by {
+    if member is :group(group) { stays_sound(group.item, room, more) }
+  }
+}
