@@ -12,8 +12,11 @@ pub type Extract {
   partial: List<u8> = [],  // the start of a record whose end hasn't arrived
   tally: Tally,
 }
+  claim @layouts.are_sound() and @tally.places == @layouts.places
 
 pub fn Extract.new(take layouts: Layouts) -> Extract {
+  proved require layouts.are_sound()
+
   tally = Tally { places: layouts.places }
   Extract { layouts, tally }
 }
@@ -51,6 +54,8 @@ type Tally {
 }
 
 fn Tally.add_record(edit self, layouts: Layouts, bytes: [u8], edit report: Text) {
+  proved require layouts.are_sound() and @places == layouts.places and bytes.size == layouts.length
+
   code = layouts.code.within(bytes)
   found = layouts.by_code.get(code)
     else return @add_unknown("unknown type code X'{ebcdic.hex(code)}'", edit report)

@@ -11,18 +11,24 @@ pub type Money = i128 where -largest <= it <= largest
 // Converts a field's value to the extract's number of places, which loses nothing.
 pub fn scale(value: i128, from: Places, to: Places) -> Money {
   require from <= to
+  proved require value.abs() < pow10(max_digits - (to - from))
   claim result == value * pow10(to - from)
+  claim never panics
 
+  proof pow10_of_sum(max_digits - (to - from), to - from)
   value * power_of_ten(to - from)
 }
 
 pub fn power_of_ten(exponent: Int) -> i128 {
   require 0 <= exponent <= max_digits
   claim result == pow10(exponent)
+  claim never panics
 
   var power: i128 = 1
   for done in 0..exponent {
     invariant power == pow10(done)
+
+    proof pow10_grows(done, max_digits)
 
     power *= 10
   }

@@ -29,6 +29,12 @@ pub fn Format.decode(self, bytes: [u8]) -> i128 fails Flaw {
   // A bad digit is never read as anything, and a good number is never refused.
   claim succeeds == @is_valid(bytes)
   claim if succeeds { result == @value_of(bytes) }
+  claim if succeeds { result.abs() < pow10(@digits) <= pow10(max_digits) } by {
+    fits_its_picture(self, bytes)
+    pow10_grows(@digits, max_digits)
+  }
+
+  claim never panics
 
   last = bytes[bytes.size - 1]
   (magnitude, sign) = match @usage {
@@ -48,12 +54,17 @@ pub fn Format.decode(self, bytes: [u8]) -> i128 fails Flaw {
 }
 
 fn packed_magnitude(bytes: [u8]) -> i128 fails Flaw {
-  require bytes.size >= 1
+  require 1 <= bytes.size <= 16
+  claim never panics
   claim succeeds == every i in 0..2 * bytes.size - 1 { digit_at(:packed, bytes, i) <= 9 }
   claim if succeeds { result == leading_value(:packed, bytes, 2 * bytes.size - 1) }
 
   var value: i128 = 0
   for at in 0..2 * bytes.size - 1 {
+    invariant 0 <= value < pow10(at)
+
+    proof pow10_grows(at, max_digits)
+
     digit = if at % 2 == 0 { bytes[at / 2] >> 4 } else { bytes[at / 2] & 0xf }
     if digit > 9 { fail Flaw.bad_digit }
     value = value * 10 + digit
@@ -63,11 +74,17 @@ fn packed_magnitude(bytes: [u8]) -> i128 fails Flaw {
 }
 
 fn zoned_magnitude(bytes: [u8]) -> i128 fails Flaw {
+  require bytes.size <= max_digits
+  claim never panics
   claim succeeds == every i in 0..bytes.size { is_zoned_digit(bytes, i) }
   claim if succeeds { result == leading_value(:zoned, bytes, bytes.size) }
 
   var value: i128 = 0
   for at, byte in bytes {
+    invariant 0 <= value < pow10(at)
+
+    proof pow10_grows(at, max_digits)
+
     digit = byte & 0xf
     if digit > 9 or (byte >> 4 != 0xf and at < bytes.size - 1) { fail Flaw.bad_digit }
     value = value * 10 + digit
@@ -134,4 +151,21 @@ spec fn has_good_digits(format: Format, bytes: [u8]) -> Bool {
 spec fn has_good_sign(format: Format, bytes: [u8]) -> Bool {
   sign = sign_of(format.usage, bytes)
   sign >= 0xa and (format.is_signed or sign is not 0xb | 0xd)
+}
+
+proof fn fits_its_picture(format: Format, bytes: [u8]) {
+  claim if bytes.size == format.size() and format.is_valid(bytes) {
+    format.value_of(bytes).abs() < pow10(format.digits)
+  }
+
+  count = digit_count(format.usage, bytes)
+  has_few_digits(format.usage, bytes, count)
+}
+
+proof fn has_few_digits(usage: Usage, bytes: [u8], count: Int) {
+  claim if every i in 0..count { digit_at(usage, bytes, i) <= 9 } {
+    0
+      <= leading_value(usage, bytes, count)
+      < pow10(if digit_at(usage, bytes, 0) == 0 { count - 1 } else { count })
+  }
 }

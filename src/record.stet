@@ -2,7 +2,7 @@
 import ./batch { Trailer }
 import ./contents { Figure }
 import ./ebcdic
-import ./layout { Block, Field, Group, Layout }
+import ./layout { Block, Field, Group, Layout, Member, Room }
 import ./money { Money }
 import ./number { Places }
 import ./subtotals { Posting }
@@ -27,6 +27,11 @@ pub fn Reading.trailer(self) -> Trailer? { Trailer { count: try @count, sum: try
 pub data BadField { path: Text, problem: Text }
 
 pub fn read(layout: Layout, places: Places, bytes: [u8]) -> Reading fails BadField {
+  proved require layout.body.is_sound(Room.at(places)) and layout.body.size == bytes.size
+
+  // No bytes can cause an overflow, or a read outside the record. Groups nest only 7 deep.
+  claim never panics except ["deep recursion"]
+
   // One bad digit, sign or counter anywhere in use makes the record bad, and nothing else does.
   claim succeeds == contents.is_readable(layout.body, bytes)
 
@@ -41,6 +46,8 @@ pub fn read(layout: Layout, places: Places, bytes: [u8]) -> Reading fails BadFie
 }
 
 fn Reading.add_block(edit self, block: Block, bytes: [u8], outer_category: Str) fails BadField {
+  proved require block.is_sound(Room.at(@places)) and block.size == bytes.size
+  claim never panics except ["deep recursion"]
   claim succeeds == contents.is_readable(block, bytes)
   claim @places == old @places
   claim if succeeds {
@@ -69,6 +76,8 @@ fn Reading.add_block(edit self, block: Block, bytes: [u8], outer_category: Str) 
 }
 
 fn Reading.add_field(edit self, field: Field, raw: [u8], category: Str) fails BadField {
+  proved require field.is_sound(Room.at(@places)) and field.span.size == raw.size
+  claim never panics
   claim succeeds == contents.is_good_field(field, raw)
   claim if succeeds {
     @figures == old @figures + contents.field_figures(field, raw, category, @places)
@@ -79,6 +88,12 @@ fn Reading.add_field(edit self, field: Field, raw: [u8], category: Str) fails Ba
   role = field.role else return
   :number(format) = field.picture else return
   value = decode(field.name, format, raw)
+  prove if role is :amount | :sum {
+    value.abs() < pow10(money.max_digits - (@places - format.places))
+  } by {
+    pow10_grows(format.digits, money.max_digits - (@places - format.places))
+  }
+
   match role {
     :amount =>
       @postings.push(Posting { category, amount: money.scale(value, format.places, @places) })
@@ -92,6 +107,8 @@ fn Reading.add_field(edit self, field: Field, raw: [u8], category: Str) fails Ba
 
 // Items that aren't in use aren't read, since a mainframe often leaves them blank.
 fn Reading.add_group(edit self, group: Group, bytes: [u8], category: Str) fails BadField {
+  proved require Member.group(group).is_sound(Room.at(@places)) and group.span.end() <= bytes.size
+  claim never panics except ["deep recursion"]
   claim succeeds == contents.is_good_group(group, bytes)
   claim @places == old @places
   claim if succeeds {
@@ -116,6 +133,7 @@ fn Reading.add_group(edit self, group: Group, bytes: [u8], category: Str) fails 
 }
 
 fn items_in_use(group: Group, bytes: [u8]) -> Size fails BadField {
+  proved require group.counter is not some(counter) or counter.ends_by(bytes.size)
   claim succeeds == contents.has_good_counter(group, bytes)
   claim if succeeds { result == contents.used_items(group, bytes) }
 
@@ -126,6 +144,9 @@ fn items_in_use(group: Group, bytes: [u8]) -> Size fails BadField {
 }
 
 fn show(field: Field, raw: [u8]) -> Text fails BadField {
+  proved require raw.size == field.picture.size()
+  claim never panics
+
   match field.picture {
     :text(_) => ebcdic.quoted(raw)
     :number(format) => number.show(decode(field.name, format, raw), format.places)
@@ -133,6 +154,12 @@ fn show(field: Field, raw: [u8]) -> Text fails BadField {
 }
 
 fn decode(name: Str, format: number.Format, raw: [u8]) -> i128 fails BadField {
+  proved require raw.size == format.size()
+  claim never panics
+  claim if succeeds {
+    result.abs() < pow10(format.digits) <= pow10(number.max_digits)
+  }
+
   format.decode(raw) catch flaw {
     what = match flaw {
       :bad_digit => "bad digit"

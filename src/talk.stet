@@ -63,6 +63,8 @@ fn Session.convert(edit self, edit connection: listener.Connection) {
 }
 
 fn Session.read_layouts(edit self, edit connection: listener.Connection) -> Layouts {
+  claim if succeeds { result.are_sound() }
+
   var draft = Definition.new()
   loop {
     line = @read_command(edit connection)
