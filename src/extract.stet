@@ -3,6 +3,7 @@
 import ./batch { Batch, Trailer }
 import ./ebcdic
 import ./layout { Kind, Layouts }
+import ./ledger { Entry }
 import ./number { Places, show }
 import ./record
 import ./subtotals { Subtotals }
@@ -11,11 +12,25 @@ pub type Extract {
   layouts: Layouts,
   partial: List<u8> = [],  // the start of a record whose end hasn't arrived
   tally: Tally,
+  pub readonly received: ProofOnly<List<u8>> = proof_only([]),
 }
   claim @layouts.are_sound() and @tally.places == @layouts.places
 
+// The tally is of just the whole records that were received, however their bytes were split. This
+// holds until a call fails.
+pub spec fn Extract.is_up_to_date(self) -> Bool {
+  done = @received.size - @partial.size
+  done >= 0
+    and @partial.size < @layouts.length
+    and done % @layouts.length == 0
+    and @received[done..] == @partial
+    and @tally.entries == ledger.entries(@layouts, @received[..done])
+    and @tally.is_right()
+}
+
 pub fn Extract.new(take layouts: Layouts) -> Extract {
   proved require layouts.are_sound()
+  claim result.is_up_to_date() and result.received.is_empty()
 
   tally = Tally { places: layouts.places }
   Extract { layouts, tally }
@@ -24,9 +39,19 @@ pub fn Extract.new(take layouts: Layouts) -> Extract {
 // Takes bytes from the front of `bytes`, up to the end of one record, and returns how many it took.
 // Stopping there lets the caller send the report before it grows large.
 pub fn Extract.feed(edit self, bytes: [u8], edit report: Text) -> Size {
+  proved require @is_up_to_date()
+  claim if succeeds { @is_up_to_date() }
+  claim if succeeds {
+    min(1, bytes.size) <= result <= bytes.size and @received == old @received + bytes[..result]
+  }
+
+  spec done = @received[..@received.size - @partial.size]
   taken = min(@layouts.length - @partial.size, bytes.size)
   @partial.extend(bytes[..taken])
+  @received = proof_only(@received + bytes[..taken])
+  prove @received == done + @partial
   if @partial.size == @layouts.length {
+    proof ledger.one_more_entry(@layouts, done, @partial)
     @tally.add_record(@layouts, @partial, edit report)
     @partial.clear()
   }
@@ -35,7 +60,13 @@ pub fn Extract.feed(edit self, bytes: [u8], edit report: Text) -> Size {
 }
 
 pub fn Extract.finish(edit self, edit report: Text) {
+  proved require @is_up_to_date()
+  claim if succeeds { @tally.entries == ledger.entries(@layouts, @received) }
+
+  spec done = @received[..@received.size - @partial.size]
+  prove @received == done + @partial
   if not @partial.is_empty() {
+    proof ledger.one_more_entry(@layouts, done, @partial)
     @tally.add_unknown("cut short at {@partial.size} of {@layouts.length} bytes", edit report)
   }
 
@@ -51,10 +82,22 @@ type Tally {
   rejected_batches: Int = 0,
   open: Batch? = none,
   confirmed: Subtotals = Subtotals.new(),  // over all of the confirmed batches
+  entries: ProofOnly<List<Entry>> = proof_only([]),
+}
+
+spec fn Tally.is_right(self) -> Bool {
+  @records == @entries.size and @bad_records == @entries.count(entry => not entry.is_good)
 }
 
 fn Tally.add_record(edit self, layouts: Layouts, bytes: [u8], edit report: Text) {
   proved require layouts.are_sound() and @places == layouts.places and bytes.size == layouts.length
+  proved require @is_right()
+  spec entry = ledger.entry_of(layouts, bytes)
+  claim if succeeds { @is_right() and @entries == old @entries + [entry] }
+
+  // The record gets a line with its number, which says BAD exactly when it is.
+  claim if succeeds and entry.is_good { has_added(report, old report, "RECORD {@records} ") }
+  claim if succeeds and not entry.is_good { has_added(report, old report, "BAD {@records} ") }
 
   code = layouts.code.within(bytes)
   found = layouts.by_code.get(code)
@@ -65,14 +108,19 @@ fn Tally.add_record(edit self, layouts: Layouts, bytes: [u8], edit report: Text)
     return @add_bad(found.kind, "{found.name} {bad.path}: {bad.problem}", edit report)
   }
 
+  prove entry.is_good
   @records += 1
+  @entries = proof_only(@entries + [entry])
+  spec before = report
   gap = if reading.shown.is_empty() { "" } else { " " }
   report.add("RECORD {@records} {found.name}{gap}{reading.shown}\n")
+  prove appears_at(report, "RECORD {@records} ", before.size)
   if found.kind is :other { return }
 
   edit current = @current_batch()
   if found.kind is :detail { current.add_detail(reading.postings) }
   if found.kind is :trailer { @close_batch(reading.trailer(), edit report) }
+  prove appears_at(report, "RECORD {@records} ", before.size)
 }
 
 // A record whose kind can't be told may have been a detail, so it counts against a batch.
@@ -81,7 +129,12 @@ fn Tally.add_unknown(edit self, problem: Str, edit report: Text) {
 }
 
 fn Tally.add_bad(edit self, kind: Kind, problem: Str, edit report: Text) {
+  claim has_added(report, old report, "BAD {@records} ") by {
+    prove appears_at(report, "BAD {@records} ", old report.size)
+  }
+
   @records += 1
+  @entries = proof_only(@entries + [ledger.bad_entry(kind)])
   @bad_records += 1
   report.add("BAD {@records} {problem}\n")
   if kind is :other { return }
@@ -97,6 +150,8 @@ fn Tally.current_batch(edit self) -> edit Batch {
 }
 
 fn Tally.close_batch(edit self, trailer: Trailer?, edit report: Text) {
+  claim (old report).is_prefix_of(report)
+
   closed = @open.take() else return
   verdict = closed.verdict(trailer)
   @batches += 1
@@ -133,6 +188,8 @@ fn Tally.finish(edit self, edit report: Text) {
 }
 
 fn add_summary(scope: Str, sums: Subtotals, places: Places, edit report: Text) {
+  claim (old report).is_prefix_of(report)
+
   summary = sums.in_thousands(places)
   for share in summary.shares {
     report.add("SUBTOTAL {scope} category={share.subtotal.category}")
@@ -140,4 +197,9 @@ fn add_summary(scope: Str, sums: Subtotals, places: Places, edit report: Text) {
   }
 
   report.add("TOTAL {scope} exact={show(sums.total, places)} thousands={summary.rounded_total}\n")
+}
+
+spec fn has_added(report: [u8], before: [u8], words: [u8]) -> Bool {
+  before.is_prefix_of(report)
+    and any at in before.size..report.size { appears_at(report, words, at) }
 }

@@ -90,8 +90,17 @@ fn Session.pour(
   edit extract: Extract,
   bytes: [u8],
 ) {
+  proved require extract.is_up_to_date()
+  claim if succeeds {
+    extract.is_up_to_date() and extract.received == old extract.received + bytes
+  }
+
   var at = 0
   while at < bytes.size {
+    invariant extract.is_up_to_date()
+      and at <= bytes.size
+      and extract.received == old extract.received + bytes[..at]
+
     at += extract.feed(bytes[at..], edit @report)
     if @report.size >= piece_size { @send_report(edit connection) }
   }
