@@ -1,9 +1,10 @@
 // Cuts one extract's bytes into records and batches, and writes the report on them. Nothing here
 // waits.
 import ./batch { Batch, Trailer }
+import ./contents
 import ./ebcdic
 import ./layout { Kind, Layouts }
-import ./ledger { Entry }
+import ./ledger { Batches, Entry }
 import ./number { Places, show }
 import ./record
 import ./subtotals { Subtotals }
@@ -83,11 +84,34 @@ type Tally {
   open: Batch? = none,
   confirmed: Subtotals = Subtotals.new(),  // over all of the confirmed batches
   entries: ProofOnly<List<Entry>> = proof_only([]),
+  split: ProofOnly<Batches> = proof_only(Batches { ended: [], open: [] }),
 }
 
 spec fn Tally.is_right(self) -> Bool {
-  @records == @entries.size and @bad_records == @entries.count(entry => not entry.is_good)
+  @has_right_counts()
+    and @has_right_batches()
+    and @split == ledger.batches(@entries)
+    and @awaits_trailer()
 }
+
+spec fn Tally.has_right_counts(self) -> Bool {
+  @records == @entries.size and @bad_records == ledger.bad_count(@entries)
+}
+
+spec fn Tally.has_right_batches(self) -> Bool {
+  @batches == @split.ended.size
+    and @rejected_batches == @split.ended.count(batch => not ledger.balances(batch))
+    and if @open is some(current) {
+      not @split.open.is_empty()
+        and current.count == ledger.detail_count(@split.open)
+        and current.bad_records == ledger.bad_count(@split.open)
+        and current.sums.total == ledger.total(@split.open)
+    } else {
+      @split.open.is_empty()
+    }
+}
+
+spec fn Tally.awaits_trailer(self) -> Bool { @split.open.last()?.kind != :trailer }
 
 fn Tally.add_record(edit self, layouts: Layouts, bytes: [u8], edit report: Text) {
   proved require layouts.are_sound() and @places == layouts.places and bytes.size == layouts.length
@@ -117,6 +141,7 @@ fn Tally.add_record(edit self, layouts: Layouts, bytes: [u8], edit report: Text)
   prove appears_at(report, "RECORD {@records} ", before.size)
   if found.kind is :other { return }
 
+  @split = proof_only(@split.adding(entry))
   edit current = @current_batch()
   if found.kind is :detail { current.add_detail(reading.postings) }
   if found.kind is :trailer { @close_batch(reading.trailer(), edit report) }
@@ -125,10 +150,15 @@ fn Tally.add_record(edit self, layouts: Layouts, bytes: [u8], edit report: Text)
 
 // A record whose kind can't be told may have been a detail, so it counts against a batch.
 fn Tally.add_unknown(edit self, problem: Str, edit report: Text) {
+  proved require @is_right()
+  claim if succeeds { @is_right() }
+
   @add_bad(:detail, problem, edit report)
 }
 
 fn Tally.add_bad(edit self, kind: Kind, problem: Str, edit report: Text) {
+  proved require @has_right_batches()
+  claim if succeeds { @has_right_batches() }
   claim has_added(report, old report, "BAD {@records} ") by {
     prove appears_at(report, "BAD {@records} ", old report.size)
   }
@@ -139,6 +169,7 @@ fn Tally.add_bad(edit self, kind: Kind, problem: Str, edit report: Text) {
   report.add("BAD {@records} {problem}\n")
   if kind is :other { return }
 
+  @split = proof_only(@split.adding(ledger.bad_entry(kind)))
   @current_batch().add_bad_record()
   if kind is :trailer { @close_batch(none, edit report) }
 }
@@ -150,10 +181,23 @@ fn Tally.current_batch(edit self) -> edit Batch {
 }
 
 fn Tally.close_batch(edit self, trailer: Trailer?, edit report: Text) {
+  proved require @has_right_batches() and is_trailer_of(trailer, @split.open)
+  claim if succeeds { @has_right_batches() and @split == (old @split).closed() }
   claim (old report).is_prefix_of(report)
 
+  // The report confirms a batch exactly when its records balance.
+  spec batch = (old @split).open
+  spec word = if ledger.balances(batch) { "CONFIRMED" } else { "REJECTED" }
+  claim if batch.is_empty() {
+    report == old report
+  } else {
+    (old report + "BATCH {@batches} {word} ").is_prefix_of(report)
+  }
+
   closed = @open.take() else return
+  @split = proof_only(@split.closed())
   verdict = closed.verdict(trailer)
+  prove (verdict is :confirmed) == ledger.balances(batch)
   @batches += 1
   if verdict is not :confirmed { @rejected_batches += 1 }
 
@@ -176,6 +220,8 @@ fn Tally.close_batch(edit self, trailer: Trailer?, edit report: Text) {
 }
 
 fn Tally.finish(edit self, edit report: Text) {
+  proved require @is_right()
+
   @close_batch(none, edit report)
 
   // An extract with no batch at all is more likely a failed transfer than a quiet day.
@@ -202,4 +248,15 @@ fn add_summary(scope: Str, sums: Subtotals, places: Places, edit report: Text) {
 spec fn has_added(report: [u8], before: [u8], words: [u8]) -> Bool {
   before.is_prefix_of(report)
     and any at in before.size..report.size { appears_at(report, words, at) }
+}
+
+spec fn is_trailer_of(trailer: Trailer?, batch: [Entry]) -> Bool {
+  last = batch.last() else return trailer is none
+  count = contents.stated(:count, last.figures)
+  sum = contents.stated(:sum, last.figures)
+  if trailer is some(given) {
+    last.kind is :trailer and count == given.count and sum == given.sum
+  } else {
+    last.kind is not :trailer or count is none or sum is none
+  }
 }

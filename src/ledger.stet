@@ -32,3 +32,47 @@ pub proof fn one_more_entry(layouts: Layouts, before: [u8], next: [u8]) {
   require 1 <= next.size <= layouts.length and before.size % layouts.length == 0
   claim entries(layouts, before + next) == entries(layouts, before) + [entry_of(layouts, next)]
 }
+
+// The batches that have ended, and the entries of the one that hasn't.
+pub spec data Batches { ended: List<List<Entry>>, open: List<Entry> }
+
+// A batch ends with its trailer, or just before a header.
+pub spec fn batches(all: [Entry]) -> Batches {
+  last = all.last() else return Batches { ended: [], open: [] }
+  before = batches(all[..all.size - 1])
+  match last.kind {
+    :header => before.closed().adding(last)
+    :detail => before.adding(last)
+    :trailer => before.adding(last).closed()
+    :other => before
+  }
+}
+
+pub spec fn Batches.adding(self, entry: Entry) -> Batches {
+  Batches { ..self, open: @open + [entry] }
+}
+
+pub spec fn Batches.closed(self) -> Batches {
+  if @open.is_empty() { self } else { Batches { ended: @ended + [@open], open: [] } }
+}
+
+// True if every record was read, and the last is a trailer that states the others' count and sum.
+pub spec fn balances(batch: [Entry]) -> Bool {
+  bad_count(batch) == 0
+    and batch.last() is some(last)
+    and last.kind is :trailer
+    and contents.stated(:count, last.figures) == detail_count(batch)
+    and contents.stated(:sum, last.figures) == total(batch)
+}
+
+pub spec fn bad_count(all: [Entry]) -> Int { all.count(entry => not entry.is_good) }
+
+pub spec fn detail_count(all: [Entry]) -> Int {
+  all.count(entry => entry.is_good and entry.kind is :detail)
+}
+
+pub spec fn total(all: [Entry]) -> Int { all.sum(entry => entry.amounts().sum(each => each.value)) }
+
+pub spec fn Entry.amounts(self) -> [Figure] {
+  if @kind is :detail { contents.amounts(@figures) } else { [] }
+}
