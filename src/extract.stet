@@ -62,7 +62,9 @@ pub fn Extract.feed(edit self, bytes: [u8], edit report: Text) -> Size {
 
 pub fn Extract.finish(edit self, edit report: Text) {
   proved require @is_up_to_date()
-  claim if succeeds { @tally.entries == ledger.entries(@layouts, @received) }
+  claim if succeeds {
+    report.ends_with(ledger.verdict_line(ledger.entries(@layouts, @received)))
+  }
 
   spec done = @received[..@received.size - @partial.size]
   prove @received == done + @partial
@@ -71,6 +73,7 @@ pub fn Extract.finish(edit self, edit report: Text) {
     @tally.add_unknown("cut short at {@partial.size} of {@layouts.length} bytes", edit report)
   }
 
+  prove @tally.entries == ledger.entries(@layouts, @received)
   @tally.finish(edit report)
 }
 
@@ -221,16 +224,20 @@ fn Tally.close_batch(edit self, trailer: Trailer?, edit report: Text) {
 
 fn Tally.finish(edit self, edit report: Text) {
   proved require @is_right()
+  claim if succeeds { report.ends_with(ledger.verdict_line(old @entries)) }
 
   @close_batch(none, edit report)
 
   // An extract with no batch at all is more likely a failed transfer than a quiet day.
   is_confirmed = @batches > 0 and @rejected_batches == 0 and @bad_records == 0
+  prove is_confirmed == ledger.is_confirmed(@entries)
   if is_confirmed { add_summary("batch=all", @confirmed, @places, edit report) }
 
+  spec before = report
   outcome = if is_confirmed { "CONFIRMED" } else { "REJECTED" }
   report.add("EXTRACT {outcome} records={@records} bad_records={@bad_records}")
   report.add(" batches={@batches} rejected_batches={@rejected_batches}\n")
+  prove report == before + ledger.verdict_line(@entries)
 }
 
 fn add_summary(scope: Str, sums: Subtotals, places: Places, edit report: Text) {

@@ -1,7 +1,7 @@
 // What an extract's bytes come to, by the rules in NOTES.md. This is only for claims, and never
 // runs.
 import ./contents { Figure }
-import ./layout { Kind, Layouts }
+import ./layout { Kind, Layouts, Role }
 
 // A record that isn't good has no figures.
 pub spec data Entry { kind: Kind, is_good: Bool, figures: List<Figure> }
@@ -75,4 +75,50 @@ pub spec fn total(all: [Entry]) -> Int { all.sum(entry => entry.amounts().sum(ea
 
 pub spec fn Entry.amounts(self) -> [Figure] {
   if @kind is :detail { contents.amounts(@figures) } else { [] }
+}
+
+// True if there's a batch, every batch balances, and no record is bad.
+pub spec fn is_confirmed(all: [Entry]) -> Bool {
+  ended = batches(all).closed().ended
+  not ended.is_empty() and ended.all(batch => balances(batch)) and all.all(entry => entry.is_good)
+}
+
+// The report's last line.
+pub spec fn verdict_line(all: [Entry]) -> [u8] {
+  ended = batches(all).closed().ended
+  word = if is_confirmed(all) { "CONFIRMED" } else { "REJECTED" }
+  rejected = ended.count(batch => not balances(batch))
+  "EXTRACT {word} records={all.size} bad_records={bad_count(all)}"
+    + " batches={ended.size} rejected_batches={rejected}\n"
+}
+
+// A wrong extract is never confirmed. This is put without the rules for where batches begin and
+// end: the trailers account for every detail and every amount.
+pub proof fn trailers_account_for_everything(all: [Entry]) {
+  claim if is_confirmed(all) {
+    bad_count(all) == 0
+      and stated_total(:count, all) == all.count(entry => entry.kind is :detail)
+      and stated_total(:sum, all) == total(all)
+  }
+
+  only_the_open_batch_is_unstated(all)
+}
+
+spec fn stated_total(role: Role, all: [Entry]) -> Int {
+  all.sum(entry => if entry.kind is :trailer {
+    contents.stated(role, entry.figures) else 0
+  } else {
+    0
+  })
+}
+
+proof fn only_the_open_batch_is_unstated(all: [Entry]) {
+  spec split = batches(all)
+  claim split.open.last()?.kind != :trailer
+  claim if split.ended.all(batch => balances(batch)) {
+    stated_total(:count, all) + detail_count(split.open) == detail_count(all)
+      and stated_total(:sum, all) + total(split.open) == total(all)
+  }
+
+  if not all.is_empty() { only_the_open_batch_is_unstated(all[..all.size - 1]) }
 }
