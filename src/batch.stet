@@ -21,27 +21,13 @@ pub fn Batch.new() -> Batch {
 
 pub fn Batch.add_detail(edit self, postings: [Posting]) fails Refusal {
   claim if succeeds {
-    @count == old @count + 1 and @sums.total == old @sums.total + postings.sum(each => each.amount)
-  }
-
-  // Each amount goes to its own category, and no category is lost or made up.
-  claim if succeeds {
-    every category: Text {
-      @sums.under(category) == (old @sums).under(category) + sum_under(postings, category)
-        and @sums.by_category.has(category)
-          == ((old @sums).by_category.has(category)
-            or postings.any(each => each.category == category))
-    }
+    @count == old @count + 1 and @sums.is_sum_of(old @sums, postings)
   }
 
   claim @bad_records == old @bad_records
 
   @count += 1
   for posting in postings { @sums.add(posting.category, posting.amount) }
-}
-
-spec fn sum_under(postings: [Posting], category: Str) -> Int {
-  postings.sum(each => if each.category == category { each.amount } else { 0 })
 }
 
 pub fn Batch.add_bad_record(edit self) {

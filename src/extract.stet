@@ -104,11 +104,12 @@ spec fn Tally.has_right_counts(self) -> Bool {
 spec fn Tally.has_right_batches(self) -> Bool {
   @batches == @split.ended.size
     and @rejected_batches == @split.ended.count(batch => not ledger.balances(batch))
+    and (@rejected_batches > 0 or ledger.add_up_to(@split.done(), @confirmed))
     and if @open is some(current) {
       not @split.open.is_empty()
         and current.count == ledger.detail_count(@split.open)
         and current.bad_records == ledger.bad_count(@split.open)
-        and current.sums.total == ledger.total(@split.open)
+        and ledger.add_up_to(@split.open, current.sums)
     } else {
       @split.open.is_empty()
     }
@@ -144,9 +145,18 @@ fn Tally.add_record(edit self, layouts: Layouts, bytes: [u8], edit report: Text)
   prove appears_at(report, "RECORD {@records} ", before.size)
   if found.kind is :other { return }
 
+  spec earlier = @split.open
   @split = proof_only(@split.adding(entry))
   edit current = @current_batch()
-  if found.kind is :detail { current.add_detail(reading.postings) }
+  spec sums = current.sums
+  prove ledger.add_up_to(earlier, sums)
+  if found.kind is :detail {
+    current.add_detail(reading.postings)
+    proof ledger.one_more_detail(earlier, entry, reading.postings, sums, current.sums)
+  }
+
+  prove ledger.add_up_to(earlier + [entry], current.sums)
+  prove @has_right_batches()
   if found.kind is :trailer { @close_batch(reading.trailer(), edit report) }
   prove appears_at(report, "RECORD {@records} ", before.size)
 }
@@ -197,6 +207,15 @@ fn Tally.close_batch(edit self, trailer: Trailer?, edit report: Text) {
     (old report + "BATCH {@batches} {word} ").is_prefix_of(report)
   }
 
+  // Only a batch that balances gets subtotals, and they're those of its own records.
+  claim before add_summary(_, sums, places, _) {
+    ledger.balances(batch) and ledger.add_up_to(batch, sums) and places == old @places
+  }
+
+  claim if succeeds {
+    add_summary.calls.size == if ledger.balances(batch) { 1 } else { 0 }
+  }
+
   closed = @open.take() else return
   @split = proof_only(@split.closed())
   verdict = closed.verdict(trailer)
@@ -226,11 +245,19 @@ fn Tally.finish(edit self, edit report: Text) {
   proved require @is_right()
   claim if succeeds { report.ends_with(ledger.verdict_line(old @entries)) }
 
+  // Only a confirmed extract gets subtotals, and they're those of all of its records.
+  claim before add_summary(_, sums, places, _) {
+    ledger.is_confirmed(old @entries)
+      and ledger.add_up_to(old @entries, sums)
+      and places == old @places
+  }
+
   @close_batch(none, edit report)
 
   // An extract with no batch at all is more likely a failed transfer than a quiet day.
   is_confirmed = @batches > 0 and @rejected_batches == 0 and @bad_records == 0
   prove is_confirmed == ledger.is_confirmed(@entries)
+  proof ledger.batches_add_up(@entries, @confirmed)
   if is_confirmed { add_summary("batch=all", @confirmed, @places, edit report) }
 
   spec before = report

@@ -2,6 +2,7 @@
 // runs.
 import ./contents { Figure }
 import ./layout { Kind, Layouts, Role }
+import ./subtotals { Posting, Subtotals }
 
 // A record that isn't good has no figures.
 pub spec data Entry { kind: Kind, is_good: Bool, figures: List<Figure> }
@@ -73,6 +74,23 @@ pub spec fn detail_count(all: [Entry]) -> Int {
 
 pub spec fn total(all: [Entry]) -> Int { all.sum(entry => entry.amounts().sum(each => each.value)) }
 
+pub spec fn subtotal(all: [Entry], category: [u8]) -> Int {
+  all.sum(entry => entry.amounts()
+    .sum(each => if each.category == category { each.value } else { 0 }))
+}
+
+pub spec fn has_category(all: [Entry], category: [u8]) -> Bool {
+  all.any(entry => entry.amounts().any(each => each.category == category))
+}
+
+// True if `sums` has just the categories of these entries' amounts, each with its exact subtotal.
+pub spec fn add_up_to(all: [Entry], sums: Subtotals) -> Bool {
+  sums.total == total(all) and every category: Text {
+    sums.under(category) == subtotal(all, category)
+      and sums.by_category.has(category) == has_category(all, category)
+  }
+}
+
 pub spec fn Entry.amounts(self) -> [Figure] {
   if @kind is :detail { contents.amounts(@figures) } else { [] }
 }
@@ -121,4 +139,34 @@ proof fn only_the_open_batch_is_unstated(all: [Entry]) {
   }
 
   if not all.is_empty() { only_the_open_batch_is_unstated(all[..all.size - 1]) }
+}
+
+// The entries of the batches that have ended.
+pub spec fn Batches.done(self) -> [Entry] { @ended.flat_map(batch => batch) }
+
+// No amount falls between two batches, or is in both.
+pub proof fn batches_cover(all: [Entry]) {
+  claim batches(all).done() + batches(all).open == all.filter(entry => entry.kind is not :other)
+
+  if not all.is_empty() { batches_cover(all[..all.size - 1]) }
+}
+
+pub proof fn batches_add_up(all: [Entry], sums: Subtotals) {
+  claim if add_up_to(batches(all).closed().done(), sums) { add_up_to(all, sums) }
+
+  batches_cover(all)
+  prove batches(all).closed().done() == all.filter(entry => entry.kind is not :other)
+}
+
+pub proof fn one_more_detail(
+  all: [Entry],
+  entry: Entry,
+  postings: [Posting],
+  before: Subtotals,
+  after: Subtotals,
+) {
+  require contents.as_figures(postings) == entry.amounts()
+    and add_up_to(all, before)
+    and after.is_sum_of(before, postings)
+  claim add_up_to(all + [entry], after)
 }

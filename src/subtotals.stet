@@ -17,6 +17,17 @@ pub type Subtotals {
 // A category that has had no amount has a subtotal of 0.
 pub spec fn Subtotals.under(self, category: Str) -> Int { @by_category.get(category) else 0 }
 
+// Each amount has gone to the total and to its own category, and no category is lost or made up.
+pub spec fn Subtotals.is_sum_of(self, before: Subtotals, postings: [Posting]) -> Bool {
+  @total == before.total + postings.sum(each => each.amount) and every category: Text {
+    @under(category)
+        == before.under(category)
+          + postings.sum(each => if each.category == category { each.amount } else { 0 })
+      and @by_category.has(category)
+        == (before.by_category.has(category) or postings.any(each => each.category == category))
+  }
+}
+
 pub fn Subtotals.new() -> Subtotals {
   claim result.by_category.is_empty() and result.total == 0
 
