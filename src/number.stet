@@ -95,8 +95,14 @@ fn zoned_magnitude(bytes: [u8]) -> i128 fails Flaw {
 
 // Writes a count of the last decimal place with its point, so 5 with two places is "0.05".
 pub fn show(units: i128, places: Places) -> Text {
+  require units > i128.min_value()
+  claim result == written(units, places)
+
   if places == 0 { return "{units}" }
   digits = "{units.abs()}".pad_start(places + 1, '0')
+  proof pads_to_a_whole_digit(units.abs(), places)
+  proof digits_are_one_byte_each(units.abs())
+  prove digits == decimal(units.abs() / pow10(places)) + last_digits(units.abs(), places)
   point = digits.size - places
   "{if units < 0 { "-" } else { "" }}{digits[..point]}.{digits[point..]}"
 }
@@ -168,4 +174,41 @@ proof fn has_few_digits(usage: Usage, bytes: [u8], count: Int) {
       <= leading_value(usage, bytes, count)
       < pow10(if digit_at(usage, bytes, 0) == 0 { count - 1 } else { count })
   }
+}
+
+// The sign, the whole part, and then the point and every decimal place, if there are any.
+pub spec fn written(units: Int, places: Int) -> [u8] {
+  opaque
+  sign = if units < 0 { "-" } else { "" }
+  whole = decimal(units.abs() / pow10(places))
+  if places <= 0 { sign + whole } else { sign + whole + "." + last_digits(units.abs(), places) }
+}
+
+spec fn last_digits(number: Int, count: Int) -> [u8] {
+  claim result.size == max(count, 0)
+
+  if count <= 0 {
+    []
+  } else {
+    last_digits(number / 10, count - 1) + decimal(number.floor_mod(10))
+  }
+}
+
+proof fn pads_to_a_whole_digit(number: Int, places: Int) {
+  require number >= 0 and places >= 0
+  decreases places
+  claim repeated_byte('0', max(places + 1 - decimal(number).size, 0)) + decimal(number)
+    == decimal(number / pow10(places)) + last_digits(number, places)
+
+  if places > 0 {
+    pads_to_a_whole_digit(number / 10, places - 1)
+    prove number / 10 / pow10(places - 1) == number / pow10(places)
+  }
+}
+
+proof fn digits_are_one_byte_each(number: Int) {
+  require number >= 0
+  claim decimal(number).char_count() == decimal(number).size
+
+  if number >= 10 { digits_are_one_byte_each(number / 10) }
 }
