@@ -2,7 +2,6 @@
 import ./ebcdic
 import ./layout { Block, Field, Group, Member, Role, Span }
 import ./number
-import ./picture { Picture }
 import ./subtotals { Posting }
 
 // True if each number in use has good digits and a good sign, and each counter fits its group.
@@ -72,17 +71,12 @@ pub spec fn item_figures(
     + figures(group.item, item_bytes(group, bytes, count - 1), category, places)
 }
 
+// A category goes by the way that its field is shown.
 pub spec fn category_of(block: Block, bytes: [u8], outer: [u8]) -> [u8] {
   field = block.category else return outer
   raw = bytes_at(field.span, bytes)
-  if raw.size > Size.max_items() { return [] }  // No list in the code is that long.
-  (category_name(field.picture, raw) else "").bytes
-}
-
-// Categories are the same if they're shown the same, so this one function calls the real code.
-fn category_name(picture: Picture, raw: [u8]) -> Text? {
-  :number(format) = picture else return ebcdic.quoted(raw)
-  number.show(format.decode(raw) catch _ { return none }, format.places)
+  :number(format) = field.picture else return ebcdic.in_quotes(raw)
+  number.written(format.value_of(raw), format.places)
 }
 
 pub spec fn amounts(found: [Figure]) -> [Figure] { found.filter(each => each.role is :amount) }

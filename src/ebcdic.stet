@@ -26,9 +26,13 @@ const to_latin1: [u8; 256] = [
 // Returns a field's text in double quotes, without the spaces that pad it. A byte that would be
 // invisible or could break the line is escaped, so different texts never look the same.
 pub fn quoted(field: [u8]) -> Text {
+  claim result == in_quotes(field)
+
   end = if field.find_last_where(byte => byte != space) is some(last) { last + 1 } else { 0 }
   var text = "\""
-  for byte in field[..end] {
+  for at, byte in field[..end] {
+    invariant text == "\"" + field[..at].flat_map(each => spelled(each))
+
     match to_latin1[byte] {
       0..=0x1f | 0x7f..=0xa0 | 0xad => text.add("\\x{hex([byte])}")
       '"' => text.add("\\\"")
@@ -49,4 +53,27 @@ pub fn encode(text: Str) -> List<u8>? {
 }
 
 // Returns the bytes as a mainframe's dump would show them.
-pub fn hex(bytes: [u8]) -> Text { codec.hex(bytes).upper_ascii() }
+pub fn hex(bytes: [u8]) -> Text {
+  claim if bytes is [byte] { result == [hex_digit(byte / 16), hex_digit(byte % 16)] }
+
+  codec.hex(bytes).upper_ascii()
+}
+
+// How text is shown, for claims.
+
+pub spec fn in_quotes(field: [u8]) -> [u8] {
+  opaque
+  size = (field.find_last_where(byte => byte != space) else -1) + 1
+  "\"" + field[..size].flat_map(byte => spelled(byte)) + "\""
+}
+
+spec fn spelled(byte: u8) -> [u8] {
+  code = to_latin1[byte]
+  if code < 0x20 or 0x7f <= code <= 0xa0 or code == 0xad {
+    return `\x` + [hex_digit(byte / 16), hex_digit(byte % 16)]
+  }
+
+  if code is '"' | '\\' { ['\\', code] } else { "{Char(code)}" }
+}
+
+spec fn hex_digit(value: u8) -> u8 { "0123456789ABCDEF".get(value) else 0 }

@@ -7,3 +7,10 @@ expect Set.of(to_latin1).size == 256
 test "no text can break a report line" (field: List<u8>) {
   expect not quoted(field).chars.any(char => char.is_unsafe_to_print())
 }
+
+// Texts that looked the same would share a subtotal. None do, if no byte is shown as the start of
+// what another is shown as.
+test "different texts never look the same" {
+  shown = List.filled_by(256, byte => copy quoted([u8(byte), 0xc1]).trim_suffix("A\""))
+  expect shown.all(one => shown.count(other => other.starts_with(one)) == 1)
+}
