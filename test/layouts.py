@@ -1,0 +1,299 @@
+"""Makes up layouts, and records to go with them, for model.py.
+
+Nothing here decodes. Each record is encoded from values, and comes with what those should show as.
+"""
+import itertools
+from dataclasses import dataclass, field
+from fractions import Fraction
+
+from converter import text
+
+PRINTABLE = [c for c in bytes(range(256)).decode("cp037") if c.isprintable() and c not in '"\\']
+CATEGORIES = ["", "FEES", "LOAN", "Café", "TAX", "A B", "1", "2"]
+
+
+def shown(value, places):
+    units = value * 10**places
+    assert units.denominator == 1
+    whole, fraction = divmod(abs(int(units)), 10**places)
+    return "-" * (value < 0) + str(whole) + (f".{fraction:0{places}}" if places else "")
+
+
+@dataclass
+class Filler:
+    size: int
+
+    def commands(self):
+        return [f"SKIP {self.size}"]
+
+
+@dataclass
+class Code:
+    raw: bytes
+
+    @property
+    def size(self):
+        return len(self.raw)
+
+    def commands(self):
+        letters = self.raw.decode("cp037")
+        return [f"CODE {letters}" if letters.isalnum() else f"CODE X'{self.raw.hex()}'"]
+
+
+@dataclass
+class Text:
+    name: str
+    size: int
+    role: str = ""
+
+    def commands(self):
+        return [f"FIELD {self.name} X({self.size}) {self.role}"]
+
+
+@dataclass
+class Number:
+    name: str
+    whole: int
+    places: int
+    is_packed: bool
+    is_signed: bool
+    role: str = ""
+
+    @property
+    def digits(self):
+        return self.whole + self.places
+
+    @property
+    def size(self):
+        return self.digits // 2 + 1 if self.is_packed else self.digits
+
+    def commands(self):
+        picture = "S" * self.is_signed + (f"9({self.whole})" if self.whole else "")
+        picture += "V" + "9" * self.places if self.places else ""
+        return [f"FIELD {self.name} {picture} {'PACKED' * self.is_packed} {self.role}"]
+
+    def nearest(self, value):
+        """Returns the value without whatever this field has no room for."""
+        units = int(abs(value) * 10**self.places) % 10**self.digits
+        return Fraction(-units if value < 0 and self.is_signed else units, 10**self.places)
+
+    def encode(self, rng, value):
+        digits = "%0*d" % (self.digits, abs(value) * 10**self.places)
+        is_negative = value < 0 or (value == 0 and self.is_signed and rng.random() < 0.2)
+        sign = rng.choice("BD" if is_negative else "ACEF")
+        if self.is_packed:
+            return bytes.fromhex(digits.zfill(self.digits | 1) + sign)
+        return bytes.fromhex("".join("F" + d for d in digits[:-1]) + sign + digits[-1])
+
+    def damaged(self, rng, raw):
+        """Spoils one half byte, and returns the bytes and the problem."""
+        halves = list(raw.hex().upper())
+        at = rng.randrange(len(halves))
+        if at == len(halves) - (1 if self.is_packed else 2):
+            bad, what = "0123456789" + "BD" * (not self.is_signed), "bad sign"
+        elif self.is_packed and at == 0 and self.digits % 2 == 0:
+            bad, what = "123456789ABCDEF", "bad digit"
+        elif not self.is_packed and at % 2 == 0:
+            bad, what = "0123456789ABCDE", "bad digit"
+        else:
+            bad, what = "ABCDEF", "bad digit"
+        halves[at] = rng.choice(bad)
+        return bytes.fromhex("".join(halves)), f"{what} in X'{''.join(halves)}'"
+
+
+@dataclass
+class Group:
+    name: str
+    times: int
+    counter: Number | None
+    parts: list
+
+    @property
+    def size(self):
+        return self.times * size_of(self.parts)
+
+    def commands(self):
+        using = f"USING {self.counter.name}" if self.counter else ""
+        return [f"GROUP {self.name} {self.times} {using}", *commands_of(self.parts), "END"]
+
+
+@dataclass
+class Layout:
+    name: str
+    kind: str
+    parts: list
+
+    def commands(self):
+        return [f"LAYOUT {self.name} {self.kind}", *commands_of(self.parts), "END"]
+
+    def field_for(self, role):
+        return next(part for part in self.parts if role_of(part) == role)
+
+
+def size_of(parts):
+    return sum(part.size for part in parts)
+
+
+def commands_of(parts):
+    return [command for part in parts for command in part.commands()]
+
+
+def role_of(part):
+    return getattr(part, "role", "")
+
+
+class Layouts:
+    """One or two layouts for each kind of record, in any order."""
+
+    def __init__(self, rng, kinds):
+        self.rng, self.names = rng, (f"n{i}" for i in itertools.count())
+        self.most_places = rng.choice([0, 2, 3, 6, 20])
+        self.places = 0  # the most that any amount or sum has
+        self.code_at, self.code_size = rng.choice([0, 0, 1, 5]), rng.choice([1, 1, 2, 4])
+
+        kinds = [kind for kind in kinds for _ in range(rng.randint(1, 2))]
+        rng.shuffle(kinds)
+        self.codes = []
+        self.all = [self.layout(kind) for kind in kinds]
+        self.length = max(size_of(layout.parts) for layout in self.all)
+        for layout in self.all:
+            if spare := self.length - size_of(layout.parts):
+                layout.parts.append(Filler(spare))
+
+    def commands(self):
+        return "\n".join([f"LENGTH {self.length}", *commands_of(self.all)])
+
+    def pick(self, kind):
+        return self.rng.choice([layout for layout in self.all if layout.kind == kind])
+
+    def unused_code(self):
+        while (code := self.rng.randbytes(self.code_size)) in self.codes:
+            pass
+        return code
+
+    def layout(self, kind):
+        rng = self.rng
+        self.codes.append(self.unused_code())
+        lead = rng.choice([Filler(self.code_at), Text(next(self.names), self.code_at)])
+        parts = self.block(kind, rng.choice([0, 1, 2, 3]))
+        if kind == "TRAILER":
+            for part in [self.number(4, 0, "COUNT"), self.money("SUM")]:
+                parts.insert(rng.randint(0, len(parts)), part)
+        parts = [lead] * (self.code_at > 0) + [Code(self.codes[-1])] + parts
+        return Layout(next(self.names), kind, parts)
+
+    def block(self, kind, depth):
+        rng = self.rng
+        digits = rng.choice([1, 2, 5, 31])
+        places = rng.randint(0, digits)
+        others = [
+            Filler(rng.randint(1, 3)),
+            Text(next(self.names), rng.choice([1, 8, 61])),
+            self.number(digits - places, places),
+        ]
+        parts = rng.sample(others, rng.randint(0, 2))
+        if kind == "DETAIL":
+            parts += [self.money("AMOUNT") for _ in range(rng.randint(0, 2))]
+            by_text = Text(next(self.names), rng.randint(4, 5), "CATEGORY")
+            parts += rng.choice([[], [], [by_text], [by_text], [self.number(1, 0, "CATEGORY")]])
+        rng.shuffle(parts)
+
+        for _ in range(rng.randint(1, 2) if depth else 0):
+            counter = rng.choice([None, self.number(rng.randint(1, 2), 0)])
+            item = self.block(kind, rng.randrange(depth)) or [Filler(1)]
+            at = rng.randint(0, len(parts))
+            parts.insert(at, Group(next(self.names), rng.randint(1, 3), counter, item))
+            if counter:
+                parts.insert(rng.randint(0, at), counter)
+        return parts
+
+    def number(self, whole, places, role=""):
+        is_packed, is_signed = self.rng.random() < 0.5, role == "SUM" or self.rng.random() < 0.8
+        return Number(next(self.names), whole, places, is_packed, is_signed, role)
+
+    def money(self, role):
+        places = self.rng.choice([self.most_places, self.rng.randint(0, self.most_places)])
+        self.places = max(self.places, places)
+        if role == "SUM":
+            return self.number(min(31 - places, 34 - self.most_places), places, role)
+        return self.number(self.rng.choice([1, 5, 7, 28 - self.most_places]), places, role)
+
+
+@dataclass
+class Record:
+    kind: str
+    raw: bytearray = field(default_factory=bytearray)
+    line: str = ""
+    is_bad: bool = False
+    amounts: list = field(default_factory=list)  # each with its category as shown
+    stated: dict = field(default_factory=dict)  # a trailer's COUNT and SUM
+    numbers: list = field(default_factory=list)  # each one in use, with its path and offset
+
+
+def make_record(rng, layout, places, stated=None):
+    """No amount has more than `places` decimal places. `stated` is for a trailer."""
+    record = Record(layout.kind, stated=stated or {})
+
+    def choose(part):
+        if part.role in record.stated:
+            return record.stated[part.role]
+        if isinstance(part, Text) and part.role:
+            return rng.choice(CATEGORIES)
+        if isinstance(part, Text):
+            return "".join(rng.choices(PRINTABLE, k=rng.randint(0, part.size))).rstrip(" ")
+        if part.role == "CATEGORY":
+            return Fraction(rng.randint(1, 2))
+        kept = min(places, part.places) if part.role else part.places
+        most = 10 ** (part.whole + kept) - 1
+        anything = Fraction(rng.choice([most, rng.randint(-most, most)]), 10**kept)
+        return part.nearest(rng.choice([anything, anything, 500 * rng.randint(-5, 5)]))
+
+    def show(part, value):
+        return f'"{value}"' if isinstance(part, Text) else shown(value, part.places)
+
+    def add_block(parts, path, category):
+        values = {part.name: choose(part) for part in parts if isinstance(part, Text | Number)}
+        for part in parts:
+            if role_of(part) == "CATEGORY":
+                category = show(part, values[part.name])
+            if isinstance(part, Group) and part.counter:
+                values[part.counter.name] = Fraction(rng.randint(0, part.times))
+
+        words = []
+        for part in parts:
+            if isinstance(part, Filler):
+                record.raw += rng.randbytes(part.size)
+            elif isinstance(part, Code):
+                record.raw += part.raw
+            elif isinstance(part, Group):
+                used = int(values[part.counter.name]) if part.counter else part.times
+                items = [
+                    "{%s}" % add_block(part.parts, f"{path}{part.name}[{i + 1}].", category)
+                    for i in range(used)
+                ]
+                record.raw += rng.randbytes((part.times - used) * size_of(part.parts))
+                words.append(f"{part.name}=[{' '.join(items)}]")
+            else:
+                value = values[part.name]
+                words.append(f"{part.name}={show(part, value)}")
+                if isinstance(part, Text):
+                    record.raw += text(value, part.size)
+                    continue
+                record.numbers.append((part, path + part.name, len(record.raw)))
+                record.raw += part.encode(rng, value)
+                if part.role == "AMOUNT":
+                    record.amounts.append((category, value))
+        return " ".join(words)
+
+    record.line = " ".join(filter(None, [layout.name, add_block(layout.parts, "", '""')]))
+    return record
+
+
+def damage(rng, record):
+    """Spoils one of the record's numbers, if it has any."""
+    if not record.numbers:
+        return
+    part, path, at = rng.choice(record.numbers)
+    raw, problem = part.damaged(rng, record.raw[at : at + part.size])
+    record.raw[at : at + part.size] = raw
+    record.is_bad, record.line = True, f"{record.line.split()[0]} {path}: {problem}"
