@@ -9,6 +9,7 @@ from fractions import Fraction
 from converter import text
 
 PRINTABLE = [c for c in bytes(range(256)).decode("cp037") if c.isprintable() and c not in '"\\']
+KINDS = ["HEADER", "DETAIL", "TRAILER", "OTHER"]
 CATEGORIES = ["", "FEES", "LOAN", "Café", "TAX", "A B", "1", "2"]
 
 
@@ -145,13 +146,13 @@ def role_of(part):
 class Layouts:
     """One or two layouts for each kind of record, in any order."""
 
-    def __init__(self, rng, kinds):
+    def __init__(self, rng):
         self.rng, self.names = rng, (f"n{i}" for i in itertools.count())
         self.most_places = rng.choice([0, 2, 3, 6, 20])
         self.places = 0  # the most that any amount or sum has
         self.code_at, self.code_size = rng.choice([0, 0, 1, 5]), rng.choice([1, 1, 2, 4])
 
-        kinds = [kind for kind in kinds for _ in range(rng.randint(1, 2))]
+        kinds = [kind for kind in KINDS for _ in range(rng.randint(1, 2))]
         rng.shuffle(kinds)
         self.codes = []
         self.all = [self.layout(kind) for kind in kinds]
@@ -228,6 +229,7 @@ class Record:
     amounts: list = field(default_factory=list)  # each with its category as shown
     stated: dict = field(default_factory=dict)  # a trailer's COUNT and SUM
     numbers: list = field(default_factory=list)  # each one in use, with its path and offset
+    counters: list = field(default_factory=list)  # each group in use that has one, with its path
 
 
 def make_record(rng, layout, places, stated=None):
@@ -266,6 +268,7 @@ def make_record(rng, layout, places, stated=None):
             elif isinstance(part, Code):
                 record.raw += part.raw
             elif isinstance(part, Group):
+                record.counters += [(part, path)] * bool(part.counter)
                 used = int(values[part.counter.name]) if part.counter else part.times
                 items = [
                     "{%s}" % add_block(part.parts, f"{path}{part.name}[{i + 1}].", category)
@@ -290,10 +293,29 @@ def make_record(rng, layout, places, stated=None):
 
 
 def damage(rng, record):
-    """Spoils one of the record's numbers, if it has any."""
-    if not record.numbers:
+    """Spoils one of the record's numbers or counters, if it has any."""
+    if record.is_bad or not record.numbers:
         return
-    part, path, at = rng.choice(record.numbers)
-    raw, problem = part.damaged(rng, record.raw[at : at + part.size])
+    if record.counters and rng.random() < 0.3:
+        group, prefix = rng.choice(record.counters)
+        part, path, at = next(n for n in record.numbers if n[1] == prefix + group.counter.name)
+        used = rng.choice([group.times + 1] + [-1] * part.is_signed)
+        raw, problem = part.encode(rng, used), f"{used} isn't from 0 to {group.times}"
+    else:
+        part, path, at = rng.choice(record.numbers)
+        raw, problem = part.damaged(rng, record.raw[at : at + part.size])
     record.raw[at : at + part.size] = raw
     record.is_bad, record.line = True, f"{record.line.split()[0]} {path}: {problem}"
+
+
+def unknown_record(rng, layouts):
+    raw, code = bytearray(rng.randbytes(layouts.length)), layouts.unused_code()
+    raw[layouts.code_at : layouts.code_at + len(code)] = code
+    return Record("UNKNOWN", raw, f"unknown type code X'{code.hex().upper()}'", is_bad=True)
+
+
+def cut_short(rng, record):
+    length = len(record.raw)
+    size = rng.choice([1, length - 1, rng.randrange(1, length)])
+    line = f"cut short at {size} of {length} bytes"
+    return Record("UNKNOWN", record.raw[:size], line, is_bad=True)

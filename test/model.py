@@ -14,7 +14,7 @@ from fractions import Fraction
 
 sys.dont_write_bytecode = True
 from converter import converse, request, running
-from layouts import Layouts, damage, make_record, shown
+from layouts import Layouts, cut_short, damage, make_record, shown, unknown_record
 
 
 def make_batch(rng, layouts):
@@ -41,7 +41,34 @@ def make_batch(rng, layouts):
 
 
 def make_extract(rng, layouts):
-    return [record for _ in range(rng.randint(1, 4)) for record in make_batch(rng, layouts)]
+    batches = rng.choice([0] + [1, 2, 3, 4] * 5)
+    records = [record for _ in range(batches) for record in make_batch(rng, layouts)]
+
+    def insert(record):
+        records.insert(rng.randint(0, len(records)), record)
+        return record
+
+    def any_record(kind):
+        return make_record(rng, layouts.pick(kind), layouts.places)
+
+    for _ in range(rng.randint(0, 2)):
+        insert(any_record("OTHER"))
+
+    fault = rng.choice([None] * 8 + ["unknown", "stray", "bad stray", "bad", "lost", "cut"])
+    if fault == "unknown":
+        insert(unknown_record(rng, layouts))
+    if fault == "stray":
+        insert(any_record(rng.choice(["HEADER", "DETAIL"])))
+    if fault == "bad stray":
+        damage(rng, insert(any_record(rng.choice(["HEADER", "DETAIL", "OTHER"]))))
+    if fault == "bad" and records:
+        damage(rng, rng.choice(records))
+    if fault == "lost" and records:
+        records.pop(rng.randrange(len(records)))
+    if fault == "cut":
+        last = records.pop() if records and rng.random() < 0.5 else any_record("OTHER")
+        records.append(cut_short(rng, last))
+    return records
 
 
 def summary(scope, records, places):
@@ -89,7 +116,8 @@ def expected_report(records, places):
         if record.kind == "HEADER":
             close()
         report.append(f"{'BAD' if record.is_bad else 'RECORD'} {number} {record.line}")
-        batch.append(record)
+        if record.kind != "OTHER":
+            batch.append(record)
         if record.kind == "TRAILER":
             close()
     close()
@@ -104,7 +132,7 @@ def expected_report(records, places):
 
 def check(seed):
     rng = random.Random(seed)
-    layouts = Layouts(rng, ["HEADER", "DETAIL", "TRAILER"])
+    layouts = Layouts(rng)
     records = make_extract(rng, layouts)
     expected = expected_report(records, layouts.places)
 
@@ -118,12 +146,13 @@ def check(seed):
 
 
 with running(), concurrent.futures.ThreadPoolExecutor(8) as clients:
-    reports = list(clients.map(check, range(1000)))
+    reports = list(clients.map(check, range(2000)))
 
 # A change to how extracts are made up mustn't leave one of these untried.
 for pattern in [
     "EXTRACT CONFIRMED", "mismatch", "no-trailer", "bad digit", "bad sign", r"=\[\]",
-    r"BAD .*\]\..*\]\.", r"category=\d", r'category=""',
+    r"BAD .*\]\..*\]\.", r"category=\d", r'category=""', "isn't from", "unknown type", "cut short",
+    "REJECTED.* batches=0", "bad_records=1 .* rejected_batches=0",
 ]:
     count = sum(re.search(pattern, report) is not None for report in reports)
     assert count >= 10, f"only {count} reports have {pattern}"
