@@ -7,6 +7,7 @@ import ./layout { Kind, Layouts }
 import ./ledger { Batches, Entry }
 import ./number { Places, show }
 import ./record
+import ./rounding { Share }
 import ./subtotals { Subtotals }
 
 pub type Extract {
@@ -252,6 +253,8 @@ fn Tally.finish(edit self, edit report: Text) {
       and places == old @places
   }
 
+  claim if succeeds and ledger.is_confirmed(old @entries) { add_summary called }
+
   @close_batch(none, edit report)
 
   // An extract with no batch at all is more likely a failed transfer than a quiet day.
@@ -270,13 +273,34 @@ fn Tally.finish(edit self, edit report: Text) {
 fn add_summary(scope: Str, sums: Subtotals, places: Places, edit report: Text) {
   claim (old report).is_prefix_of(report)
 
+  // The figures that are printed are the ones that were proved to add up.
+  claim if sums.in_thousands(places) returns rounded {
+    report
+      == old report
+        + rounded.shares.flat_map(share => subtotal_line(scope, share, places))
+        + "TOTAL {scope}"
+        + figures_text(sums.total, rounded.rounded_total, places)
+  }
+
   summary = sums.in_thousands(places)
-  for share in summary.shares {
+  for at, share in summary.shares {
+    invariant report
+      == old report + summary.shares[..at].flat_map(each => subtotal_line(scope, each, places))
+
     report.add("SUBTOTAL {scope} category={share.subtotal.category}")
     report.add(" exact={show(share.subtotal.exact, places)} thousands={share.rounded}\n")
   }
 
   report.add("TOTAL {scope} exact={show(sums.total, places)} thousands={summary.rounded_total}\n")
+}
+
+spec fn subtotal_line(scope: Str, share: Share, places: Int) -> [u8] {
+  "SUBTOTAL {scope} category={share.subtotal.category}"
+    + figures_text(share.subtotal.exact, share.rounded, places)
+}
+
+spec fn figures_text(exact: Int, thousands: Int, places: Int) -> [u8] {
+  " exact=" + number.written(exact, places) + " thousands={thousands}\n"
 }
 
 spec fn has_added(report: [u8], before: [u8], words: [u8]) -> Bool {

@@ -83,10 +83,11 @@ pub spec fn Member.is_sound(self, room: Room) -> Bool {
 }
 
 pub spec fn Field.is_sound(self, room: Room) -> Bool {
-  @span.size == @picture.size()
-    and if @role is some(:amount | :sum) and @picture is :number(format) {
-      format.places <= room.places and format.digits - format.places <= room.whole_digits
-    }
+  if @span.size != @picture.size() { return false }
+  if @role is none | some(:category) { return true }
+  :number(format) = @picture else return false
+  if @role == :count { return format.places == 0 }
+  format.places <= room.places and format.digits - format.places <= room.whole_digits
 }
 
 pub spec fn Counter.ends_by(self, end: Int) -> Bool {

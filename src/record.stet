@@ -83,6 +83,10 @@ fn Reading.add_field(edit self, field: Field, raw: [u8], category: Str) fails Ba
     @figures == old @figures + contents.field_figures(field, raw, category, @places)
   }
 
+  claim if succeeds and field.picture is :number(format) {
+    @shown == old @shown + "{field.name}=" + number.written(format.value_of(raw), format.places)
+  }
+
   @shown.add("{field.name}={show(field, raw)}")
 
   role = field.role else return
