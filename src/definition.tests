@@ -68,3 +68,33 @@ test "a trailer states one count and one sum" {
 
 expect reason_in_layout("FIELD x X CATEGORY; FIELD y X CATEGORY") == "x is already the CATEGORY"
 expect reason_in_layout("FIELD x X(65) CATEGORY") == "a CATEGORY has at most 64 bytes"
+
+test "a command that isn't understood is refused, and never passed over" {
+  (commands, start) = each(
+    ("FIELD x X", "expected LAYOUT name kind or START"),
+    ("LAYOUT a FOOTER", "a layout's kind is HEADER"),
+    ("LAYOUT a DETAIL; FEILD x 9 AMOUNT", "expected CODE code"),
+    ("LAYOUT a DETAIL; CODE A; FIELD n 9; GROUP g 2 USES n", "expected USING field"),
+  )
+
+  expect reason_for("LENGTH 4; {commands}").starts_with(start)
+}
+
+// Only a detail's amounts are added up, and only a trailer's figures are checked.
+test "a role is refused in a layout where it would do nothing" {
+  kind = each("HEADER", "DETAIL", "TRAILER", "OTHER")
+  (role, home) =
+    each(("AMOUNT", "DETAIL"), ("CATEGORY", "DETAIL"), ("COUNT", "TRAILER"), ("SUM", "TRAILER"))
+  reason = reason_for("LENGTH 4; LAYOUT a {kind}; FIELD x 9 {role}; FIELD y X(9)")
+  expect reason
+    == if kind == home { "a is longer than 4 bytes" } else { "{role} belongs in a {home} layout" }
+}
+
+test "amounts and sums may span just 34 digits, in either order" {
+  places = each(3, 4)
+  amount = "LAYOUT a DETAIL; CODE A; FIELD x 9(31) AMOUNT; END"
+  sum = "LAYOUT t TRAILER; CODE T; FIELD n 9({31 - places}) COUNT; FIELD s V9({places}) SUM; END"
+  reason = reason_for(each("LENGTH 32; {amount}; {sum}", "LENGTH 32; {sum}; {amount}"))
+  expect reason
+    == if places == 3 { "accepted" } else { "amounts and sums span more than 34 digits together" }
+}
