@@ -125,6 +125,7 @@ fn Reading.add_group(edit self, group: Group, bytes: [u8], category: Str) fails 
   for at in 0..items_in_use(group, bytes) {
     invariant @figures == old @figures + contents.item_figures(group, bytes, at, category, @places)
 
+    prove items[at * size..(at + 1) * size] == contents.item_bytes(group, bytes, at)
     @shown.add(if at > 0 { " \{" } else { "\{" })
     @add_block(group.item, items[at * size..(at + 1) * size], category) catch bad {
       fail BadField { ..bad, path: "{group.name}[{at + 1}].{bad.path}" }
