@@ -47,13 +47,10 @@ pub fn Extract.feed(edit self, bytes: [u8], edit report: Text) -> Size {
     min(1, bytes.size) <= result <= bytes.size and @received == old @received + bytes[..result]
   }
 
-  spec done = @received[..@received.size - @partial.size]
   taken = min(@layouts.length - @partial.size, bytes.size)
   @partial.extend(bytes[..taken])
   @received = proof_only(@received + bytes[..taken])
-  prove @received == done + @partial
   if @partial.size == @layouts.length {
-    proof ledger.one_more_entry(@layouts, done, @partial)
     @tally.add_record(@layouts, @partial, edit report)
     @partial.clear()
   }

@@ -28,8 +28,6 @@ pub fn power_of_ten(exponent: Int) -> i128 {
   for done in 0..exponent {
     invariant power == pow10(done)
 
-    proof pow10_grows(done, max_digits)
-
     power *= 10
   }
 

@@ -31,7 +31,6 @@ pub fn Format.decode(self, bytes: [u8]) -> i128 fails Flaw {
   claim if succeeds { result == @value_of(bytes) }
   claim if succeeds { result.abs() < pow10(@digits) <= pow10(max_digits) } by {
     fits_its_picture(self, bytes)
-    pow10_grows(@digits, max_digits)
   }
 
   claim never panics
@@ -82,8 +81,6 @@ fn zoned_magnitude(bytes: [u8]) -> i128 fails Flaw {
   var value: i128 = 0
   for at, byte in bytes {
     invariant 0 <= value < pow10(at)
-
-    proof pow10_grows(at, max_digits)
 
     digit = byte & 0xf
     if digit > 9 or (byte >> 4 != 0xf and at < bytes.size - 1) { fail Flaw.bad_digit }

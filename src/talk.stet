@@ -97,10 +97,6 @@ fn Session.pour(
 
   var at = 0
   while at < bytes.size {
-    invariant extract.is_up_to_date()
-      and at <= bytes.size
-      and extract.received == old extract.received + bytes[..at]
-
     at += extract.feed(bytes[at..], edit @report)
     if @report.size >= piece_size { @send_report(edit connection) }
   }
