@@ -104,12 +104,24 @@ A report is complete only if it ends with an `EXTRACT` line.
 A record has up to 32,760 bytes, a number 31 digits, a sum 34 digits, a name 30 characters, a code 32 bytes, a category 64 bytes and a command 128 KB. Groups nest 7 deep. An extract has up to 1,000 layouts, 50,000 fields and groups, 50,000 categories, and any number of records. A client that's silent for a minute is disconnected.
 
 ## What's proved
-- A packed or zoned field decodes to exactly the number that its digits and sign spell, and is refused exactly when a digit or its sign is bad. Bringing an amount to more decimal places doesn't change its value.
-- Adding a detail to a batch raises the count by one, and the sum by exactly its amounts. The sum always equals the sum of the category subtotals.
-- The check of a batch confirms it exactly when no bad record was noted in it, and it has a trailer with the same count and sum.
-- The rounded total is the nearest thousand, and the rounded subtotals add up to it. Each moves by less than one thousand, and every category is there once.
+These hold for any layouts that are accepted and any bytes, however they're split, up to the point where a report ends in `ERROR`. src/contents.stet and src/ledger.stet state the rules that the code is held to.
+
+- **Layouts.** Every field lies inside its record, and no two share a byte. Every amount and sum can be brought to the extract's decimal places without losing a digit.
+- **Numbers.** A packed or zoned field decodes to exactly the number that its digits and sign spell, and is written out as exactly that.
+- **Records.** Each one is counted, and gets a `RECORD` or `BAD` line with its number. It's bad exactly when it's cut short, its code is unknown, a number in use has a bad digit or sign, or a counter doesn't fit its group. Reading one never overflows or goes outside its bytes.
+- **Amounts.** Each amount in use in a good detail is added once, at its exact value, to its batch's sum and to its own category. A bad record adds nothing.
+- **Batches.** A batch is reported as `CONFIRMED` exactly when all of its records are good, and it ends in a trailer that states the number of its details and the sum of their amounts. That includes where batches begin and end.
+- **The extract.** The `EXTRACT` line has the right verdict and counts for the bytes that came in. If it says `CONFIRMED`, no record was bad, and the trailers' counts and sums add up to those of all the details.
+- **Subtotals.** A batch or an extract gets them exactly when it's confirmed, and they come from its own records, with every category there once. As printed, the rounded total is the nearest thousand, the rounded subtotals add up to it, and each moves by less than one thousand.
 
 ## What's only tested
-Everything that feeds those steps or prints their results: reading commands and layouts, finding a field's bytes and an amount's category, where batches begin and end, that a bad record is noted in its batch, that every record gets a line, EBCDIC text, and writing out numbers. So are which subtotals get rounded up, and the verdict on the whole extract. test/model.py checks whole reports against separate Python code, and test/largest.py tries the limits.
+- That the layouts are the ones that the commands describe: each field's picture, place, size and role, which field is a block's category, and that a trailer has just one count and one sum. The proofs start from the layouts as they were read.
+- That valid layouts are accepted, and that only the limits above stop an extract with `ERROR`.
+- Reading `DATA` and `HEX`, sending the report, and that clients don't affect each other.
+- The table of EBCDIC characters, which the claims share with the code, and that different texts never look the same.
+- The rest of the report's text: its lines' order, how a `RECORD` line is put together from its fields, the reason on a `BAD` line, what follows the verdict on a `BATCH` line, and the `batch=` label on subtotals.
+- Which subtotals get rounded up, and which way a total goes that's exactly halfway.
 
-Overflow and indexes are checked at run time. A failure there would end only its own connection.
+test/model.py makes up 2,000 extracts, each with its own layouts and many with damaged, unknown, lost or cut-short records, and checks each whole report against separate Python code. test/largest.py tries the limits.
+
+Outside the reading of a record, overflow and indexes are checked at run time, and so is the depth of the stack everywhere. A failure there would end only its own connection.

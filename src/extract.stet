@@ -84,10 +84,13 @@ type Tally {
   rejected_batches: Int = 0,
   open: Batch? = none,
   confirmed: Subtotals = Subtotals.new(),  // over all of the confirmed batches
+
+  // For claims: the records so far, and the batches that they fall into.
   entries: ProofOnly<List<Entry>> = proof_only([]),
   split: ProofOnly<Batches> = proof_only(Batches { ended: [], open: [] }),
 }
 
+// This holds between records. Partway through one, the helpers rely on just its parts.
 spec fn Tally.is_right(self) -> Bool {
   @has_right_counts()
     and @has_right_batches()
@@ -300,11 +303,13 @@ spec fn figures_text(exact: Int, thousands: Int, places: Int) -> [u8] {
   " exact=" + number.written(exact, places) + " thousands={thousands}\n"
 }
 
+// True if `report` carries on from `before`, and what was added has these words in it.
 spec fn has_added(report: [u8], before: [u8], words: [u8]) -> Bool {
   before.is_prefix_of(report)
     and any at in before.size..report.size { appears_at(report, words, at) }
 }
 
+// True if `trailer` is what the batch's last record states, or is none if that states nothing.
 spec fn is_trailer_of(trailer: Trailer?, batch: [Entry]) -> Bool {
   last = batch.last() else return trailer is none
   count = contents.stated(:count, last.figures)
