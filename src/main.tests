@@ -1,4 +1,5 @@
 // These tests run the real main on a simulated network and clock.
+import net
 import tasks
 import server/scenarios { checkpoint, send_sigterm, wait, write_bytes }
 
@@ -78,5 +79,26 @@ test "a shutdown doesn't wait for an idle client" with scenarios {
     expect since.exit_codes() == [0]
     expect checkpoint().at - since.at < 1000
     expect send("a", "") == "ERROR the server is shutting down\n"
+  })
+}
+
+// Sends the pieces with a pause before each, and only then reads. Returns all that it was sent.
+fn send_then_read(pieces: [Text], pause: Duration) -> Text {
+  socket = net.connect("127.0.0.1", scenarios.port)
+  for piece in pieces {
+    wait(pause)
+    socket.add(piece)
+  }
+
+  var reply = List<u8>()
+  while socket.next() is some(bytes) { reply.extend(bytes) }
+  reply.utf8_lossy()
+}
+
+test "a client that takes minutes to send, and only then reads, gets its report" with scenarios {
+  with_server(() => {
+    records = "HEX {"D5C1".repeat(4_000)}\n"
+    report = send_then_read([opening] + List.filled(6, records) + ["FINISH\n"], 30s)
+    expect report.ends_with("records=24000 bad_records=0 batches=0 rejected_batches=0\n")
   })
 }
