@@ -102,3 +102,36 @@ test "a client that takes minutes to send, and only then reads, gets its report"
     expect report.ends_with("records=24000 bad_records=0 batches=0 rejected_batches=0\n")
   })
 }
+
+// A client waits for less than a minute, sends some records, and may then read some of the report.
+data Turn { pause: Pause, records: RecordCount, reads: Bool }
+type Pause = Int where 0 <= it <= 58
+type RecordCount = Int where 1 <= it <= 3_000
+type Turns = List<Turn> where it.size <= 8
+
+test "a client that is never silent for a minute gets its whole report, at any pace" (
+  turns: Turns,
+  closes_its_side: Bool,
+) with scenarios {
+  with_server(() => {
+    socket = net.connect("127.0.0.1", scenarios.port)
+    socket.add(opening)
+
+    var reply = List<u8>(), records = 0
+    for turn in turns {
+      wait(1s * turn.pause)
+      socket.add(concat(["DATA {2 * turn.records}\n", List.filled(2 * turn.records, u8(0xd5))]))
+      records += turn.records
+      if turn.reads { reply.extend(socket.next() else []) }
+    }
+
+    socket.add("FINISH\n")
+    if closes_its_side { Net.shutdown(socket) }
+    while socket.next() is some(bytes) { reply.extend(bytes) }
+
+    expect reply.utf8_lossy()
+      == "READY\n"
+        + List.filled_by(records, at => "RECORD {at + 1} note text=\"N\"\n").join("")
+        + "EXTRACT REJECTED records={records} bad_records=0 batches=0 rejected_batches=0\n"
+  })
+}
