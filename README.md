@@ -101,7 +101,7 @@ In a detail, each `AMOUNT` field adds to the batch's sum, under the `CATEGORY` f
 A report is complete only if it ends with an `EXTRACT` line.
 
 ## Limits
-A record has up to 32,760 bytes, a number 31 digits, a sum 34 digits, a name 30 characters, a code 32 bytes, a category 64 bytes and a command 128 KB. Groups nest 7 deep. An extract has up to 1,000 layouts, 50,000 fields and groups, 50,000 categories, and any number of records. A client that's silent for a minute is disconnected.
+A record has up to 32,760 bytes, a number 31 digits, a sum 34 digits, a name 30 characters, a code 32 bytes, a category 64 bytes and a command 128 KB. Groups nest 7 deep. An extract has up to 1,000 layouts, 50,000 fields and groups, 50,000 categories, and any number of records. A client that neither sends nor reads for a minute is disconnected, which can take a second minute if part of its report is waiting.
 
 ## What's proved
 These hold for any layouts that are accepted and any bytes, however they're split, up to the point where a report ends in `ERROR`. src/contents.stet and src/ledger.stet state the rules that the code is held to.

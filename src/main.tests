@@ -103,6 +103,10 @@ test "a client that takes minutes to send, and only then reads, gets its report"
   })
 }
 
+fn note_lines(count: Int, text: Str) -> Text {
+  List.filled_by(count, at => "RECORD {at + 1} note text=\"{text}\"\n").join("")
+}
+
 // A client waits for less than a minute, sends some records, and may then read some of the report.
 data Turn { pause: Pause, records: RecordCount, reads: Bool }
 type Pause = Int where 0 <= it <= 58
@@ -131,7 +135,32 @@ test "a client that is never silent for a minute gets its whole report, at any p
 
     expect reply.utf8_lossy()
       == "READY\n"
-        + List.filled_by(records, at => "RECORD {at + 1} note text=\"N\"\n").join("")
+        + note_lines(records, "N")
         + "EXTRACT REJECTED records={records} bad_records=0 batches=0 rejected_batches=0\n"
+  })
+}
+
+test "a client that neither sends nor reads is disconnected" with scenarios {
+  with_server(() => {
+    socket = net.connect("127.0.0.1", scenarios.port)
+    socket.add("{opening}HEX {"D5C1".repeat(10_000)}\n")
+    wait(121s)
+    expect socket.add("FINISH\n") fails _
+  })
+}
+
+test "a shutdown puts no ERROR into the middle of a line that is waiting to be read"
+    with scenarios {
+  with_server(() => {
+    socket = net.connect("127.0.0.1", scenarios.port)
+    socket.add("{opening}HEX {"D5C1".repeat(10_000)}\n")
+    wait(1s)
+    since = checkpoint()
+    send_sigterm()
+    expect since.exit_codes() == [0]
+
+    var reply = List<u8>()
+    while (socket.next() catch _ { none }) is some(bytes) { reply.extend(bytes) }
+    expect ("READY\n" + note_lines(10_000, "A")).bytes.starts_with(reply)
   })
 }

@@ -7,12 +7,10 @@ import ./definition { Definition }
 import ./extract { Extract }
 import ./layout { Layouts }
 import ./refusal { Refusal }
+import ./sending
 
 const max_line_size = 128 << 10  // fits the longest record in hex, with a space after each byte
 const piece_size = 64 << 10
-
-// How far a client can get ahead with sending before it has to read some of the report.
-const max_read_ahead = 8 << 20
 
 // A connection that is at every limit at once was measured at about 120 MB.
 pub const options: listener.Options = listener.Options {
@@ -106,7 +104,7 @@ fn Session.pour(
 
 fn Session.send_report(edit self, edit connection: listener.Connection) {
   if @report.is_empty() { return }
-  connection.send_while_reading(@report, max_read_ahead)
+  sending.send(edit connection, @report)
   @report = ""
 }
 

@@ -1,10 +1,11 @@
 #!/usr/bin/env python3
 """Runs large extracts through the built server, and tries each limit at its edge."""
+import socket
 import sys
 import time
 
 sys.dont_write_bytecode = True
-from converter import converse, packed, request, running, text
+from converter import ADDRESS, converse, packed, request, running, text
 
 LAYOUTS = """LENGTH 81
 LAYOUT item DETAIL
@@ -38,6 +39,18 @@ def a_million_records():
 def a_client_that_sends_8_mb_before_it_reads():
     data = item("F" * 64, 1) * 100_000 + foot(100_000, 100_000)
     assert converse(request(LAYOUTS, data), sends_first=True)[-1].startswith("EXTRACT CONFIRMED")
+
+
+def a_client_that_sends_far_more_is_held_back():
+    data = request(LAYOUTS, item("F" * 64, 1) * 1_000_000 + foot(1_000_000, 1_000_000))
+    with socket.create_connection(ADDRESS, timeout=2) as connection:
+        sent = 0
+        try:
+            while sent < len(data):
+                sent += connection.send(memoryview(data)[sent:])
+        except socket.timeout:
+            pass
+    assert sent < len(data)
 
 
 def the_most_categories():
@@ -93,6 +106,7 @@ with running():
     for case in [
         a_million_records,
         a_client_that_sends_8_mb_before_it_reads,
+        a_client_that_sends_far_more_is_held_back,
         the_most_categories,
         the_largest_sum,
         the_longest_line,
