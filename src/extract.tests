@@ -178,3 +178,17 @@ test "each of a record's amounts reaches its own category, in its batch and in t
     `SUBTOTAL batch=all category="C" exact=6 thousands=0`,
   ]
 }
+
+// One amount has 34 digits at these decimal places, and no running sum ever has more.
+test "an extract is confirmed even if its first two subtotals together pass 34 digits" {
+  layouts = """
+    LENGTH 18;
+    LAYOUT item DETAIL; CODE D; FIELD kind X CATEGORY; FIELD amount S9(31) PACKED AMOUNT; END;
+    LAYOUT foot TRAILER; CODE T; FIELD count 9 COUNT; FIELD sum S9(28)V999 PACKED SUM; END
+    """
+
+  (zero, large) = ("0".repeat(31), "6".repeat(31))
+  details = "C4C1{zero}C C4C2{zero}C C4C1{large}C C4C3{large}D C4C2{large}C C4C4{large}D"
+  expect report_on(layouts, "{details} E3F6{zero}C").last()
+    == "EXTRACT CONFIRMED records=7 bad_records=0 batches=1 rejected_batches=0"
+}
