@@ -59,7 +59,16 @@ pub fn Subtotals.add(edit self, category: Str, amount: Money) fails Refusal {
   @by_category[category] = subtotal
 }
 
+// True if the two together are within the limits that README.md gives.
+pub spec fn Subtotals.has_room_for(self, more: Subtotals) -> Bool {
+  added = more.by_category.keys().count(category => not @by_category.has(category))
+  @by_category.size + added <= 50_000
+    and (@total + more.total).abs() < pow10(34)
+    and every category: Text { (@under(category) + more.under(category)).abs() < pow10(34) }
+}
+
 pub fn Subtotals.add_all(edit self, more: Subtotals) fails Refusal {
+  claim succeeds == (old self).has_room_for(more)
   claim if succeeds { @total == old @total + more.total }
 
   // Each subtotal goes to its own category, and no category is lost or made up.
