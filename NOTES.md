@@ -25,7 +25,7 @@ SPEC.md is silent on these, so each has a working answer for the owner to confir
 - A batch needs no header, and ends at its trailer. A header, or the end of the extract, rejects a batch that's still open.
 - A record with an unknown code, or one that's cut short, rejects the batch that it's in, and begins one if none is open. A bad `OTHER` record rejects only the extract.
 - Amounts and sums may have different decimal places. They're compared and totalled at the finest, and layouts are refused if a field would then need more than 34 digits.
-- A sum's limit of 34 digits includes its decimal places, and applies to the running sum.
+- A sum's limit of 34 digits includes its decimal places, and applies to each running subtotal and total: a batch's after each amount, and the extract's after each confirmed batch.
 - Amounts with no `CATEGORY` go under the blank category, `""`. Categories are the same if they're shown the same, so the text `"12"` isn't the number `12`.
 - Subtotals are listed in order of category as shown, by UTF-8 bytes. All are rounded down, and then those that lost the most are rounded up. In a tie, the one listed first goes up.
 - The extract's subtotals are rounded from the exact amounts, so they may differ from the sum of the batches' rounded ones.

@@ -50,10 +50,7 @@ pub fn Subtotals.add(edit self, category: Str, amount: Money) fails Refusal {
     other == category or @by_category.get(other) == (old @by_category).get(other)
   }
 
-  if @by_category.size >= max_categories and not @by_category.has(category) {
-    fail Refusal { reason: "more than {max_categories} categories" }
-  }
-
+  if not @by_category.has(category) { check_category_count(@by_category.size + 1) }
   subtotal = money.add(@by_category.get(category) else 0, amount)
   @total = money.add(@total, amount)
   @by_category[category] = subtotal
@@ -80,17 +77,37 @@ pub fn Subtotals.add_all(edit self, more: Subtotals) fails Refusal {
     }
   }
 
+  // Only the results are held to the limits, since a few subtotals may outweigh the total.
   subtotals = more.listed()
+  added = subtotals.count(each => not @by_category.has(each.category))
+  check_category_count(@by_category.size + added)
+  total = money.add(@total, more.total)
   for at, subtotal in subtotals {
-    invariant @total == old @total + subtotals[..at].sum(each => each.exact)
+    invariant every each in subtotals[..at] {
+      (@under(each.category) + each.exact).abs() < pow10(34)
+    }
+
+    _ = money.add(@by_category.get(subtotal.category) else 0, subtotal.exact)
+  }
+
+  for at, subtotal in subtotals {
+    invariant @by_category.values().sum() == old @total + subtotals[..at].sum(each => each.exact)
     invariant every category: Text {
       is_done = subtotals[..at].any(each => each.category == category)
-      @under(category)
+      (@by_category.get(category) else 0)
           == (old self).under(category) + (if is_done { more.under(category) } else { 0 })
         and @by_category.has(category) == ((old @by_category).has(category) or is_done)
     }
 
-    @add(subtotal.category, subtotal.exact)
+    @by_category[subtotal.category] = (@by_category.get(subtotal.category) else 0) + subtotal.exact
+  }
+
+  @total = total
+}
+
+fn check_category_count(count: Int) fails Refusal {
+  if count > max_categories {
+    fail Refusal { reason: "more than {max_categories} categories" }
   }
 }
 
