@@ -47,6 +47,12 @@ pub fn Extract.feed(edit self, bytes: [u8], edit report: Text) -> Size {
     min(1, bytes.size) <= result <= bytes.size and @received == old @received + bytes[..result]
   }
 
+  // No line is taken back, and a record that these bytes complete gets its own.
+  claim if succeeds { (old report).is_prefix_of(report) }
+  claim if succeeds and result > 0 and @received.size % @layouts.length == 0 {
+    has_added(report, old report, ledger.record_line_start(ledger.entries(@layouts, @received)))
+  }
+
   taken = min(@layouts.length - @partial.size, bytes.size)
   @partial.extend(bytes[..taken])
   @received = proof_only(@received + bytes[..taken])
@@ -62,6 +68,12 @@ pub fn Extract.finish(edit self, edit report: Text) {
   proved require @is_up_to_date()
   claim if succeeds {
     report.ends_with(ledger.verdict_line(ledger.entries(@layouts, @received)))
+  }
+
+  // No line is taken back, and a record that's cut short gets its own.
+  claim if succeeds { (old report).is_prefix_of(report) }
+  claim if succeeds and @received.size % @layouts.length != 0 {
+    has_added(report, old report, ledger.record_line_start(ledger.entries(@layouts, @received)))
   }
 
   spec done = @received[..@received.size - @partial.size]
@@ -166,6 +178,7 @@ fn Tally.add_record(edit self, layouts: Layouts, bytes: [u8], edit report: Text)
 fn Tally.add_unknown(edit self, problem: Str, edit report: Text) {
   proved require @is_right()
   claim if succeeds { @is_right() }
+  claim has_added(report, old report, "BAD {@records} ")
 
   @add_bad(:detail, problem, edit report)
 }
@@ -245,6 +258,7 @@ fn Tally.close_batch(edit self, trailer: Trailer?, edit report: Text) {
 fn Tally.finish(edit self, edit report: Text) {
   proved require @is_right()
   claim if succeeds { report.ends_with(ledger.verdict_line(old @entries)) }
+  claim (old report).is_prefix_of(report)
 
   // Only a confirmed extract gets subtotals, and they're those of all of its records.
   claim before add_summary(_, sums, places, _) {

@@ -101,6 +101,11 @@ pub spec fn is_confirmed(all: [Entry]) -> Bool {
   not ended.is_empty() and ended.all(batch => balances(batch)) and all.all(entry => entry.is_good)
 }
 
+// How the line for the last of these records begins.
+pub spec fn record_line_start(all: [Entry]) -> [u8] {
+  if all.last()?.is_good == true { "RECORD {all.size} " } else { "BAD {all.size} " }
+}
+
 // The report's last line.
 pub spec fn verdict_line(all: [Entry]) -> [u8] {
   ended = batches(all).closed().ended
