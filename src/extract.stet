@@ -53,6 +53,11 @@ pub fn Extract.feed(edit self, bytes: [u8], edit report: Text) -> Size {
     has_added(report, old report, ledger.record_line_start(ledger.entries(@layouts, @received)))
   }
 
+  // A batch that ends gets its verdict.
+  claim if succeeds {
+    gives_verdict(report, old report, (old @tally).split, @tally.split)
+  }
+
   taken = min(@layouts.length - @partial.size, bytes.size)
   @partial.extend(bytes[..taken])
   @received = proof_only(@received + bytes[..taken])
@@ -74,6 +79,11 @@ pub fn Extract.finish(edit self, edit report: Text) {
   claim if succeeds { (old report).is_prefix_of(report) }
   claim if succeeds and @received.size % @layouts.length != 0 {
     has_added(report, old report, ledger.record_line_start(ledger.entries(@layouts, @received)))
+  }
+
+  // A batch that ends gets its verdict.
+  claim if succeeds {
+    gives_verdict(report, old report, (old @tally).split, @tally.split)
   }
 
   spec done = @received[..@received.size - @partial.size]
@@ -139,6 +149,7 @@ fn Tally.add_record(edit self, layouts: Layouts, bytes: [u8], edit report: Text)
   // The record gets a line with its number, which says BAD exactly when it is.
   claim if succeeds and entry.is_good { has_added(report, old report, "RECORD {@records} ") }
   claim if succeeds and not entry.is_good { has_added(report, old report, "BAD {@records} ") }
+  claim if succeeds { gives_verdict(report, old report, old @split, @split) }
 
   code = layouts.code.within(bytes)
   found = layouts.by_code.get(code)
@@ -170,7 +181,13 @@ fn Tally.add_record(edit self, layouts: Layouts, bytes: [u8], edit report: Text)
 
   prove ledger.add_up_to(earlier + [entry], current.sums)
   prove @has_right_batches()
+  spec written = report
   if found.kind is :trailer { @close_batch(reading.trailer(), edit report) }
+  prove if @split.ended.size > old @split.ended.size {
+    at = if found.kind is :header { old report.size } else { written.size }
+    appears_at(report, ledger.batch_line_start(@split.ended), at)
+  }
+
   prove appears_at(report, "RECORD {@records} ", before.size)
 }
 
@@ -179,6 +196,7 @@ fn Tally.add_unknown(edit self, problem: Str, edit report: Text) {
   proved require @is_right()
   claim if succeeds { @is_right() }
   claim has_added(report, old report, "BAD {@records} ")
+  claim @split.ended == old @split.ended
 
   @add_bad(:detail, problem, edit report)
 }
@@ -186,6 +204,7 @@ fn Tally.add_unknown(edit self, problem: Str, edit report: Text) {
 fn Tally.add_bad(edit self, kind: Kind, problem: Str, edit report: Text) {
   proved require @has_right_batches()
   claim if succeeds { @has_right_batches() }
+  claim if succeeds { gives_verdict(report, old report, old @split, @split) }
   claim has_added(report, old report, "BAD {@records} ") by {
     prove appears_at(report, "BAD {@records} ", old report.size)
   }
@@ -211,6 +230,9 @@ fn Tally.close_batch(edit self, trailer: Trailer?, edit report: Text) {
   proved require @has_right_batches() and is_trailer_of(trailer, @split.open)
   claim if succeeds { @has_right_batches() and @split == (old @split).closed() }
   claim (old report).is_prefix_of(report)
+  claim if succeeds and not (old @split).open.is_empty() {
+    appears_at(report, ledger.batch_line_start(@split.ended), old report.size)
+  }
 
   // The report confirms a batch exactly when its records balance.
   spec batch = (old @split).open
@@ -259,6 +281,7 @@ fn Tally.finish(edit self, edit report: Text) {
   proved require @is_right()
   claim if succeeds { report.ends_with(ledger.verdict_line(old @entries)) }
   claim (old report).is_prefix_of(report)
+  claim if succeeds { gives_verdict(report, old report, old @split, @split) }
 
   // Only a confirmed extract gets subtotals, and they're those of all of its records.
   claim before add_summary(_, sums, places, _) {
@@ -321,6 +344,13 @@ spec fn figures_text(exact: Int, thousands: Int, places: Int) -> [u8] {
 spec fn has_added(report: [u8], before: [u8], words: [u8]) -> Bool {
   before.is_prefix_of(report)
     and any at in before.size..report.size { appears_at(report, words, at) }
+}
+
+// True if no batch has ended since `earlier`, or one has and the report has gained its verdict.
+spec fn gives_verdict(report: [u8], before: [u8], earlier: Batches, now: Batches) -> Bool {
+  now.ended.size == earlier.ended.size
+    or (now.ended.size == earlier.ended.size + 1
+      and has_added(report, before, ledger.batch_line_start(now.ended)))
 }
 
 // True if `trailer` is what the batch's last record states, or is none if that states nothing.

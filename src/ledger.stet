@@ -106,6 +106,16 @@ pub spec fn record_line_start(all: [Entry]) -> [u8] {
   if all.last()?.is_good == true { "RECORD {all.size} " } else { "BAD {all.size} " }
 }
 
+// How the line for the last of these batches begins.
+pub spec fn batch_line_start(ended: [List<Entry>]) -> [u8] {
+  opaque
+
+  claim not result.is_empty()
+
+  word = if ended.last() is some(batch) and balances(batch) { "CONFIRMED" } else { "REJECTED" }
+  "BATCH {ended.size} {word} "
+}
+
 // The report's last line.
 pub spec fn verdict_line(all: [Entry]) -> [u8] {
   ended = batches(all).closed().ended
