@@ -63,6 +63,14 @@ test "a bad command is refused, and closes the connection" with scenarios {
   })
 }
 
+test "bytes past the end of DATA aren't passed over as a comment" with scenarios {
+  with_server(() => {
+    expect send("a", opening) == "READY\n"
+    expect send("a", concat(["DATA 2\n", [0xd5, 0xc1, '#', 0xd5, 0xc2], "\nFINISH\n"]))
+      == "RECORD 1 note text=\"A\"\nERROR line 8: a command must be UTF-8 text\n"
+  })
+}
+
 test "a client that stalls is told so" with scenarios {
   with_server(() => {
     expect send("a", "{opening}DATA 10\n") == "READY\n"
