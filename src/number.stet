@@ -80,6 +80,7 @@ fn zoned_magnitude(bytes: [u8]) -> i128 fails Flaw {
 
   var value: i128 = 0
   for at, byte in bytes {
+    // This is why the next digit can't overflow.
     invariant 0 <= value < pow10(at)
 
     digit = byte & 0xf
@@ -99,6 +100,8 @@ pub fn show(units: i128, places: Places) -> Text {
   digits = "{units.abs()}".pad_start(places + 1, '0')
   proof pads_to_a_whole_digit(units.abs(), places)
   proof digits_are_one_byte_each(units.abs())
+
+  // The padded digits are those of the whole part, and then every decimal place.
   prove digits == decimal(units.abs() / pow10(places)) + last_digits(units.abs(), places)
   point = digits.size - places
   "{if units < 0 { "-" } else { "" }}{digits[..point]}.{digits[point..]}"
