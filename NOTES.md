@@ -2,9 +2,11 @@
 
 ## Open questions
 SPEC.md is silent on these, so each has a working answer for the owner to confirm.
+- **Should a batch that's missing, or there twice, reject the extract?** It doesn't. Each batch is checked only against its own trailer, and a file's own control record (`OTHER`) is shown but not checked. So a file that's cut off between two batches is `CONFIRMED`, and a repeated batch is added twice.
+- **Should a `CATEGORY` that covers no amount be refused?** It's accepted. If it's in a group and the amounts are outside that group, they all go under `""`, with no warning.
 - **What does a trailer count?** The batch's detail records, and not its header, its trailer or the items of a repeated group.
 - **Is a subtotal for a batch or for the extract?** Both are given, but only for what was confirmed.
-- **Which character set is the text in?** EBCDIC code page 037.
+- **Which character set is the text in?** EBCDIC code page 037. Text in another is shown wrongly with no warning, so code page 273's `Ü` comes out as `!`.
 - **Do an extract's records all have the same length?** Yes, so a repeated group takes up all of its room even when only some items are in use.
 - **Which way does a total go that is halfway between two thousands?** Away from zero.
 
@@ -15,10 +17,12 @@ SPEC.md is silent on these, so each has a working answer for the owner to confir
 4. The rounded subtotals add up to the rounded total.
 5. Rounding moves each subtotal by less than one thousand.
 6. No record goes missing from the report, however the bytes were split on the way.
+7. A client that keeps sending isn't cut off for not reading, until it's 8 MB ahead.
 
 ## Other rules
 - The signs A, C, E and F are positive, and B and D are negative. A negative sign is bad in a picture without `S`. Negative zero is shown as zero.
 - Spaces and low values in a number are bad digits or signs. So is anything but 0 in the spare half byte of a packed number with an even count of digits.
+- Spaces in `HEX` are ignored, even between the two digits of a byte, so `HEX D 5C 1` is two bytes.
 - A `USING` counter that is negative, or more than its group has room for, makes the record bad.
 - A `BAD` line names one problem, and none of that record's amounts is added.
 - Text is shown without its trailing spaces. A byte that can't be printed is shown as `\x` and its EBCDIC hex, and doesn't make the record bad.

@@ -117,7 +117,8 @@ These hold for any layouts that are accepted and any bytes, however they're spli
 ## What's only tested
 - That the layouts are the ones that the commands describe: each field's picture, place, size and role, which field is a block's category, and that a trailer has just one count and one sum. The proofs start from the layouts as they were read.
 - That valid layouts are accepted, and that only the limits above stop an extract with `ERROR`.
-- Reading `DATA` and `HEX`, sending the report, and that clients don't affect each other.
+- Reading `DATA` and `HEX`, sending all of the report to a client of any pace, and that clients don't affect each other.
+- That the `SUBTOTAL` and `TOTAL` lines get into the report. The proofs cover when they're written and what they say.
 - The table of EBCDIC characters, which the claims share with the code, and that different texts never look the same.
 - The rest of the report's text: its lines' order, how a `RECORD` line is put together from its fields, the reason on a `BAD` line, what follows the verdict on a `BATCH` line, and the `batch=` label on subtotals.
 - Which subtotals get rounded up, and which way a total goes that's exactly halfway.
