@@ -54,7 +54,7 @@ pub spec fn field_figures(field: Field, raw: [u8], category: [u8], places: Int) 
   role = field.role else return []
   :number(format) = field.picture else return []
   if role is :category { return [] }
-  scale = if role is :count { 1 } else { pow10(places - format.places) }
+  scale = if role is :count | :batches { 1 } else { pow10(places - format.places) }
   [Figure { role, category, value: format.value_of(raw) * scale }]
 }
 
@@ -85,7 +85,7 @@ pub spec fn as_figures(postings: [Posting]) -> [Figure] {
   postings.map(each => Figure { role: :amount, category: each.category.bytes, value: each.amount })
 }
 
-// The count or the sum that a trailer states. Its layout has one of each.
+// A figure that a trailer or a file trailer states. Its layout has at most one of each.
 pub spec fn stated(role: Role, found: [Figure]) -> Int? {
   found.filter(each => each.role == role).last()?.value
 }

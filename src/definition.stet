@@ -77,8 +77,10 @@ pub fn Definition.apply(edit self, words: [Str]) -> Layouts? fails Refusal {
 
 fn Definition.begin_layout(edit self, name: Str, kind_word: Str) fails Refusal {
   check_name(name)
-  kind = Kind.all.first_where(each => each.word == kind_word)
-    else fail Refusal { reason: "a layout's kind is HEADER, DETAIL, TRAILER or OTHER" }
+  kind = Kind.all.first_where(each => each.word == kind_word) else fail Refusal {
+    reason: "a layout's kind is HEADER, DETAIL, TRAILER, FILE-TRAILER or OTHER",
+  }
+
   if @by_code.any((_, layout) => layout.name == name) {
     fail Refusal { reason: "there is already a layout named {name}" }
   }
@@ -179,19 +181,24 @@ fn Definition.end_layout(edit self, take draft: Draft, length: Size) fails Refus
     fail Refusal { reason: "a trailer needs a COUNT field and a SUM field" }
   }
 
+  if draft.kind is :file_trailer
+      and not (body.has_role(:batches) or body.has_role(:count) or body.has_role(:sum)) {
+    fail Refusal { reason: "a file trailer needs a BATCHES, COUNT or SUM field" }
+  }
+
   @by_code[code] = Layout { name: draft.name, kind: draft.kind, body }
 }
 
 fn Draft.check_role(self, role: Role, given: Picture) fails Refusal {
-  if role.belongs_in != @kind {
+  if not role.is_allowed_in(@kind) {
     fail Refusal { reason: "{role.word} belongs in a {role.belongs_in.word} layout" }
   }
 
   if role is :category { return @scope.check_category(given) }
   :number(format) = given else fail Refusal { reason: "{role.word} must be a number" }
   if role is :amount { return }
-  if role is :count and format.places > 0 {
-    fail Refusal { reason: "COUNT must be a whole number" }
+  if role is :count | :batches and format.places > 0 {
+    fail Refusal { reason: "{role.word} must be a whole number" }
   }
 
   if not @groups.is_empty() or @scope.block.has_role(role) {
@@ -268,7 +275,9 @@ fn parse_field_options(options: [Str]) -> (Usage, Role?) fails Refusal {
     return (usage, role)
   }
 
-  fail Refusal { reason: "expected [PACKED] [AMOUNT, CATEGORY, COUNT or SUM] after the picture" }
+  fail Refusal {
+    reason: "expected [PACKED] [AMOUNT, CATEGORY, COUNT, SUM or BATCHES] after the picture",
+  }
 }
 
 fn check_name(name: Str) fails Refusal {

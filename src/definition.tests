@@ -66,6 +66,24 @@ test "a trailer states one count and one sum" {
   expect reason_for("LENGTH 3; LAYOUT t TRAILER; CODE T; {body}; END") == reason
 }
 
+test "a file trailer states at least one figure, and each at most once" {
+  role = each("BATCHES", "COUNT", "SUM")
+  (body, reason): (Text, Text) = each(
+    ("FIELD n 999 {role}", "accepted"),
+    ("FIELD s 9 SUM; FIELD b 9 BATCHES; FIELD n 9 COUNT", "accepted"),
+    ("FIELD n 999", "a file trailer needs a BATCHES, COUNT or SUM field"),
+    ("FIELD n XXX {role}", "{role} must be a number"),
+    (
+      "FIELD n 99V9 {role}",
+      if role == "SUM" { "accepted" } else { "{role} must be a whole number" },
+    ),
+    ("FIELD m 9 {role}; FIELD n 99 {role}", "a trailer has one {role}, outside any group"),
+    ("GROUP g 1; FIELD n 999 {role}; END", "a trailer has one {role}, outside any group"),
+  )
+
+  expect reason_for("LENGTH 4; LAYOUT z FILE-TRAILER; CODE Z; {body}; END") == reason
+}
+
 expect reason_in_layout("FIELD x X CATEGORY; FIELD y X CATEGORY") == "x is already the CATEGORY"
 expect reason_in_layout("FIELD x X(65) CATEGORY") == "a CATEGORY has at most 64 bytes"
 
@@ -82,18 +100,26 @@ test "a command that isn't understood is refused, and never passed over" {
 
 // Only a detail's amounts are added up, and only a trailer's figures are checked.
 test "a role is refused in a layout where it would do nothing" {
-  kind = each("HEADER", "DETAIL", "TRAILER", "OTHER")
-  (role, home) =
-    each(("AMOUNT", "DETAIL"), ("CATEGORY", "DETAIL"), ("COUNT", "TRAILER"), ("SUM", "TRAILER"))
+  kind = each("HEADER", "DETAIL", "TRAILER", "FILE-TRAILER", "OTHER")
+  (role, home) = each(
+    ("AMOUNT", "DETAIL"),
+    ("CATEGORY", "DETAIL"),
+    ("COUNT", "TRAILER"),
+    ("SUM", "TRAILER"),
+    ("BATCHES", "FILE-TRAILER"),
+  )
+
+  is_allowed = kind == home or (kind == "FILE-TRAILER" and role is "COUNT" | "SUM")
   reason = reason_for("LENGTH 4; LAYOUT a {kind}; FIELD x 9 {role}; FIELD y X(9)")
   expect reason
-    == if kind == home { "a is longer than 4 bytes" } else { "{role} belongs in a {home} layout" }
+    == if is_allowed { "a is longer than 4 bytes" } else { "{role} belongs in a {home} layout" }
 }
 
 test "amounts and sums may span just 34 digits, in either order" {
   places = each(3, 4)
   amount = "LAYOUT a DETAIL; CODE A; FIELD x 9(31) AMOUNT; END"
-  sum = "LAYOUT t TRAILER; CODE T; FIELD n 9({31 - places}) COUNT; FIELD s V9({places}) SUM; END"
+  kind = each("TRAILER", "FILE-TRAILER")
+  sum = "LAYOUT t {kind}; CODE T; FIELD n 9({31 - places}) COUNT; FIELD s V9({places}) SUM; END"
   reason = reason_for(each("LENGTH 32; {amount}; {sum}", "LENGTH 32; {sum}; {amount}"))
   expect reason
     == if places == 3 { "accepted" } else { "amounts and sums span more than 34 digits together" }

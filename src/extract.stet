@@ -155,7 +155,7 @@ fn Tally.add_record(edit self, layouts: Layouts, bytes: [u8], edit report: Text)
   found = layouts.by_code.get(code)
     else return @add_unknown("unknown type code X'{ebcdic.hex(code)}'", edit report)
 
-  if found.kind is :header { @close_batch(none, edit report) }
+  if found.kind is :header | :file_trailer { @close_batch(none, edit report) }
   reading = record.read(found, @places, bytes) catch bad {
     return @add_bad(found.kind, "{found.name} {bad.path}: {bad.problem}", edit report)
   }
@@ -167,7 +167,7 @@ fn Tally.add_record(edit self, layouts: Layouts, bytes: [u8], edit report: Text)
   gap = if reading.shown.is_empty() { "" } else { " " }
   report.add("RECORD {@records} {found.name}{gap}{reading.shown}\n")
   prove appears_at(report, "RECORD {@records} ", before.size)
-  if found.kind is :other { return }
+  if found.kind is :file_trailer | :other { return }
 
   spec earlier = @split.open
   @split = proof_only(@split.adding(entry))
@@ -213,7 +213,7 @@ fn Tally.add_bad(edit self, kind: Kind, problem: Str, edit report: Text) {
   @entries = proof_only(@entries + [ledger.bad_entry(kind)])
   @bad_records += 1
   report.add("BAD {@records} {problem}\n")
-  if kind is :other { return }
+  if kind is :file_trailer | :other { return }
 
   @split = proof_only(@split.adding(ledger.bad_entry(kind)))
   @current_batch().add_bad_record()

@@ -192,3 +192,30 @@ test "an extract is confirmed even if its first two subtotals together pass 34 d
   expect report_on(layouts, "{details} E3F6{zero}C").last()
     == "EXTRACT CONFIRMED records=7 bad_records=0 batches=1 rejected_batches=0"
 }
+
+const all_figures = "FIELD batches 9 BATCHES; FIELD n 9 COUNT; FIELD total 9(5) SUM"
+
+// Each word of `records` is padded to a record, and `last` has the file trailer's fields.
+fn file_report(records: Str, last: Str = all_figures) -> List<Text> {
+  layouts = define("""
+    LENGTH 8;
+    LAYOUT item DETAIL; CODE D; FIELD kind X CATEGORY; FIELD amount 9(4) AMOUNT; SKIP 2; END;
+    LAYOUT foot TRAILER; CODE T; FIELD n 9 COUNT; FIELD total 9(4) SUM; SKIP 2; END;
+    LAYOUT last FILE-TRAILER; CODE Z; {last}; END;
+    LAYOUT pad OTHER; CODE P; SKIP 7; END
+    """)
+
+  pieces = records.words().map(word => ebcdic.encode(word.pad_end(8)) else panic("it's EBCDIC"))
+  report_on_pieces(layouts, pieces)
+}
+
+test "a file trailer, good or bad, rejects a batch that's open, and is in none itself" {
+  (last, line) = each(
+    ("Z1101400", "RECORD 2 last batches=1 n=1 total=1400"),
+    ("Z11", "BAD 2 last total: bad digit in X'4040404040'"),
+  )
+
+  report = file_report("DA1400 {last}")
+  expect report[1..3] == ["BATCH 1 REJECTED no-trailer count=1 sum=1400", line]
+  expect report.count(each => each.starts_with("BATCH")) == 1
+}

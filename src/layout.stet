@@ -10,20 +10,28 @@ pub fn Span.within(self, bytes: [u8]) -> [u8] { bytes[@offset..@offset + @size] 
 
 pub data Field { name: Text, span: Span, picture: Picture, role: Role? }
 
-// What a field means to its batch: an amount to add up, the category to put amounts in, or the
-// count or sum that a trailer states.
+// What a field means to the extract: an amount to add up, the category to put amounts in, or a
+// figure that a trailer states.
 pub table Role | word: Str  | belongs_in: Kind {
   amount       | "AMOUNT"   | :detail
   category     | "CATEGORY" | :detail
   count        | "COUNT"    | :trailer
   sum          | "SUM"      | :trailer
+  batches      | "BATCHES"  | :file_trailer
 }
 
-// Where a record stands in a batch. An `other` record, such as a file's own header, is in none.
+// A file trailer may state whatever a batch's trailer does.
+pub fn Role.is_allowed_in(self, kind: Kind) -> Bool {
+  kind == @belongs_in or (kind is :file_trailer and @belongs_in is :trailer)
+}
+
+// Where a record stands in a batch. A file trailer is in none, and nor is an `other` record, such
+// as a file's own header.
 pub table Kind | word: Str {
   header       | "HEADER"
   detail       | "DETAIL"
   trailer      | "TRAILER"
+  file_trailer | "FILE-TRAILER"
   other        | "OTHER"
 }
 
@@ -86,7 +94,7 @@ pub spec fn Field.is_sound(self, room: Room) -> Bool {
   if @span.size != @picture.size() { return false }
   if @role is none | some(:category) { return true }
   :number(format) = @picture else return false
-  if @role == :count { return format.places == 0 }
+  if @role is some(:count | :batches) { return format.places == 0 }
   format.places <= room.places and format.digits - format.places <= room.whole_digits
 }
 

@@ -37,7 +37,7 @@ pub proof fn one_more_entry(layouts: Layouts, before: [u8], next: [u8]) {
 // The batches that have ended, and the entries of the one that hasn't.
 pub spec data Batches { ended: List<List<Entry>>, open: List<Entry> }
 
-// A batch ends with its trailer, or just before a header.
+// A batch ends with its trailer, or just before a header or a file trailer.
 pub spec fn batches(all: [Entry]) -> Batches {
   last = all.last() else return Batches { ended: [], open: [] }
   before = batches(all[..all.size - 1])
@@ -45,6 +45,7 @@ pub spec fn batches(all: [Entry]) -> Batches {
     :header => before.closed().adding(last)
     :detail => before.adding(last)
     :trailer => before.adding(last).closed()
+    :file_trailer => before.closed()
     :other => before
   }
 }
@@ -156,12 +157,14 @@ proof fn only_the_open_batch_is_unstated(all: [Entry]) {
   if not all.is_empty() { only_the_open_batch_is_unstated(all[..all.size - 1]) }
 }
 
+spec fn Entry.is_in_a_batch(self) -> Bool { @kind is :header | :detail | :trailer }
+
 // The entries of the batches that have ended.
 pub spec fn Batches.done(self) -> [Entry] { @ended.flat_map(batch => batch) }
 
 // No amount falls between two batches, or is in both.
 pub proof fn batches_cover(all: [Entry]) {
-  claim batches(all).done() + batches(all).open == all.filter(entry => entry.kind is not :other)
+  claim batches(all).done() + batches(all).open == all.filter(entry => entry.is_in_a_batch())
 
   if not all.is_empty() { batches_cover(all[..all.size - 1]) }
 }
@@ -170,7 +173,7 @@ pub proof fn batches_add_up(all: [Entry], sums: Subtotals) {
   claim if add_up_to(batches(all).closed().done(), sums) { add_up_to(all, sums) }
 
   batches_cover(all)
-  prove batches(all).closed().done() == all.filter(entry => entry.kind is not :other)
+  prove batches(all).closed().done() == all.filter(entry => entry.is_in_a_batch())
 }
 
 pub proof fn one_more_detail(

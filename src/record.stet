@@ -16,10 +16,12 @@ pub type Reading {
   pub readonly postings: List<Posting> = [],
   count: i128? = none,
   sum: Money? = none,
+  batches: i128? = none,
   pub readonly figures: ProofOnly<List<Figure>> = proof_only([]),  // those that have been read
 }
   claim contents.as_figures(@postings) == contents.amounts(@figures)
   claim @count == contents.stated(:count, @figures) and @sum == contents.stated(:sum, @figures)
+  claim @batches == contents.stated(:batches, @figures)
 
 pub fn Reading.trailer(self) -> Trailer? { Trailer { count: try @count, sum: try @sum } }
 
@@ -102,6 +104,7 @@ fn Reading.add_field(edit self, field: Field, raw: [u8], category: Str) fails Ba
     :amount =>
       @postings.push(Posting { category, amount: money.scale(value, format.places, @places) })
     :count => @count = value
+    :batches => @batches = value
     :sum => @sum = money.scale(value, format.places, @places)
     :category => {}  // add_block has read it, since it may come after its amounts.
   }
