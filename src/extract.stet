@@ -72,7 +72,11 @@ pub fn Extract.feed(edit self, bytes: [u8], edit report: Text) -> Size {
 pub fn Extract.finish(edit self, edit report: Text) {
   proved require @is_up_to_date()
   claim if succeeds {
-    report.ends_with(ledger.verdict_line(ledger.entries(@layouts, @received)))
+    report.ends_with(ledger.verdict_line(@layouts, ledger.entries(@layouts, @received)))
+  }
+
+  claim if succeeds and ledger.needs_file_trailer(@layouts) {
+    has_added(report, old report, ledger.file_line_start(ledger.entries(@layouts, @received)))
   }
 
   // No line is taken back, and a record that's cut short gets its own.
@@ -94,7 +98,7 @@ pub fn Extract.finish(edit self, edit report: Text) {
   }
 
   prove @tally.entries == ledger.entries(@layouts, @received)
-  @tally.finish(edit report)
+  @tally.finish(@layouts, edit report)
 }
 
 // What the records so far have come to.
@@ -277,26 +281,26 @@ fn Tally.close_batch(edit self, trailer: Trailer?, edit report: Text) {
   }
 }
 
-fn Tally.finish(edit self, edit report: Text) {
+fn Tally.finish(edit self, layouts: Layouts, edit report: Text) {
   proved require @is_right()
-  claim if succeeds { report.ends_with(ledger.verdict_line(old @entries)) }
+  claim if succeeds { report.ends_with(ledger.verdict_line(layouts, old @entries)) }
   claim (old report).is_prefix_of(report)
   claim if succeeds { gives_verdict(report, old report, old @split, @split) }
 
   // Only a confirmed extract gets subtotals, and they're those of all of its records.
   claim before add_summary(_, sums, places, _) {
-    ledger.is_confirmed(old @entries)
+    ledger.is_confirmed(layouts, old @entries)
       and ledger.add_up_to(old @entries, sums)
       and places == old @places
   }
 
-  claim if succeeds and ledger.is_confirmed(old @entries) { add_summary called }
+  claim if succeeds and ledger.is_confirmed(layouts, old @entries) { add_summary called }
 
   @close_batch(none, edit report)
 
   // An extract with no batch at all is more likely a failed transfer than a quiet day.
   is_confirmed = @batches > 0 and @rejected_batches == 0 and @bad_records == 0
-  prove is_confirmed == ledger.is_confirmed(@entries)
+  prove is_confirmed == ledger.is_confirmed(layouts, @entries)
   proof ledger.batches_add_up(@entries, @confirmed)
   if is_confirmed { add_summary("batch=all", @confirmed, @places, edit report) }
 
@@ -304,7 +308,7 @@ fn Tally.finish(edit self, edit report: Text) {
   outcome = if is_confirmed { "CONFIRMED" } else { "REJECTED" }
   report.add("EXTRACT {outcome} records={@records} bad_records={@bad_records}")
   report.add(" batches={@batches} rejected_batches={@rejected_batches}\n")
-  prove report == before + ledger.verdict_line(@entries)
+  prove report == before + ledger.verdict_line(layouts, @entries)
 }
 
 fn add_summary(scope: Str, sums: Subtotals, places: Places, edit report: Text) {

@@ -96,10 +96,41 @@ pub spec fn Entry.amounts(self) -> [Figure] {
   if @kind is :detail { contents.amounts(@figures) } else { [] }
 }
 
-// True if there's a batch, every batch balances, and no record is bad.
-pub spec fn is_confirmed(all: [Entry]) -> Bool {
-  ended = batches(all).closed().ended
-  not ended.is_empty() and ended.all(batch => balances(batch)) and all.all(entry => entry.is_good)
+pub spec fn batch_count(all: [Entry]) -> Int { batches(all).closed().ended.size }
+
+// True if every batch balances, and no record is bad.
+pub spec fn is_clean(all: [Entry]) -> Bool {
+  batches(all).closed().ended.all(batch => balances(batch)) and all.all(entry => entry.is_good)
+}
+
+pub spec fn needs_file_trailer(layouts: Layouts) -> Bool {
+  any _, each in layouts.by_code { each.kind is :file_trailer }
+}
+
+// The first file trailer, and all that follows it apart from `other` records.
+pub spec fn ending(all: [Entry]) -> [Entry] {
+  last = all.last() else return []
+  before = ending(all[..all.size - 1])
+  is_part = if before.is_empty() { last.kind is :file_trailer } else { last.kind is not :other }
+  if is_part { before + [last] } else { before }
+}
+
+// True if the record states this value, or has no field for it.
+pub spec fn Entry.agrees(self, role: Role, value: Int) -> Bool {
+  contents.stated(role, @figures) is not some(given) or given == value
+}
+
+// True if the file is clean, and ends in one file trailer whose figures are all right.
+pub spec fn is_whole(all: [Entry]) -> Bool {
+  is_clean(all)
+    and ending(all) is [trailer]
+    and trailer.agrees(:batches, batch_count(all))
+    and trailer.agrees(:count, detail_count(all))
+    and trailer.agrees(:sum, total(all))
+}
+
+pub spec fn is_confirmed(layouts: Layouts, all: [Entry]) -> Bool {
+  if needs_file_trailer(layouts) { is_whole(all) } else { is_clean(all) and batch_count(all) > 0 }
 }
 
 // How the line for the last of these records begins.
@@ -117,10 +148,18 @@ pub spec fn batch_line_start(ended: [List<Entry>]) -> [u8] {
   "BATCH {ended.size} {word} "
 }
 
+// How the line for the file begins.
+pub spec fn file_line_start(all: [Entry]) -> [u8] {
+  if ending(all).is_empty() { return "FILE REJECTED no-trailer" }
+  if ending(all).size > 1 { return "FILE REJECTED misplaced-trailer" }
+  if not is_clean(all) { return "FILE REJECTED unchecked" }
+  if is_whole(all) { "FILE CONFIRMED " } else { "FILE REJECTED mismatch " }
+}
+
 // The report's last line.
-pub spec fn verdict_line(all: [Entry]) -> [u8] {
+pub spec fn verdict_line(layouts: Layouts, all: [Entry]) -> [u8] {
   ended = batches(all).closed().ended
-  word = if is_confirmed(all) { "CONFIRMED" } else { "REJECTED" }
+  word = if is_confirmed(layouts, all) { "CONFIRMED" } else { "REJECTED" }
   rejected = ended.count(batch => not balances(batch))
   "EXTRACT {word} records={all.size} bad_records={bad_count(all)}"
     + " batches={ended.size} rejected_batches={rejected}\n"
@@ -128,14 +167,30 @@ pub spec fn verdict_line(all: [Entry]) -> [u8] {
 
 // A wrong extract is never confirmed. This is put without the rules for where batches begin and
 // end: the trailers account for every detail and every amount.
-pub proof fn trailers_account_for_everything(all: [Entry]) {
-  claim if is_confirmed(all) {
+pub proof fn trailers_account_for_everything(layouts: Layouts, all: [Entry]) {
+  claim if is_confirmed(layouts, all) {
     bad_count(all) == 0
       and stated_total(:count, all) == all.count(entry => entry.kind is :detail)
       and stated_total(:sum, all) == total(all)
   }
 
   only_the_open_batch_is_unstated(all)
+}
+
+// Nor is a file with more or less in it than its file trailer says. This is put without the rules
+// for where batches and files end.
+pub proof fn only_a_whole_file_is_confirmed(layouts: Layouts, all: [Entry]) {
+  require needs_file_trailer(layouts) and is_confirmed(layouts, all)
+  claim all.count(entry => entry.kind is :file_trailer) == 1
+  claim every at, last in all {
+    if last.kind is :file_trailer {
+      (every later in at + 1..all.size { all[later].kind is :other })
+        and last.is_good
+        and last.agrees(:batches, all.count(entry => entry.kind is :trailer))
+        and last.agrees(:count, all.count(entry => entry.kind is :detail))
+        and last.agrees(:sum, total(all))
+    }
+  }
 }
 
 spec fn stated_total(role: Role, all: [Entry]) -> Int {

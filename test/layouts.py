@@ -128,7 +128,7 @@ class Layout:
         return [f"LAYOUT {self.name} {self.kind}", *commands_of(self.parts), "END"]
 
     def field_for(self, role):
-        return next(part for part in self.parts if role_of(part) == role)
+        return next((part for part in self.parts if role_of(part) == role), None)
 
 
 def size_of(parts):
@@ -144,15 +144,17 @@ def role_of(part):
 
 
 class Layouts:
-    """One or two layouts for each kind of record, in any order."""
+    """One or two layouts for each kind of record, in any order. Only some have a file trailer."""
 
-    def __init__(self, rng):
+    def __init__(self, rng, has_file_trailer):
         self.rng, self.names = rng, (f"n{i}" for i in itertools.count())
         self.most_places = rng.choice([0, 2, 3, 6, 20])
         self.places = 0  # the most that any amount or sum has
         self.code_at, self.code_size = rng.choice([0, 0, 1, 5]), rng.choice([1, 1, 2, 4])
 
-        kinds = [kind for kind in KINDS for _ in range(rng.randint(1, 2))]
+        self.has_file_trailer = has_file_trailer
+        kinds = KINDS + ["FILE-TRAILER"] * has_file_trailer
+        kinds = [kind for kind in kinds for _ in range(rng.randint(1, 2))]
         rng.shuffle(kinds)
         self.codes = []
         self.all = [self.layout(kind) for kind in kinds]
@@ -177,9 +179,12 @@ class Layouts:
         self.codes.append(self.unused_code())
         lead = rng.choice([Filler(self.code_at), Text(next(self.names), self.code_at)])
         parts = self.block(kind, rng.choice([0, 1, 2, 3]))
-        if kind == "TRAILER":
-            for part in [self.number(4, 0, "COUNT"), self.money("SUM")]:
-                parts.insert(rng.randint(0, len(parts)), part)
+        roles = ["COUNT", "SUM"] * (kind == "TRAILER")
+        if kind == "FILE-TRAILER":
+            roles = rng.sample(["BATCHES", "COUNT", "SUM"], rng.randint(1, 3))
+        for role in roles:
+            part = self.money(role) if role == "SUM" else self.number(4, 0, role)
+            parts.insert(rng.randint(0, len(parts)), part)
         parts = [lead] * (self.code_at > 0) + [Code(self.codes[-1])] + parts
         return Layout(next(self.names), kind, parts)
 
@@ -227,7 +232,7 @@ class Record:
     line: str = ""
     is_bad: bool = False
     amounts: list = field(default_factory=list)  # each with its category as shown
-    stated: dict = field(default_factory=dict)  # a trailer's COUNT and SUM
+    stated: dict = field(default_factory=dict)  # a trailer's figures, by role
     numbers: list = field(default_factory=list)  # each one in use, with its path and offset
     counters: list = field(default_factory=list)  # each group in use that has one, with its path
 

@@ -40,9 +40,42 @@ def make_batch(rng, layouts):
     return records + [make_record(rng, foot, places, stated)] * (fault != "no trailer")
 
 
+def figures_of(records, batches):
+    return {
+        "BATCHES": batches,
+        "COUNT": sum(record.kind == "DETAIL" for record in records),
+        "SUM": sum((amount for record in records for _, amount in record.amounts), Fraction()),
+    }
+
+
+def make_file(rng, layouts, batches):
+    """Adds the file trailer. It, or a whole batch, may then be lost, repeated or moved."""
+    last = layouts.pick("FILE-TRAILER")
+    figures = figures_of(sum(batches, []), len(batches))
+    fields = [last.field_for(role) for role in figures if last.field_for(role)]
+
+    fault = rng.choice([None] * 5 + ["figure"] * 2 + ["lost", "twice", "moved", "cut"])
+    if fault == "figure":
+        wrong = rng.choice(fields)
+        figures[wrong.role] += Fraction(rng.choice([-1, 1]), 10**wrong.places)
+    stated = {field.role: field.nearest(figures[field.role]) for field in fields}
+    pieces = batches + [[make_record(rng, last, layouts.places, stated)]]
+
+    at = rng.randrange(len(pieces))
+    if fault == "lost":
+        del pieces[at]
+    if fault == "twice":
+        pieces.insert(at, pieces[at])
+    if fault == "moved":
+        pieces.insert(at, pieces.pop())
+    if fault == "cut":
+        del pieces[at:]
+    return sum(pieces, [])
+
+
 def make_extract(rng, layouts):
-    batches = rng.choice([0] + [1, 2, 3, 4] * 5)
-    records = [record for _ in range(batches) for record in make_batch(rng, layouts)]
+    batches = [make_batch(rng, layouts) for _ in range(rng.choice([0] + [1, 2, 3, 4] * 5))]
+    records = make_file(rng, layouts, batches) if layouts.has_file_trailer else sum(batches, [])
 
     def insert(record):
         records.insert(rng.randint(0, len(records)), record)
@@ -101,8 +134,31 @@ def verdict(batch, places):
     return f"REJECTED mismatch {figures} {trailer}"
 
 
-def expected_report(records, places):
-    report, batch, confirmed = ["READY"], [], []
+def file_verdict(records, confirmed, places):
+    """`confirmed` says of each batch whether it was."""
+    kinds = [record.kind for record in records]
+    if "FILE-TRAILER" not in kinds:
+        return "REJECTED no-trailer"
+    first = kinds.index("FILE-TRAILER")
+    if any(kind != "OTHER" for kind in kinds[first + 1 :]):
+        return "REJECTED misplaced-trailer"
+    if any(record.is_bad for record in records) or not all(confirmed):
+        return "REJECTED unchecked"
+
+    def words(prefix, figures):
+        return " ".join(
+            f"{prefix}{role.lower()}={shown(value, places if role == 'SUM' else 0)}"
+            for role, value in figures.items()
+        )
+
+    found, stated = figures_of(records, len(confirmed)), records[first].stated
+    if any(value != found[role] for role, value in stated.items()):
+        return f"REJECTED mismatch {words('', found)} {words('trailer_', stated)}"
+    return f"CONFIRMED {words('', found)}"
+
+
+def expected_report(records, layouts):
+    report, batch, confirmed, places = ["READY"], [], [], layouts.places
 
     def close():
         if batch:
@@ -113,10 +169,10 @@ def expected_report(records, places):
             batch.clear()
 
     for number, record in enumerate(records, 1):
-        if record.kind == "HEADER":
+        if record.kind in ("HEADER", "FILE-TRAILER"):
             close()
         report.append(f"{'BAD' if record.is_bad else 'RECORD'} {number} {record.line}")
-        if record.kind != "OTHER":
+        if record.kind not in ("OTHER", "FILE-TRAILER"):
             batch.append(record)
         if record.kind == "TRAILER":
             close()
@@ -124,6 +180,9 @@ def expected_report(records, places):
 
     bad = sum(record.is_bad for record in records)
     is_confirmed = confirmed and all(confirmed) and not bad
+    if layouts.has_file_trailer:
+        report.append(f"FILE {file_verdict(records, confirmed, places)}")
+        is_confirmed = report[-1].startswith("FILE CONFIRMED")
     return report + (summary("all", records, places) if is_confirmed else []) + [
         f"EXTRACT {'CONFIRMED' if is_confirmed else 'REJECTED'} records={len(records)} "
         f"bad_records={bad} batches={len(confirmed)} rejected_batches={confirmed.count(False)}"
@@ -132,9 +191,9 @@ def expected_report(records, places):
 
 def check(seed):
     rng = random.Random(seed)
-    layouts = Layouts(rng)
+    layouts = Layouts(rng, has_file_trailer=seed >= 2000)
     records = make_extract(rng, layouts)
-    expected = expected_report(records, layouts.places)
+    expected = expected_report(records, layouts)
 
     data = b"".join(record.raw for record in records)
     cuts = [0, *sorted(rng.choices(range(len(data) + 1), k=5)), len(data)]
@@ -146,13 +205,17 @@ def check(seed):
 
 
 with running(), concurrent.futures.ThreadPoolExecutor(8) as clients:
-    reports = list(clients.map(check, range(2000)))
+    reports = list(clients.map(check, range(4000)))
 
 # A change to how extracts are made up mustn't leave one of these untried.
 for pattern in [
-    "EXTRACT CONFIRMED", "mismatch", "no-trailer", "bad digit", "bad sign", r"=\[\]",
+    "EXTRACT CONFIRMED", "BATCH.* mismatch", "BATCH.* no-trailer", "bad digit", "bad sign", r"=\[\]",
     r"BAD .*\]\..*\]\.", r"category=\d", r'category=""', "isn't from", "unknown type", "cut short",
     "REJECTED.* batches=0", "bad_records=1 .* rejected_batches=0",
+    "FILE CONFIRMED batches=0", "FILE CONFIRMED batches=3", "FILE REJECTED no-trailer", "misplaced",
+    "unchecked", "FILE.* trailer_batches.* trailer_count.* trailer_sum",
+    r"FILE.* sum=\S* trailer_batches=\S*\n", r"FILE.* sum=\S* trailer_count=\S*\n",
+    r"FILE.* sum=\S* trailer_sum",
 ]:
     count = sum(re.search(pattern, report) is not None for report in reports)
     assert count >= 10, f"only {count} reports have {pattern}"
