@@ -2,7 +2,6 @@
 
 ## Open questions
 SPEC.md is silent on these, so each has a working answer for the owner to confirm.
-- **Should a batch that's missing, or there twice, reject the extract?** It doesn't. Each batch is checked only against its own trailer, and a file's own control record (`OTHER`) is shown but not checked. So a file that's cut off between two batches is `CONFIRMED`, and a repeated batch is added twice.
 - **Should a `CATEGORY` that covers no amount be refused?** It's accepted. If it's in a group and the amounts are outside that group, they all go under `""`, with no warning.
 - **What does a trailer count?** The batch's detail records, and not its header, its trailer or the items of a repeated group.
 - **Is a subtotal for a batch or for the extract?** Both are given, but only for what was confirmed.
@@ -18,6 +17,7 @@ SPEC.md is silent on these, so each has a working answer for the owner to confir
 5. Rounding moves each subtotal by less than one thousand.
 6. No record goes missing from the report, however the bytes were split on the way.
 7. A client that keeps sending isn't cut off for not reading, until it's 8 MB ahead.
+8. Where the layouts have a file trailer, an extract is confirmed only if exactly one came, after every batch, and each figure that it states matches.
 
 ## Other rules
 - The signs A, C, E and F are positive, and B and D are negative. A negative sign is bad in a picture without `S`. Negative zero is shown as zero.
@@ -26,8 +26,9 @@ SPEC.md is silent on these, so each has a working answer for the owner to confir
 - A `USING` counter that is negative, or more than its group has room for, makes the record bad.
 - A `BAD` line names one problem, and none of that record's amounts is added.
 - Text is shown without its trailing spaces. A byte that can't be printed is shown as `\x` and its EBCDIC hex, and doesn't make the record bad.
-- A batch needs no header, and ends at its trailer. A header, or the end of the extract, rejects a batch that's still open.
-- A record with an unknown code, or one that's cut short, rejects the batch that it's in, and begins one if none is open. A bad `OTHER` record rejects only the extract.
+- A batch needs no header, and ends at its trailer. A header, a file trailer or the end of the extract rejects a batch that's still open.
+- A record with an unknown code, or one that's cut short, rejects the batch that it's in, and begins one if none is open. After a file trailer, it makes that `misplaced-trailer`, even if it has an `OTHER` layout's code. A bad `OTHER` record or file trailer is in no batch, but rejects the extract.
+- There may be several `FILE-TRAILER` layouts, and a file ends in one record of any of them.
 - Amounts and sums may have different decimal places. They're compared and totalled at the finest, and layouts are refused if a field would then need more than 34 digits.
 - A sum's limit of 34 digits includes its decimal places, and applies to each running subtotal and total: a batch's after each amount, and the extract's after each confirmed batch.
 - Amounts with no `CATEGORY` go under the blank category, `""`. Categories are the same if they're shown the same, so the text `"12"` isn't the number `12`.

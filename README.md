@@ -75,7 +75,7 @@ A connection converts one extract. Each command is a line. Blank lines, and line
 | Command | Meaning |
 |-|-|
 | `LENGTH n` | Every record has n bytes. This comes first. |
-| `LAYOUT name kind` … `END` | A layout, whose kind is `HEADER`, `DETAIL`, `TRAILER`, or `OTHER` for a record that's in no batch. Its parts go in order, and must cover all n bytes. |
+| `LAYOUT name kind` … `END` | A layout, whose kind is `HEADER`, `DETAIL`, `TRAILER`, `FILE-TRAILER` for the file's own control record, or `OTHER` for any other record that's in no batch. Its parts go in order, and must cover all n bytes. |
 | `CODE code` | The type code that picks this layout, as text or as hex such as `X'01'`. It has the same place and size in every layout. |
 | `FIELD name picture [PACKED] [role]` | EBCDIC text such as `X(8)`, or a number such as `S9(7)V99`, where `S` allows negatives and `V` is the implied point. A number is zoned (DISPLAY) unless it's `PACKED` (COMP-3). |
 | `GROUP name times [USING field]` … `END` | A repeated group, which may hold others. With `USING`, an earlier number beside the group says how many items are in use. The rest take up room, but aren't read. |
@@ -87,14 +87,18 @@ A connection converts one extract. Each command is a line. Blank lines, and line
 
 In a detail, each `AMOUNT` field adds to the batch's sum, under the `CATEGORY` field of its own group, or else of the nearest group or record around it. A trailer has one `COUNT` field, for the number of detail records, and one `SUM` field.
 
+A file trailer has at least one of `BATCHES` (the number of batches), `COUNT` (the extract's detail records) and `SUM` (all of their amounts), each at most once and outside any group. Only `OTHER` records may follow it. **Without a `FILE-TRAILER` layout, a lost or repeated batch goes unnoticed,** and the extract is confirmed with the wrong totals. With one, it's noticed if it changes a figure that the file trailer states.
+
 ## The report
 | Line | Meaning |
 |-|-|
 | `RECORD n layout fields` | The nth record. |
-| `BAD n why` | The nth record couldn't be read. Its batch is rejected, and the report goes on. |
+| `BAD n why` | The nth record couldn't be read. Any batch that it's in is rejected, and the report goes on. |
 | `BATCH n CONFIRMED …` | Its count and sum match its trailer. Its `SUBTOTAL` lines and its `TOTAL` follow. |
 | `BATCH n REJECTED why …` | The reason is `mismatch`, `unreadable` or `no-trailer`. It gets no subtotals. |
-| `EXTRACT CONFIRMED …` | There was at least one batch, all were confirmed, and no record was bad. Subtotals for the whole extract, marked `batch=all`, come just before it. |
+| `FILE CONFIRMED batches=B count=C sum=S` | The file is whole. `FINISH` writes one `FILE` line if the layouts have a file trailer, after every record's and batch's lines. |
+| `FILE REJECTED why …` | The reason is the first that applies: `no-trailer` if no full-length record had a file trailer's code, `misplaced-trailer` if anything but `OTHER` records followed the first one, `unchecked` if a record was bad or a batch was rejected, or `mismatch`, with the file's figures and those that its trailer states. |
+| `EXTRACT CONFIRMED …` | The file was confirmed, even if it has no batches. Or, if the layouts have no file trailer, there was at least one batch, all were confirmed, and no record was bad. Subtotals for the whole extract, marked `batch=all`, come just before it. |
 | `EXTRACT REJECTED …` | Anything else. |
 | `ERROR why` | A command was wrong, a limit was passed, or the conversation broke off. The connection closes. |
 
@@ -111,18 +115,19 @@ These hold for any layouts that are accepted and any bytes, however they're spli
 - **Records.** Each one is counted, and gets a `RECORD` or `BAD` line with its number. It's bad exactly when it's cut short, its code is unknown, a number in use has a bad digit or sign, or a counter doesn't fit its group. Reading one never overflows or goes outside its bytes.
 - **Amounts.** Each amount in use in a good detail is added once, at its exact value, to its batch's sum and to its own category. A bad record adds nothing.
 - **Batches.** A batch is reported as `CONFIRMED` exactly when all of its records are good, and it ends in a trailer that states the number of its details and the sum of their amounts. That includes where batches begin and end.
+- **The file.** Where the layouts have a file trailer, the report gets a `FILE` line with the right verdict and reason, and the extract is confirmed exactly when its file is. Then just one file trailer came, only `OTHER` records followed it, and each figure that it states is right.
 - **The extract.** The `EXTRACT` line has the right verdict and counts for the bytes that came in. If it says `CONFIRMED`, no record was bad, and the trailers' counts and sums add up to those of all the details.
 - **Subtotals.** A batch or an extract gets them exactly when it's confirmed, and they come from its own records, with every category there once. As printed, the rounded total is the nearest thousand, the rounded subtotals add up to it, and each moves by less than one thousand.
 
 ## What's only tested
-- That the layouts are the ones that the commands describe: each field's picture, place, size and role, which field is a block's category, and that a trailer has just one count and one sum. The proofs start from the layouts as they were read.
+- That the layouts are the ones that the commands describe: each field's picture, place, size and role, which field is a block's category, that a trailer has just one count and one sum, and that a file trailer states at least one figure and none twice. The proofs start from the layouts as they were read.
 - That valid layouts are accepted, and that only the limits above stop an extract with `ERROR`.
 - Reading `DATA` and `HEX`, sending all of the report to a client of any pace, and that clients don't affect each other.
 - That the `SUBTOTAL` and `TOTAL` lines get into the report. The proofs cover when they're written and what they say.
 - The table of EBCDIC characters, which the claims share with the code, and that different texts never look the same.
-- The rest of the report's text: its lines' order, how a `RECORD` line is put together from its fields, the reason on a `BAD` line, what follows the verdict on a `BATCH` line, and the `batch=` label on subtotals.
+- The rest of the report's text: its lines' order, how a `RECORD` line is put together from its fields, the reason on a `BAD` line, what follows the verdict on a `BATCH` line, the figures on a `FILE` line, that there's no `FILE` line beyond the one that's due, and the `batch=` label on subtotals.
 - Which subtotals get rounded up, and which way a total goes that's exactly halfway.
 
-test/model.py makes up 2,000 extracts, each with its own layouts and many with damaged, unknown, lost or cut-short records, and checks each whole report against separate Python code. test/largest.py tries the limits.
+test/model.py makes up 4,000 extracts, each with its own layouts and many with damaged, unknown, lost or cut-short records, and checks each whole report against separate Python code. Half have a file trailer in their layouts, and in some of those it's misplaced, or it or a batch is lost or repeated. test/largest.py tries the limits.
 
 Outside the reading of a record, overflow and indexes are checked at run time, and so is the depth of the stack everywhere. A failure there would end only its own connection.

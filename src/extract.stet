@@ -3,6 +3,7 @@
 import ./batch { Batch, Trailer }
 import ./contents
 import ./ebcdic
+import ./whole_file { Ending, Totals }
 import ./layout { Kind, Layouts }
 import ./ledger { Batches, Entry }
 import ./number { Places, show }
@@ -106,10 +107,12 @@ type Tally {
   places: Places,
   records: Int = 0,
   bad_records: Int = 0,
+  details: Int = 0,
   batches: Int = 0,
   rejected_batches: Int = 0,
   open: Batch? = none,
   confirmed: Subtotals = Subtotals.new(),  // over all of the confirmed batches
+  ending: Ending = :no_trailer,
 
   // For claims: the records so far, and the batches that they fall into.
   entries: ProofOnly<List<Entry>> = proof_only([]),
@@ -122,10 +125,13 @@ spec fn Tally.is_right(self) -> Bool {
     and @has_right_batches()
     and @split == ledger.batches(@entries)
     and @awaits_trailer()
+    and is_ending_of(@ending, ledger.ending(@entries))
 }
 
 spec fn Tally.has_right_counts(self) -> Bool {
-  @records == @entries.size and @bad_records == ledger.bad_count(@entries)
+  @records == @entries.size
+    and @bad_records == ledger.bad_count(@entries)
+    and @details == ledger.detail_count(@entries)
 }
 
 spec fn Tally.has_right_batches(self) -> Bool {
@@ -167,6 +173,7 @@ fn Tally.add_record(edit self, layouts: Layouts, bytes: [u8], edit report: Text)
   prove entry.is_good
   @records += 1
   @entries = proof_only(@entries + [entry])
+  @ending = @ending.after(found.kind, reading.file_trailer())
   spec before = report
   gap = if reading.shown.is_empty() { "" } else { " " }
   report.add("RECORD {@records} {found.name}{gap}{reading.shown}\n")
@@ -179,6 +186,7 @@ fn Tally.add_record(edit self, layouts: Layouts, bytes: [u8], edit report: Text)
   spec sums = current.sums
   prove ledger.add_up_to(earlier, sums)
   if found.kind is :detail {
+    @details += 1
     current.add_detail(reading.postings)
     proof ledger.one_more_detail(earlier, entry, reading.postings, sums, current.sums)
   }
@@ -216,6 +224,7 @@ fn Tally.add_bad(edit self, kind: Kind, problem: Str, edit report: Text) {
   @records += 1
   @entries = proof_only(@entries + [ledger.bad_entry(kind)])
   @bad_records += 1
+  @ending = @ending.after(kind, none)
   report.add("BAD {@records} {problem}\n")
   if kind is :file_trailer | :other { return }
 
@@ -286,6 +295,9 @@ fn Tally.finish(edit self, layouts: Layouts, edit report: Text) {
   claim if succeeds { report.ends_with(ledger.verdict_line(layouts, old @entries)) }
   claim (old report).is_prefix_of(report)
   claim if succeeds { gives_verdict(report, old report, old @split, @split) }
+  claim if succeeds and ledger.needs_file_trailer(layouts) {
+    has_added(report, old report, ledger.file_line_start(old @entries))
+  }
 
   // Only a confirmed extract gets subtotals, and they're those of all of its records.
   claim before add_summary(_, sums, places, _) {
@@ -298,10 +310,16 @@ fn Tally.finish(edit self, layouts: Layouts, edit report: Text) {
 
   @close_batch(none, edit report)
 
-  // An extract with no batch at all is more likely a failed transfer than a quiet day.
-  is_confirmed = @batches > 0 and @rejected_batches == 0 and @bad_records == 0
-  prove is_confirmed == ledger.is_confirmed(layouts, @entries)
+  spec closed = report
   proof ledger.batches_add_up(@entries, @confirmed)
+  is_confirmed = if layouts.have_file_trailer() {
+    @check_file(edit report)
+  } else {
+    // An extract with no batch at all is more likely a failed transfer than a quiet day.
+    @batches > 0 and @is_clean()
+  }
+
+  prove is_confirmed == ledger.is_confirmed(layouts, @entries)
   if is_confirmed { add_summary("batch=all", @confirmed, @places, edit report) }
 
   spec before = report
@@ -309,6 +327,30 @@ fn Tally.finish(edit self, layouts: Layouts, edit report: Text) {
   report.add("EXTRACT {outcome} records={@records} bad_records={@bad_records}")
   report.add(" batches={@batches} rejected_batches={@rejected_batches}\n")
   prove report == before + ledger.verdict_line(layouts, @entries)
+  prove if @split.ended.size > old @split.ended.size {
+    appears_at(report, ledger.batch_line_start(@split.ended), old report.size)
+  }
+
+  prove if ledger.needs_file_trailer(layouts) {
+    appears_at(report, ledger.file_line_start(@entries), closed.size)
+  }
+}
+
+fn Tally.is_clean(self) -> Bool { @rejected_batches == 0 and @bad_records == 0 }
+
+// Writes the FILE line, and returns true if it confirms the file.
+fn Tally.check_file(self, edit report: Text) -> Bool {
+  proved require @has_right_counts() and is_ending_of(@ending, ledger.ending(@entries))
+  proved require @batches == ledger.batch_count(@entries)
+    and @is_clean() == ledger.is_clean(@entries)
+  proved require not @is_clean() or @confirmed.total == ledger.total(@entries)
+  claim result == ledger.is_whole(@entries)
+  claim (old report + ledger.file_line_start(@entries)).is_prefix_of(report)
+
+  found = Totals { batches: @batches, count: @details, sum: @confirmed.total }
+  verdict = @ending.verdict(@is_clean(), found)
+  report.add(verdict.line(found, @places))
+  verdict is :confirmed
 }
 
 fn add_summary(scope: Str, sums: Subtotals, places: Places, edit report: Text) {
@@ -366,5 +408,18 @@ spec fn is_trailer_of(trailer: Trailer?, batch: [Entry]) -> Bool {
     last.kind is :trailer and count == given.count and sum == given.sum
   } else {
     last.kind is not :trailer or count is none or sum is none
+  }
+}
+
+// True if `ending` sums up these records, which are the first file trailer and what followed it.
+spec fn is_ending_of(ending: Ending, records: [Entry]) -> Bool {
+  match ending {
+    :no_trailer => records.is_empty()
+    :bad_trailer => records is [only] and not only.is_good
+    :trailer(given) => records is [only]
+      and given.batches == contents.stated(:batches, only.figures)
+      and given.count == contents.stated(:count, only.figures)
+      and given.sum == contents.stated(:sum, only.figures)
+    :misplaced_trailer => records.size > 1
   }
 }

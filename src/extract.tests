@@ -283,3 +283,20 @@ test "a file trailer confirms a day with no business" {
     "EXTRACT CONFIRMED records=1 bad_records=0 batches=0 rejected_batches=0",
   ]
 }
+
+test "a file gets the first reason that applies" {
+  (records, reason) = each(
+    ("", "no-trailer"),
+    ("DA14 P", "no-trailer"),
+    ("Z0000000 Z0000000", "misplaced-trailer"),
+    ("Z11 P Z0000000", "misplaced-trailer"),
+    ("Z1101400 DA1400 T11400", "misplaced-trailer"),
+    ("Z0000000 X", "misplaced-trailer"),
+    ("DA1400 T11401 Z9999999", "unchecked"),
+    // Each of these has a ninth byte, which is a record that's cut short.
+    ("P-------Z", "no-trailer"),
+    ("Z0000000P", "misplaced-trailer"),
+  )
+
+  expect file_report(records).last_items(2)[0] == "FILE REJECTED {reason}"
+}

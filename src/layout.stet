@@ -57,6 +57,10 @@ pub data Layout { name: Text, kind: Kind, body: Block }
 // is the most decimal places that any amount or sum has.
 pub data Layouts { length: Size, code: Span, by_code: Map<List<u8>, Layout>, places: Places }
 
+pub fn Layouts.have_file_trailer(self) -> Bool {
+  @by_code.any((_, layout) => layout.kind is :file_trailer)
+}
+
 // What definition.stet makes sure of, for claims.
 
 // Each layout covers a whole record, and every amount and sum can be brought to `places` exactly.

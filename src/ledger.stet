@@ -150,6 +150,10 @@ pub spec fn batch_line_start(ended: [List<Entry>]) -> [u8] {
 
 // How the line for the file begins.
 pub spec fn file_line_start(all: [Entry]) -> [u8] {
+  opaque
+
+  claim not result.is_empty()
+
   if ending(all).is_empty() { return "FILE REJECTED no-trailer" }
   if ending(all).size > 1 { return "FILE REJECTED misplaced-trailer" }
   if not is_clean(all) { return "FILE REJECTED unchecked" }
@@ -191,6 +195,33 @@ pub proof fn only_a_whole_file_is_confirmed(layouts: Layouts, all: [Entry]) {
         and last.agrees(:sum, total(all))
     }
   }
+
+  every_file_trailer_is_in_the_ending(all)
+  each_batch_has_one_trailer(all)
+}
+
+proof fn every_file_trailer_is_in_the_ending(all: [Entry]) {
+  claim if ending(all).size <= 1 {
+    all.count(entry => entry.kind is :file_trailer) == ending(all).size
+  }
+
+  claim every at, last in all {
+    if last.kind is :file_trailer and ending(all).size <= 1 {
+      ending(all) == [last] and every later in at + 1..all.size { all[later].kind is :other }
+    }
+  }
+
+  if not all.is_empty() { every_file_trailer_is_in_the_ending(all[..all.size - 1]) }
+}
+
+proof fn each_batch_has_one_trailer(all: [Entry]) {
+  spec split = batches(all)
+  claim split.open.last()?.kind != :trailer
+  claim if split.ended.all(batch => balances(batch)) {
+    split.ended.size == all.count(entry => entry.kind is :trailer)
+  }
+
+  if not all.is_empty() { each_batch_has_one_trailer(all[..all.size - 1]) }
 }
 
 spec fn stated_total(role: Role, all: [Entry]) -> Int {

@@ -2,6 +2,7 @@
 import ./batch { Trailer }
 import ./contents { Figure }
 import ./ebcdic
+import ./whole_file { FileTrailer }
 import ./layout { Block, Field, Group, Layout, Member, Room }
 import ./money { Money }
 import ./number { Places }
@@ -24,6 +25,10 @@ pub type Reading {
   claim @batches == contents.stated(:batches, @figures)
 
 pub fn Reading.trailer(self) -> Trailer? { Trailer { count: try @count, sum: try @sum } }
+
+pub fn Reading.file_trailer(self) -> FileTrailer {
+  FileTrailer { batches: @batches, count: @count, sum: @sum }
+}
 
 // A field that couldn't be read. `path` names it, as in entry[2].amount.
 pub data BadField { path: Text, problem: Text }
