@@ -172,3 +172,27 @@ test "a shutdown puts no ERROR into the middle of a line that is waiting to be r
     expect ("READY\n" + note_lines(10_000, "A")).bytes.starts_with(reply)
   })
 }
+
+const kind_and_amount = "FIELD kind X CATEGORY\nFIELD amount 9(4) AMOUNT\nSKIP 2"
+
+// The layouts of a whole file. `item` is what its detail has after the code, from line 4 on.
+fn file_opening(item: Str = kind_and_amount) -> Text {
+  "LENGTH 8\n"
+    + "LAYOUT item DETAIL\nCODE D\n{item}\nEND\n"
+    + "LAYOUT foot TRAILER\nCODE T\nFIELD n 9 COUNT\nFIELD total 9(4) SUM\nSKIP 2\nEND\n"
+    + "LAYOUT last FILE-TRAILER\nCODE Z\n"
+    + "FIELD batches 9 BATCHES\nFIELD n 9 COUNT\nFIELD total 9(5) SUM\nEND\n"
+    + "LAYOUT pad OTHER\nCODE P\nSKIP 7\nEND\n"
+    + "START\n"
+}
+
+test "a category that covers no amount is refused at its layout's END" with scenarios {
+  item = each(
+    "GROUP key 1\nFIELD kind X CATEGORY\nEND\nFIELD amount 9(4) AMOUNT\nSKIP 2",
+    "FIELD kind X CATEGORY\nGROUP entry 1\nFIELD sub XX CATEGORY\nFIELD amount 9(4) AMOUNT\nEND",
+  )
+
+  with_server(() => {
+    expect send("a", file_opening(item)) == "ERROR line 9: the CATEGORY kind covers no AMOUNT\n"
+  })
+}
