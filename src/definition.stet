@@ -51,6 +51,9 @@ pub fn Definition.apply(edit self, words: [Str]) -> Layouts? fails Refusal {
   proved require @is_sound()
   claim if succeeds { @is_sound() }
   claim if succeeds and result is some(layouts) { layouts.are_sound() }
+  claim if succeeds and result is some(layouts) {
+    every _, layout in layouts.by_code { layout.body.uses_every_category() }
+  }
 
   length = @length else {
     ["LENGTH", word] = words else fail Refusal { reason: "expected LENGTH first" }
@@ -307,7 +310,9 @@ pub spec fn Definition.is_sound(self) -> Bool {
       length >= 1
         and (@code is not some(code) or code.end() <= length)
         and (every _, layout in @by_code {
-          layout.body.size == length and layout.body.is_sound(@room())
+          layout.body.size == length
+            and layout.body.is_sound(@room())
+            and layout.body.uses_every_category()
         })
         and (@open is not some(draft) or draft.is_sound(@room()))
     } else {

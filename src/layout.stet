@@ -115,6 +115,24 @@ pub spec fn Member.span(self) -> Span {
 
 pub spec fn Span.end(self) -> Int { @offset + @size }
 
+// Each CATEGORY field in the block, at any depth, has an AMOUNT field that goes under it.
+pub spec fn Block.uses_every_category(self) -> Bool {
+  every member in @members {
+    match member {
+      :field(field) => field.role != :category or @covered().any(each => each.role == :amount)
+      :group(group) => group.item.uses_every_category()
+    }
+  }
+}
+
+// The fields in the block, at any depth, that have no nearer category than the block's own.
+pub spec fn Block.covered(self) -> [Field] {
+  @members.flat_map(member => match member {
+    :field(field) => [field]
+    :group(group) => if group.item.category is none { group.item.covered() } else { [] }
+  })
+}
+
 // More room does no harm.
 pub proof fn stays_sound(block: Block, room: Room, more: Room) {
   about block.is_sound(room), block.is_sound(more)

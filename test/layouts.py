@@ -127,6 +127,11 @@ class Layout:
     def commands(self):
         return [f"LAYOUT {self.name} {self.kind}", *commands_of(self.parts), "END"]
 
+    def unused_categories(self):
+        fields = list(fields_of(self.parts))
+        used = [category for part, category in fields if role_of(part) == "AMOUNT"]
+        return [part for part, _ in fields if role_of(part) == "CATEGORY" and part not in used]
+
     def field_for(self, role):
         return next((part for part in self.parts if role_of(part) == role), None)
 
@@ -137,6 +142,16 @@ def size_of(parts):
 
 def commands_of(parts):
     return [command for part in parts for command in part.commands()]
+
+
+def fields_of(parts, category=None):
+    """Yields every part that isn't a group, in order, with the CATEGORY field nearest to it."""
+    category = next((part for part in parts if role_of(part) == "CATEGORY"), category)
+    for part in parts:
+        if isinstance(part, Group):
+            yield from fields_of(part.parts, category)
+        else:
+            yield part, category
 
 
 def role_of(part):

@@ -189,9 +189,24 @@ def expected_report(records, layouts):
     ]
 
 
+def mend_categories(seed, layouts):
+    """Expects each CATEGORY that gets no amount to be refused in turn, and takes its role away."""
+    replies, line = [], 1
+    for layout in layouts.all:
+        line += len(layout.commands())
+        for part in layout.unused_categories():
+            reply = converse(request(layouts.commands()))
+            expected = f"ERROR line {line}: the CATEGORY {part.name} covers no AMOUNT"
+            assert reply == [expected], f"seed {seed}:\n  got      {reply}\n  expected {expected}"
+            replies += reply
+            part.role = ""
+    return replies
+
+
 def check(seed):
     rng = random.Random(seed)
     layouts = Layouts(rng, has_file_trailer=seed >= 2000)
+    refusals = mend_categories(seed, layouts)
     records = make_extract(rng, layouts)
     expected = expected_report(records, layouts)
 
@@ -201,7 +216,7 @@ def check(seed):
     for line, expected_line in zip(report, expected):
         assert line == expected_line, f"seed {seed}:\n  got      {line}\n  expected {expected_line}"
     assert len(report) == len(expected), f"seed {seed}"
-    return "\n".join(report)
+    return "\n".join(refusals + report)
 
 
 with running(), concurrent.futures.ThreadPoolExecutor(8) as clients:
@@ -215,7 +230,7 @@ for pattern in [
     "FILE CONFIRMED batches=0", "FILE CONFIRMED batches=3", "FILE REJECTED no-trailer", "misplaced",
     "unchecked", "FILE.* trailer_batches.* trailer_count.* trailer_sum",
     r"FILE.* sum=\S* trailer_batches=\S*\n", r"FILE.* sum=\S* trailer_count=\S*\n",
-    r"FILE.* sum=\S* trailer_sum",
+    r"FILE.* sum=\S* trailer_sum", "covers no AMOUNT\n.*covers no AMOUNT",
 ]:
     count = sum(re.search(pattern, report) is not None for report in reports)
     assert count >= 10, f"only {count} reports have {pattern}"
