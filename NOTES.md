@@ -2,7 +2,6 @@
 
 ## Open questions
 SPEC.md is silent on these, so each has a working answer for the owner to confirm.
-- **Should a `CATEGORY` that covers no amount be refused?** It's accepted. If it's in a group and the amounts are outside that group, they all go under `""`, with no warning.
 - **What does a trailer count?** The batch's detail records, and not its header, its trailer or the items of a repeated group.
 - **Is a subtotal for a batch or for the extract?** Both are given, but only for what was confirmed.
 - **Which character set is the text in?** EBCDIC code page 037. Text in another is shown wrongly with no warning, so code page 273's `Ü` comes out as `!`.
@@ -18,6 +17,7 @@ SPEC.md is silent on these, so each has a working answer for the owner to confir
 6. No record goes missing from the report, however the bytes were split on the way.
 7. A client that keeps sending isn't cut off for not reading, until it's 8 MB ahead.
 8. Where the layouts have a file trailer, an extract is confirmed only if exactly one came, after every batch, and each figure that it states matches.
+9. Every `CATEGORY` in an accepted layout has an `AMOUNT` field that goes under it.
 
 ## Other rules
 - The signs A, C, E and F are positive, and B and D are negative. A negative sign is bad in a picture without `S`. Negative zero is shown as zero.

@@ -85,7 +85,7 @@ A connection converts one extract. Each command is a line. Blank lines, and line
 | `HEX digits` | The same, with the bytes in hex. |
 | `FINISH` | Ends the extract. The server finishes the report and closes the connection. |
 
-In a detail, each `AMOUNT` field adds to the batch's sum, under the `CATEGORY` field of its own group, or else of the nearest group or record around it. A trailer has one `COUNT` field, for the number of detail records, and one `SUM` field.
+In a detail, each `AMOUNT` field adds to the batch's sum, under the `CATEGORY` field of its own group, or else of the nearest group or record around it. A `CATEGORY` that no `AMOUNT` would go under is refused at its layout's `END`. A trailer has one `COUNT` field, for the number of detail records, and one `SUM` field.
 
 A file trailer has at least one of `BATCHES` (the number of batches), `COUNT` (the extract's detail records) and `SUM` (all of their amounts), each at most once and outside any group. Only `OTHER` records may follow it. **Without a `FILE-TRAILER` layout, a lost or repeated batch goes unnoticed,** and the extract is confirmed with the wrong totals. With one, it's noticed if it changes a figure that the file trailer states.
 
@@ -110,7 +110,7 @@ A record has up to 32,760 bytes, a number 31 digits, a sum 34 digits, a name 30 
 ## What's proved
 These hold for any layouts that are accepted and any bytes, however they're split, up to the point where a report ends in `ERROR`. src/contents.stet and src/ledger.stet state the rules that the code is held to.
 
-- **Layouts.** Every field lies inside its record, and no two share a byte. Every amount and sum can be brought to the extract's decimal places without losing a digit.
+- **Layouts.** Every field lies inside its record, and no two share a byte. Every amount and sum can be brought to the extract's decimal places without losing a digit. Every `CATEGORY` has an `AMOUNT` field that goes under it.
 - **Numbers.** A packed or zoned field decodes to exactly the number that its digits and sign spell, and is written out as exactly that.
 - **Records.** Each one is counted, and gets a `RECORD` or `BAD` line with its number. It's bad exactly when it's cut short, its code is unknown, a number in use has a bad digit or sign, or a counter doesn't fit its group. Reading one never overflows or goes outside its bytes.
 - **Amounts.** Each amount in use in a good detail is added once, at its exact value, to its batch's sum and to its own category. A bad record adds nothing.
@@ -121,7 +121,7 @@ These hold for any layouts that are accepted and any bytes, however they're spli
 
 ## What's only tested
 - That the layouts are the ones that the commands describe: each field's picture, place, size and role, which field is a block's category, that a trailer has just one count and one sum, and that a file trailer states at least one figure and none twice. The proofs start from the layouts as they were read.
-- That valid layouts are accepted, and that only the limits above stop an extract with `ERROR`.
+- That valid layouts are accepted, that a refusal names the right line and field, and that only the limits above stop an extract with `ERROR`.
 - Reading `DATA` and `HEX`, sending all of the report to a client of any pace, and that clients don't affect each other.
 - That the `SUBTOTAL` and `TOTAL` lines get into the report. The proofs cover when they're written and what they say.
 - The table of EBCDIC characters, which the claims share with the code, and that different texts never look the same.

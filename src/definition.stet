@@ -189,7 +189,34 @@ fn Definition.end_layout(edit self, take draft: Draft, length: Size) fails Refus
     fail Refusal { reason: "a file trailer needs a BATCHES, COUNT or SUM field" }
   }
 
+  check_categories(body)
   @by_code[code] = Layout { name: draft.name, kind: draft.kind, body }
+}
+
+// Refuses the first CATEGORY that no amount would go under, in the order that they were given.
+fn check_categories(block: Block) fails Refusal {
+  claim succeeds == block.uses_every_category()
+
+  for member in block.members {
+    match member {
+      :field(field) => if field.role == :category and not has_own_amount(block) {
+        fail Refusal { reason: "the CATEGORY {field.name} covers no AMOUNT" }
+      }
+      :group(group) => check_categories(group.item)
+    }
+  }
+}
+
+// True if the block has an amount, at any depth, that no group's CATEGORY takes from it.
+fn has_own_amount(block: Block) -> Bool {
+  claim result == block.covered().any(field => field.role == :amount)
+
+  for member in block.members {
+    :group(group) = member else continue
+    if group.item.category is none and has_own_amount(group.item) { return true }
+  }
+
+  block.has_role(:amount)
 }
 
 fn Draft.check_role(self, role: Role, given: Picture) fails Refusal {

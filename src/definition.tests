@@ -87,6 +87,26 @@ test "a file trailer states at least one figure, and each at most once" {
 expect reason_in_layout("FIELD x X CATEGORY; FIELD y X CATEGORY") == "x is already the CATEGORY"
 expect reason_in_layout("FIELD x X(65) CATEGORY") == "a CATEGORY has at most 64 bytes"
 
+test "the first category that covers no amount is named, however deep it is" {
+  (body, name) = each(
+    ("FIELD x X CATEGORY; GROUP g 2; FIELD y X CATEGORY; END", "x"),
+    ("GROUP g 2; FIELD y X CATEGORY; END; FIELD x X CATEGORY", "y"),
+    ("FIELD x X CATEGORY; FIELD n 9 AMOUNT; GROUP g 1; FIELD y X CATEGORY; END", "y"),
+    ("GROUP g 1; FIELD x X CATEGORY; END; GROUP h 2; FIELD n 9 AMOUNT; END", "x"),
+  )
+
+  expect reason_in_layout(body) == "the CATEGORY {name} covers no AMOUNT"
+}
+
+test "a category may follow amounts that are deeper, and an amount may have none" {
+  body = each(
+    "GROUP g 1; GROUP h 2; FIELD n 9 AMOUNT; END; END; FIELD x X CATEGORY",
+    "FIELD m 9 AMOUNT; GROUP g 1; FIELD x X CATEGORY; FIELD n 9 AMOUNT; END",
+  )
+
+  expect reason_in_layout(body) == "accepted"
+}
+
 test "a command that isn't understood is refused, and never passed over" {
   (commands, start) = each(
     ("FIELD x X", "expected LAYOUT name kind or START"),
