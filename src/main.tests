@@ -196,3 +196,11 @@ test "a category that covers no amount is refused at its layout's END" with scen
     expect send("a", file_opening(item)) == "ERROR line 9: the CATEGORY kind covers no AMOUNT\n"
   })
 }
+
+test "hex with dropped digits is refused, and none of its line is read" with scenarios {
+  digits = each("D 5C 1", "C4C1F1F4F0F04040 E 3")
+  with_server(() => {
+    expect send("a", file_opening()) == "READY\n"
+    expect send("a", "HEX {digits}\n") == "ERROR line 25: HEX needs two hex digits for each byte\n"
+  })
+}
