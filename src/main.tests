@@ -204,3 +204,28 @@ test "hex with dropped digits is refused, and none of its line is read" with sce
     expect send("a", "HEX {digits}\n") == "ERROR line 25: HEX needs two hex digits for each byte\n"
   })
 }
+
+type WordSize = Int where 1 <= it <= 4
+type WordSizes = List<WordSize> where it.size <= 6
+
+test "a HEX line is read exactly when each of its words is whole bytes" (
+  sizes: WordSizes,
+  uses_tabs: Bool,
+) with scenarios {
+  with_server(() => {
+    var line = "HEX", digits = 0
+    for size in sizes {
+      line.push(if uses_tabs { '\t' } else { ' ' })
+      line.add("D5C1".repeat(sizes.size)[digits..digits + size])
+      digits += size
+    }
+
+    expect send("a", opening) == "READY\n"
+    expect send("a", "{line}\n")
+      == if sizes.all(size => size is 2 | 4) {
+        note_lines(digits / 4, "A")
+      } else {
+        "ERROR line 7: HEX needs two hex digits for each byte\n"
+      }
+  })
+}
