@@ -22,7 +22,6 @@ SPEC.md is silent on these, so each has a working answer for the owner to confir
 ## Other rules
 - The signs A, C, E and F are positive, and B and D are negative. A negative sign is bad in a picture without `S`. Negative zero is shown as zero.
 - Spaces and low values in a number are bad digits or signs. So is anything but 0 in the spare half byte of a packed number with an even count of digits.
-- Spaces in `HEX` are ignored, even between the two digits of a byte, so `HEX D 5C 1` is two bytes.
 - A `USING` counter that is negative, or more than its group has room for, makes the record bad.
 - A `BAD` line names one problem, and none of that record's amounts is added.
 - Text is shown without its trailing spaces. A byte that can't be printed is shown as `\x` and its EBCDIC hex, and doesn't make the record bad.

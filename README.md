@@ -82,7 +82,7 @@ A connection converts one extract. Each command is a line. Blank lines, and line
 | `SKIP n` | n bytes of filler. |
 | `START` | Ends the layouts. The reply is `READY`. |
 | `DATA n` | Exactly n raw bytes follow the line. Send as many of these as you like, split anywhere. |
-| `HEX digits` | The same, with the bytes in hex. |
+| `HEX digits` | The same, with the bytes in hex. Spaces may go between bytes, but a word with an odd number of digits gets an `ERROR`, and none of that line is read. |
 | `FINISH` | Ends the extract. The server finishes the report and closes the connection. |
 
 In a detail, each `AMOUNT` field adds to the batch's sum, under the `CATEGORY` field of its own group, or else of the nearest group or record around it. A `CATEGORY` that no `AMOUNT` would go under is refused at its layout's `END`. A trailer has one `COUNT` field, for the number of detail records, and one `SUM` field.

@@ -1,7 +1,7 @@
-import codec
 import ./definition { Definition }
 import ./extract { Extract }
 import ./layout { Layouts }
+import ./talk
 
 // Builds layouts from commands that have a semicolon between them.
 pub fn define(commands: Str) -> Layouts {
@@ -10,9 +10,7 @@ pub fn define(commands: Str) -> Layouts {
   draft.apply(["START"]) else panic("START ends a definition")
 }
 
-pub fn from_hex(hex: Str) -> List<u8> {
-  codec.from_hex(hex.words().list().join("")) else panic("that isn't hex")
-}
+pub fn from_hex(hex: Str) -> List<u8> { talk.parse_hex(hex.words().list()) }
 
 // Returns the report on an extract that arrives in these pieces.
 pub fn report_on_pieces(layouts: Layouts, pieces: [List<u8>]) -> List<Text> {

@@ -49,15 +49,20 @@ fn Session.convert(edit self, edit connection: listener.Connection) {
           @pour(edit connection, edit extract, bytes)
         }
       }
-      ["HEX", ..] => {
-        bytes = codec.from_hex(line.words().list()[1..].join(""))
-          else fail Refusal { reason: "HEX needs two hex digits for each byte" }
-        @pour(edit connection, edit extract, bytes)
-      }
+      ["HEX", ..] => @pour(edit connection, edit extract, parse_hex(line.words().list()[1..]))
       ["FINISH"] => return extract.finish(edit @report)
       else => fail Refusal { reason: "expected DATA, HEX or FINISH" }
     }
   }
+}
+
+// Each word has to be whole bytes, or a dropped digit would shift those that follow it.
+pub fn parse_hex(words: [Str]) -> List<u8> fails Refusal {
+  if words.all(word => word.size % 2 == 0) and codec.from_hex(words.join("")) is some(bytes) {
+    return bytes
+  }
+
+  fail Refusal { reason: "HEX needs two hex digits for each byte" }
 }
 
 fn Session.read_layouts(edit self, edit connection: listener.Connection) -> Layouts {
