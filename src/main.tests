@@ -2,6 +2,7 @@
 import net
 import tasks
 import server/scenarios { checkpoint, send_sigterm, wait, write_bytes }
+import ./ebcdic
 
 fn with_server(scenario: fn()) {
   scenarios.run(main, settings: ["--listen", "127.0.0.1:8090"], scenario)
@@ -227,5 +228,19 @@ test "a HEX line is read exactly when each of its words is whole bytes" (
       } else {
         "ERROR line 7: HEX needs two hex digits for each byte\n"
       }
+  })
+}
+
+const mark: [u8] = [0xef, 0xbb, 0xbf]
+
+test "a byte order mark before the first line leaves the report as it is" with scenarios {
+  first = each("", "# The daily extract\n")
+  records =
+    ebcdic.encode("DA1400  T11400  DB2700  T12700  Z2204100P       ") else panic("it's EBCDIC")
+  request = concat([first, file_opening(), "DATA 48\n", records, "FINISH\n"])
+  with_server(() => {
+    report = send("plain", request)
+    expect report.contains("\nFILE CONFIRMED batches=2 count=2 sum=4100\n")
+    expect send("marked", concat([mark, request])) == report
   })
 }
