@@ -244,3 +244,29 @@ test "a byte order mark before the first line leaves the report as it is" with s
     expect send("marked", concat([mark, request])) == report
   })
 }
+
+test "one whole mark at the very start is ignored, however it's split" with scenarios {
+  request = concat([mark, each("", "\r\n", " "), opening, "DATA 3\n", mark, "STOP\n"])
+  cut = each(1..=4)
+  with_server(() => {
+    reply = send("marked", request[..cut]) + send("marked", request[cut..])
+    expect reply == send("plain", request[mark.size..])
+    expect reply.starts_with("READY\nBAD 1 unknown type code X'EF'\nERROR line ")
+  })
+}
+
+test "a mark before any other command is refused" with scenarios {
+  lines = "{opening}FINISH".lines().map(line => "{line}\n")
+  at = each(0..lines.size)
+  with_server(() => {
+    reply = send("a", concat([mark, lines[..at].join(""), mark, lines[at..].join("")]))
+    expect reply.trim_prefix("READY\n").starts_with("ERROR line {at + 1}: expected ")
+  })
+}
+
+test "part of a mark is refused without waiting for more" with scenarios {
+  request = concat([mark[..each(1, 2)], "\n"])
+  with_server(() => {
+    expect send("a", request) == "ERROR line 1: a command must be UTF-8 text\n"
+  })
+}
