@@ -70,7 +70,7 @@ cat <&3
 The report comes back as the bytes go in, so a client that sends more than 8 MB has to read while it sends, as this one does.
 
 ## Commands
-A connection converts one extract. Each command is a line. Blank lines, and lines that begin with `#`, are ignored, but every line has to be UTF-8 and end in a newline.
+A connection converts one extract. Each command is a line. Blank lines, and lines that begin with `#`, are ignored, but every line has to be UTF-8 and end in a newline. One byte order mark is ignored at the very start of a connection, and nowhere else.
 
 | Command | Meaning |
 |-|-|

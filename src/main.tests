@@ -270,3 +270,12 @@ test "part of a mark is refused without waiting for more" with scenarios {
     expect send("a", request) == "ERROR line 1: a command must be UTF-8 text\n"
   })
 }
+
+test "a client that has sent at most a mark is told of a shutdown" with scenarios {
+  request = mark[..each(0..=3)]
+  with_server(() => {
+    expect send("a", request) == ""
+    send_sigterm()
+    expect send("a", "") == "ERROR the server is shutting down\n"
+  })
+}

@@ -11,6 +11,7 @@ import ./sending
 
 const max_line_size = 128 << 10  // fits the longest record in hex, with a space after each byte
 const piece_size = 64 << 10
+const byte_order_mark: [u8] = [0xef, 0xbb, 0xbf]
 
 // A connection that is at every limit at once was measured at about 120 MB.
 pub const options: listener.Options = listener.Options {
@@ -36,6 +37,7 @@ pub fn handle_connection(edit connection: listener.Connection) {
 }
 
 fn Session.convert(edit self, edit connection: listener.Connection) {
+  skip_byte_order_mark(edit connection)
   var extract = Extract.new(@read_layouts(edit connection))
   @report.add("READY\n")
   loop {
@@ -54,6 +56,16 @@ fn Session.convert(edit self, edit connection: listener.Connection) {
       else => fail Refusal { reason: "expected DATA, HEX or FINISH" }
     }
   }
+}
+
+// Some editors begin a UTF-8 file with one. This waits for no more bytes than it takes to tell.
+fn skip_byte_order_mark(edit connection: listener.Connection) {
+  connection.mark_idle()
+  for size in 1..=byte_order_mark.size {
+    if connection.peek(size) != byte_order_mark[..size] { return }
+  }
+
+  connection.skip(byte_order_mark.size)
 }
 
 // Each word has to be whole bytes, or a dropped digit would shift those that follow it.
