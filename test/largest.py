@@ -20,6 +20,15 @@ LAYOUT foot TRAILER
   SKIP 59
 END"""
 
+WITH_FILE_TRAILER = LAYOUTS + """
+LAYOUT last FILE-TRAILER
+  CODE Z
+  FIELD batches S9(31) PACKED BATCHES
+  FIELD count S9(31) PACKED COUNT
+  FIELD sum S9(31) PACKED SUM
+  SKIP 32
+END"""
+
 
 def item(kind, cents):
     return text("D" + kind, 65) + packed(cents, 31)
@@ -27,6 +36,10 @@ def item(kind, cents):
 
 def foot(count, cents):
     return text("T", 1) + packed(count, 9) + packed(cents, 31) + bytes(59)
+
+
+def last(batches, count, whole_sum):
+    return text("Z", 1) + packed(batches, 31) + packed(count, 31) + packed(whole_sum, 31) + bytes(32)
 
 
 def a_million_records():
@@ -71,6 +84,21 @@ def the_largest_sum():
     assert report[-1] == "ERROR line 14: a sum has more than 34 digits"
 
 
+def a_file_of_many_batches():
+    data = (item("FEES", 150) * 2 + foot(2, 300)) * 100_000 + last(100_000, 200_000, 300_000)
+    report = converse(request(WITH_FILE_TRAILER, data))
+    assert report[-4] == "FILE CONFIRMED batches=100000 count=200000 sum=300000.00"
+
+
+def the_largest_figures_in_a_file_trailer():
+    # The last would pass for 0 if it were cut to 64 bits.
+    for n in [10**31 - 1, 1 - 10**31, 2**64]:
+        assert converse(request(WITH_FILE_TRAILER, last(n, n, n)))[-2] == (
+            "FILE REJECTED mismatch batches=0 count=0 sum=0.00"
+            f" trailer_batches={n} trailer_count={n} trailer_sum={n}.00"
+        )
+
+
 def the_longest_line():
     name = "n" * 30
     layouts = (
@@ -109,6 +137,8 @@ with running():
         a_client_that_sends_far_more_is_held_back,
         the_most_categories,
         the_largest_sum,
+        a_file_of_many_batches,
+        the_largest_figures_in_a_file_trailer,
         the_longest_line,
         the_most_layouts_and_fields,
         input_that_ends_early,
