@@ -1,12 +1,7 @@
 # Notes
 
 ## Open questions
-SPEC.md is silent on these, so each has a working answer for the owner to confirm.
-- **What does a trailer count?** The batch's detail records, and not its header, its trailer or the items of a repeated group.
-- **Is a subtotal for a batch or for the extract?** Both are given, but only for what was confirmed.
-- **Which character set is the text in?** EBCDIC code page 037. Text in another is shown wrongly with no warning, so code page 273's `Ü` comes out as `!`.
-- **Do an extract's records all have the same length?** Yes, so a repeated group takes up all of its room even when only some items are in use.
-- **Which way does a total go that is halfway between two thousands?** Away from zero.
+- **Should batch numbers be checked too?** They aren't. So if one batch is lost and another is there twice, the file is confirmed when that leaves the stated figures the same, as it always does if the file trailer has only `BATCHES`.
 
 ## Rules that must always hold
 1. An amount is shown and added exactly as the mainframe wrote it, to the last digit.
@@ -20,6 +15,13 @@ SPEC.md is silent on these, so each has a working answer for the owner to confir
 9. Every `CATEGORY` in an accepted layout has an `AMOUNT` field that goes under it.
 
 ## Other rules
+- A trailer counts its batch's detail records, and not its header, itself or the items of a repeated group.
+- Subtotals are given for each batch and for the extract, but only for what was confirmed.
+- Text is in EBCDIC code page 037.
+- An extract's records all have one length, so a repeated group takes up all of its room even when only some items are in use.
+- A total that's halfway between two thousands goes away from zero.
+- Even a comment has to be UTF-8.
+- There's no cap on connections, beyond the listener's own estimate of how many fit.
 - The signs A, C, E and F are positive, and B and D are negative. A negative sign is bad in a picture without `S`. Negative zero is shown as zero.
 - Spaces and low values in a number are bad digits or signs. So is anything but 0 in the spare half byte of a packed number with an even count of digits.
 - A `USING` counter that is negative, or more than its group has room for, makes the record bad.

@@ -85,6 +85,8 @@ A connection converts one extract. Each command is a line. Blank lines, and line
 | `HEX digits` | The same, with the bytes in hex. Spaces may go between bytes, but a word with an odd number of digits gets an `ERROR`, and none of that line is read. |
 | `FINISH` | Ends the extract. The server finishes the report and closes the connection. |
 
+Text is read as EBCDIC code page 037. Text in another code page is shown wrongly with no warning, so code page 273's `Ü` comes out as `!`.
+
 In a detail, each `AMOUNT` field adds to the batch's sum, under the `CATEGORY` field of its own group, or else of the nearest group or record around it. A `CATEGORY` that no `AMOUNT` would go under is refused at its layout's `END`. A trailer has one `COUNT` field, for the number of detail records, and one `SUM` field.
 
 A file trailer has at least one of `BATCHES` (the number of batches), `COUNT` (the extract's detail records) and `SUM` (all of their amounts), each at most once and outside any group. Only `OTHER` records may follow it. **Without a `FILE-TRAILER` layout, a lost or repeated batch goes unnoticed,** and the extract is confirmed with the wrong totals. With one, it's noticed if it changes a figure that the file trailer states.
@@ -107,22 +109,24 @@ A report is complete only if it ends with an `EXTRACT` line.
 ## Limits
 A record has up to 32,760 bytes, a number 31 digits, a sum 34 digits, a name 30 characters, a code 32 bytes, a category 64 bytes and a command 128 KB. Groups nest 7 deep. An extract has up to 1,000 layouts, 50,000 fields and groups, 50,000 categories, and any number of records. A client that neither sends nor reads for a minute is disconnected, which can take a second minute if part of its report is waiting.
 
+A connection that's at every limit at once takes about 160 MB of memory, and one is ended if it passes 256 MB. Connections aren't capped, so many large ones together can use up the machine's memory.
+
 ## What's proved
 These hold for any layouts that are accepted and any bytes, however they're split, up to the point where a report ends in `ERROR`. src/contents.stet and src/ledger.stet state the rules that the code is held to.
 
-- **Layouts.** Every field lies inside its record, and no two share a byte. Every amount and sum can be brought to the extract's decimal places without losing a digit. Every `CATEGORY` has an `AMOUNT` field that goes under it.
+- **Layouts.** Every field lies inside its record, and no two share a byte. Every amount and sum can be brought to the extract's decimal places without losing a digit. Each layout is checked at its `END`, so that every `CATEGORY` has an `AMOUNT` field that goes under it.
 - **Numbers.** A packed or zoned field decodes to exactly the number that its digits and sign spell, and is written out as exactly that.
 - **Records.** Each one is counted, and gets a `RECORD` or `BAD` line with its number. It's bad exactly when it's cut short, its code is unknown, a number in use has a bad digit or sign, or a counter doesn't fit its group. Reading one never overflows or goes outside its bytes.
 - **Amounts.** Each amount in use in a good detail is added once, at its exact value, to its batch's sum and to its own category. A bad record adds nothing.
 - **Batches.** A batch is reported as `CONFIRMED` exactly when all of its records are good, and it ends in a trailer that states the number of its details and the sum of their amounts. That includes where batches begin and end.
 - **The file.** Where the layouts have a file trailer, the report gets a `FILE` line with the right verdict and reason, and the extract is confirmed exactly when its file is. Then just one file trailer came, only `OTHER` records followed it, and each figure that it states is right.
-- **The extract.** The `EXTRACT` line has the right verdict and counts for the bytes that came in. If it says `CONFIRMED`, no record was bad, and the trailers' counts and sums add up to those of all the details.
+- **The extract.** The `EXTRACT` line has the right verdict and counts for the bytes that came in. If it says `CONFIRMED`, no record was bad, and the batch trailers' counts and sums add up to those of all the details.
 - **Subtotals.** A batch or an extract gets them exactly when it's confirmed, and they come from its own records, with every category there once. As printed, the rounded total is the nearest thousand, the rounded subtotals add up to it, and each moves by less than one thousand.
 
 ## What's only tested
 - That the layouts are the ones that the commands describe: each field's picture, place, size and role, which field is a block's category, that a trailer has just one count and one sum, and that a file trailer states at least one figure and none twice. The proofs start from the layouts as they were read.
 - That valid layouts are accepted, that a refusal names the right line and field, and that only the limits above stop an extract with `ERROR`.
-- Reading `DATA` and `HEX`, sending all of the report to a client of any pace, and that clients don't affect each other.
+- Reading `DATA`, `HEX` and a byte order mark, sending all of the report to a client of any pace, and that clients don't affect each other.
 - That the `SUBTOTAL` and `TOTAL` lines get into the report. The proofs cover when they're written and what they say.
 - The table of EBCDIC characters, which the claims share with the code, and that different texts never look the same.
 - The rest of the report's text: its lines' order, how a `RECORD` line is put together from its fields, the reason on a `BAD` line, what follows the verdict on a `BATCH` line, the figures on a `FILE` line, that there's no `FILE` line beyond the one that's due, and the `batch=` label on subtotals.
