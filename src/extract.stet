@@ -92,7 +92,7 @@ pub fn Extract.finish(edit self, edit report: Text) {
   }
 
   spec done = @received[..@received.size - @partial.size]
-  prove @received == done + @partial
+  prove @received == done + @partial  // The whole records, and then any that is cut short.
   if not @partial.is_empty() {
     proof ledger.one_more_entry(@layouts, done, @partial)
     @tally.add_unknown("cut short at {@partial.size} of {@layouts.length} bytes", edit report)
