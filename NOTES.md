@@ -28,7 +28,7 @@
 - A `BAD` line names one problem, and none of that record's amounts is added.
 - Text is shown without its trailing spaces. A byte that can't be printed is shown as `\x` and its EBCDIC hex, and doesn't make the record bad.
 - A batch needs no header, and ends at its trailer. A header, a file trailer or the end of the extract rejects a batch that's still open.
-- A record with an unknown code, or one that's cut short, rejects the batch that it's in, and begins one if none is open. After a file trailer, it makes that `misplaced-trailer`, even if it has an `OTHER` layout's code. A bad `OTHER` record or file trailer is in no batch, but rejects the extract.
+- A record with an unknown code, or one that's cut short, rejects the batch that it's in, and begins one if none is open. If one follows the file trailer, the file gets `misplaced-trailer`, even for an `OTHER` record that's cut short. A bad `OTHER` record or file trailer is in no batch, but rejects the extract.
 - There may be several `FILE-TRAILER` layouts, and a file ends in one record of any of them.
 - Amounts and sums may have different decimal places. They're compared and totalled at the finest, and layouts are refused if a field would then need more than 34 digits.
 - A sum's limit of 34 digits includes its decimal places, and applies to each running subtotal and total: a batch's after each amount, and the extract's after each confirmed batch.
