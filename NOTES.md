@@ -1,7 +1,8 @@
 # Notes
 
 ## Open questions
-- **Should batch numbers be checked too?** They aren't. So if one batch is lost and another is there twice, the file is confirmed when that leaves the stated figures the same, as it always does if the file trailer has only `BATCHES`.
+- **Is a name ambiguous if the record has it twice, but the layout reads only one?** It's taken to be, as in COBOL. So if two redefinitions each have an `AMT`, either may be read, but one has to be renamed before `MARK` can name it.
+- **Do level 88 entries count toward the 50,000?** They do, though they're otherwise ignored.
 
 ## Rules that must always hold
 1. An amount is shown and added exactly as the mainframe wrote it, to the last digit.
@@ -13,9 +14,13 @@
 7. A client that keeps sending isn't cut off for not reading, until it's 8 MB ahead.
 8. Where the layouts have a file trailer, an extract is confirmed only if exactly one came, after every batch, and each figure that it states matches.
 9. Every `CATEGORY` in an accepted layout has an `AMOUNT` field that goes under it.
+10. Every field from a copybook is read from exactly the bytes that COBOL gives it, or its layout is refused.
+11. However a copybook redefines them, no byte is read as two fields.
+12. A binary number is shown and added exactly, or reported as bad.
 
 ## Other rules
 - A trailer counts its batch's detail records, and not its header, itself or the items of a repeated group.
+- Batch numbers aren't checked. So if one batch is lost and another is there twice, the file is confirmed when that leaves the stated figures the same, as it always does if the file trailer has only `BATCHES`.
 - Subtotals are given for each batch and for the extract, but only for what was confirmed.
 - Text is in EBCDIC code page 037.
 - An extract's records all have one length, so a repeated group takes up all of its room even when only some items are in use.
@@ -23,8 +28,9 @@
 - Even a comment has to be UTF-8.
 - There's no cap on connections, beyond the listener's own estimate of how many fit.
 - The signs A, C, E and F are positive, and B and D are negative. A negative sign is bad in a picture without `S`. Negative zero is shown as zero.
-- Spaces and low values in a number are bad digits or signs. So is anything but 0 in the spare half byte of a packed number with an even count of digits.
-- A `USING` counter that is negative, or more than its group has room for, makes the record bad.
+- Spaces and low values in a packed or zoned number are bad digits or signs. So is anything but 0 in the spare half byte of a packed number with an even count of digits.
+- A binary number with more digits than its picture is bad. Low values are a true zero there, and without `S` the top bit is part of the value.
+- A counter that is negative, below the m of `OCCURS m TO n`, or more than its group has room for, makes the record bad.
 - A `BAD` line names one problem, and none of that record's amounts is added.
 - Text is shown without its trailing spaces. A byte that can't be printed is shown as `\x` and its EBCDIC hex, and doesn't make the record bad.
 - A batch needs no header, and ends at its trailer. A header, a file trailer or the end of the extract rejects a batch that's still open.
@@ -35,3 +41,10 @@
 - Amounts with no `CATEGORY` go under the blank category, `""`. Categories are the same if they're shown the same, so the text `"12"` isn't the number `12`.
 - Subtotals are listed in order of category as shown, by UTF-8 bytes. All are rounded down, and then those that lost the most are rounded up. In a tie, the one listed first goes up.
 - The extract's subtotals are rounded from the exact amounts, so they may differ from the sum of the batches' rounded ones.
+- A copybook's columns are counted in characters. A tab is refused unless it's in a comment's text or past column 72. A comma or semicolon before a space counts as a space.
+- A group holds every entry up to the next one whose level is no higher than its own, so its parts needn't all have one level.
+- A `REDEFINES` names the item just before it at its level, or an earlier description of the same bytes. A level 01 that redefines another is a record of its own, with its own size.
+- Only filler may follow a `DEPENDING ON` table, even one that no layout reads. Another description of the bytes that hold the table doesn't count as following it.
+- An unnamed or `FILLER` table is shown as `FILLER` if it holds something named. Otherwise it's filler, and any counter that it has isn't checked against it.
+- A `USE` picks every redefinition around its item, and competes with any other that would leave that item unread.
+- The field that holds the type code can't also have a role or be a counter.
