@@ -77,7 +77,7 @@ A connection converts one extract. Each command is a line. Blank lines, and line
 | `LENGTH n` | Every record has n bytes. This comes first. |
 | `LAYOUT name kind` … `END` | A layout, whose kind is `HEADER`, `DETAIL`, `TRAILER`, `FILE-TRAILER` for the file's own control record, or `OTHER` for any other record that's in no batch. Its parts go in order, and must cover all n bytes. |
 | `CODE code` | The type code that picks this layout, as text or as hex such as `X'01'`. It has the same place and size in every layout. |
-| `FIELD name picture [PACKED] [role]` | EBCDIC text such as `X(8)`, or a number such as `S9(7)V99`, where `S` allows negatives and `V` is the implied point. A number is zoned (DISPLAY) unless it's `PACKED` (COMP-3). |
+| `FIELD name picture [PACKED or BINARY] [role]` | EBCDIC text such as `X(8)`, or a number such as `S9(7)V99`, where `S` allows negatives and `V` is the implied point. A number is zoned (DISPLAY) unless it's `PACKED` (COMP-3) or `BINARY` (COMP). |
 | `GROUP name times [USING field]` … `END` | A repeated group, which may hold others. With `USING`, an earlier number beside the group says how many items are in use. The rest take up room, but aren't read. |
 | `SKIP n` | n bytes of filler. |
 | `START` | Ends the layouts. The reply is `READY`. |
@@ -86,6 +86,8 @@ A connection converts one extract. Each command is a line. Blank lines, and line
 | `FINISH` | Ends the extract. The server finishes the report and closes the connection. |
 
 Text is read as EBCDIC code page 037. Text in another code page is shown wrongly with no warning, so code page 273's `Ü` comes out as `!`.
+
+A binary number is big-endian, and in two's complement if its picture has `S`. It takes 2 bytes for up to 4 digits, 4 for up to 9, and 8 for up to 18. A value with more digits than its picture makes the record bad, and low values are zero.
 
 In a detail, each `AMOUNT` field adds to the batch's sum, under the `CATEGORY` field of its own group, or else of the nearest group or record around it. A `CATEGORY` that no `AMOUNT` would go under is refused at its layout's `END`. A trailer has one `COUNT` field, for the number of detail records, and one `SUM` field.
 
@@ -107,7 +109,7 @@ A file trailer has at least one of `BATCHES` (the number of batches), `COUNT` (t
 A report is complete only if it ends with an `EXTRACT` line.
 
 ## Limits
-A record has up to 32,760 bytes, a number 31 digits, a sum 34 digits, a name 30 characters, a code 32 bytes, a category 64 bytes and a command 128 KB. Groups nest 7 deep. An extract has up to 1,000 layouts, 50,000 fields and groups, 50,000 categories, and any number of records. A client that neither sends nor reads for a minute is disconnected, which can take a second minute if part of its report is waiting.
+A record has up to 32,760 bytes, a number 31 digits (18 if it's binary), a sum 34 digits, a name 30 characters, a code 32 bytes, a category 64 bytes and a command 128 KB. Groups nest 7 deep. An extract has up to 1,000 layouts, 50,000 fields and groups, 50,000 categories, and any number of records. A client that neither sends nor reads for a minute is disconnected, which can take a second minute if part of its report is waiting.
 
 A connection that's at every limit at once takes about 160 MB of memory, and one is ended if it passes 256 MB. Connections aren't capped, so many large ones together can use up the machine's memory.
 

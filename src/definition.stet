@@ -297,16 +297,20 @@ fn Scope.allot(edit self, size: Size) -> Span {
 }
 
 fn parse_field_options(options: [Str]) -> (Usage, Role?) fails Refusal {
-  is_packed = options.first() == "PACKED"
-  usage: Usage = if is_packed { :packed } else { :zoned }
-  rest = if is_packed { options[1..] } else { options }
+  usage: Usage = match options {
+    ["PACKED", ..] => :packed
+    ["BINARY", ..] => :binary
+    else => :zoned
+  }
+
+  rest = if usage is :zoned { options } else { options[1..] }
   if rest.is_empty() { return (usage, none) }
   if rest is [word] and Role.all.first_where(each => each.word == word) is some(role) {
     return (usage, role)
   }
 
   fail Refusal {
-    reason: "expected [PACKED] [AMOUNT, CATEGORY, COUNT, SUM or BATCHES] after the picture",
+    reason: "expected [PACKED or BINARY] [AMOUNT, CATEGORY, COUNT, SUM or BATCHES] after the picture",
   }
 }
 

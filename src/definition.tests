@@ -22,7 +22,9 @@ expect reason_in_layout("FIELD x 9(5)") == "a is longer than 4 bytes"
 expect reason_in_layout("FIELD x 99") == "a covers 3 of the record's 4 bytes"
 expect reason_in_layout("FIELD x 9; FIELD x 99") == "the name x is used twice"
 expect reason_in_layout("FIELD x=1 999") == "a name has at most 30 letters, digits, - and _"
-expect reason_in_layout("FIELD x 999 COMP").starts_with("expected [PACKED]")
+expect reason_in_layout("FIELD x 999 COMP").starts_with("expected [PACKED or BINARY]")
+expect reason_in_layout("FIELD x 9 PACKED BINARY").starts_with("expected [PACKED or BINARY]")
+expect reason_in_layout("FIELD n 9 BINARY; GROUP g 1 USING n; SKIP 1; END") == "accepted"
 expect reason_in_layout("CODE B") == "a already has a code"
 
 test "a code picks just one layout" {

@@ -1,14 +1,16 @@
-// Reads the mainframe's decimal numbers exactly, and writes them for people.
+// Reads the mainframe's numbers exactly, and writes them for people.
+import ./money
 
-pub const max_digits = 31  // the most that a mainframe's decimal instructions handle
+pub const max_digits = 31         // the most that a mainframe's decimal instructions handle
+pub const max_binary_digits = 18  // the most that always fit in 8 bytes
 
 pub type Digits = Int where 1 <= it <= max_digits
 pub type Places = Int where 0 <= it <= max_digits
 
 // A packed number has two digits in a byte, and its sign in the last half byte. A zoned one has a
 // digit in the low half of each byte. Its high halves are F, apart from the last, which is the
-// sign.
-pub type Usage = packed | zoned
+// sign. A binary one is big-endian, and in two's complement if it's signed.
+pub type Usage = packed | zoned | binary
 
 // `places` of the digits come after a decimal point that isn't stored.
 pub data Format { usage: Usage, digits: Digits, places: Places, is_signed: Bool }
@@ -17,10 +19,11 @@ pub fn Format.size(self) -> Size {
   match @usage {
     :packed => @digits / 2 + 1
     :zoned => @digits
+    :binary => if @digits <= 4 { 2 } else if @digits <= 9 { 4 } else { 8 }
   }
 }
 
-pub type Flaw = bad_digit | bad_sign
+pub type Flaw = bad_digit | bad_sign | too_many_digits
 
 // Returns the number as a count of its last decimal place, so 12.34 is 1234.
 pub fn Format.decode(self, bytes: [u8]) -> i128 fails Flaw {
@@ -43,6 +46,11 @@ pub fn Format.decode(self, bytes: [u8]) -> i128 fails Flaw {
       (packed_magnitude(bytes), last & 0xf)
     }
     :zoned => (zoned_magnitude(bytes), last >> 4)
+    :binary => {
+      value = binary_value(bytes, @is_signed)
+      if value.abs() >= money.power_of_ten(@digits) { fail Flaw.too_many_digits }
+      return value
+    }
   }
 
   match sign {
@@ -91,6 +99,16 @@ fn zoned_magnitude(bytes: [u8]) -> i128 fails Flaw {
   value
 }
 
+fn binary_value(bytes: [u8], is_signed: Bool) -> i128 {
+  require bytes.size is 2 | 4 | 8
+  claim never panics
+  claim result == binary_value_of(bytes, is_signed)
+
+  var value: i128 = if is_signed and bytes[0] >= 0x80 { -1 } else { 0 }
+  for byte in bytes { value = value * 256 + byte }
+  value
+}
+
 // Writes a count of the last decimal place with its point, so 5 with two places is "0.05".
 pub fn show(units: i128, places: Places) -> Text {
   require units > i128.min_value()
@@ -111,13 +129,30 @@ pub fn show(units: i128, places: Places) -> Text {
 
 pub spec fn Format.is_valid(self, bytes: [u8]) -> Bool {
   opaque
+  if @usage is :binary {
+    return binary_value_of(bytes, @is_signed).abs() < pow10(@digits)
+  }
+
   has_good_digits(self, bytes) and has_good_sign(self, bytes)
 }
 
 pub spec fn Format.value_of(self, bytes: [u8]) -> Int {
   opaque
+  if @usage is :binary { return binary_value_of(bytes, @is_signed) }
   magnitude = leading_value(@usage, bytes, digit_count(@usage, bytes))
   if sign_of(@usage, bytes) is 0xb | 0xd { -magnitude } else { magnitude }
+}
+
+// In two's complement, the upper half of the values stand for the negative ones.
+spec fn binary_value_of(bytes: [u8], is_signed: Bool) -> Int {
+  unsigned = big_endian(bytes)
+  values = pow2(8 * bytes.size)
+  if is_signed and 2 * unsigned >= values { unsigned - values } else { unsigned }
+}
+
+spec fn big_endian(bytes: [u8]) -> Int {
+  last = bytes.last() else return 0
+  256 * big_endian(bytes[..bytes.size - 1]) + last
 }
 
 spec fn digit_count(usage: Usage, bytes: [u8]) -> Int {

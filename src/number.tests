@@ -27,6 +27,24 @@ test "31 digits are exact" {
   expect show(zoned(31).decode(List.filled(31, u8(0xf9))), 31) == "0.{nines}"
 }
 
+fn binary(digits: Digits, is_signed: Bool = true) -> Format {
+  Format { usage: :binary, digits, places: 0, is_signed }
+}
+
+expect binary(4).decode([0x00, 0x00]) == 0
+expect binary(4).decode([0xff, 0xce]) == -50
+expect binary(4, is_signed: false).decode([0xff, 0xce]) fails :too_many_digits
+expect binary(18, is_signed: false).decode(List.filled(8, u8(0xff))) fails :too_many_digits
+expect binary(18).decode([0x80, 0, 0, 0, 0, 0, 0, 0]) fails :too_many_digits
+
+test "a binary number holds just the digits of its picture" {
+  format = binary(each(1..=max_binary_digits))
+  sign = each(1, -1)
+  most = sign * (10.pow(format.digits) - 1)
+  expect format.decode(u64.wrap(most).be_bytes()[8 - format.size()..]) == most
+  expect format.decode(u64.wrap(most + sign).be_bytes()[8 - format.size()..]) fails :too_many_digits
+}
+
 expect show(0, 2) == "0.00"
 expect show(-5, 2) == "-0.05"
 expect show(123400, 2) == "1234.00"

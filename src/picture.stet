@@ -1,5 +1,5 @@
 // A COBOL picture, such as X(8) or S9(7)V99, which says what a field holds.
-import ./number { Digits, Format, Places, Usage, max_digits }
+import ./number { Digits, Format, Places, Usage, max_binary_digits, max_digits }
 import ./refusal { Refusal }
 
 pub const max_record_length = 32_760  // the longest fixed-width record on z/OS
@@ -17,6 +17,7 @@ pub fn parse(word: Str, usage: Usage) -> Picture fails Refusal {
   (letters, after_letters) = count_run(word, "X")
   if letters > 0 and after_letters.is_empty() {
     if usage is :packed { fail Refusal { reason: "text can't be PACKED" } }
+    if usage is :binary { fail Refusal { reason: "text can't be BINARY" } }
     return :text(letters)
   }
 
@@ -25,6 +26,10 @@ pub fn parse(word: Str, usage: Usage) -> Picture fails Refusal {
   if not rest.is_empty() { fail malformed() }
   digits = Digits.of(whole + places)
     else fail Refusal { reason: "a number must have from 1 to {max_digits} digits" }
+  if usage is :binary and digits > max_binary_digits {
+    fail Refusal { reason: "a binary number has at most {max_binary_digits} digits" }
+  }
+
   :number(Format { usage, digits, places, is_signed: word.starts_with("S") })
 }
 

@@ -177,6 +177,7 @@ fn decode(name: Str, format: number.Format, raw: [u8]) -> i128 fails BadField {
     what = match flaw {
       :bad_digit => "bad digit"
       :bad_sign => "bad sign"
+      :too_many_digits => "too many digits"
     }
 
     fail BadField { path: name, problem: "{what} in X'{ebcdic.hex(raw)}'" }

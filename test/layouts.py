@@ -56,7 +56,7 @@ class Number:
     name: str
     whole: int
     places: int
-    is_packed: bool
+    usage: str  # PACKED, BINARY, or empty for zoned
     is_signed: bool
     role: str = ""
 
@@ -65,13 +65,19 @@ class Number:
         return self.whole + self.places
 
     @property
+    def is_packed(self):
+        return self.usage == "PACKED"
+
+    @property
     def size(self):
+        if self.usage == "BINARY":
+            return next(size for most, size in [(4, 2), (9, 4), (18, 8)] if self.digits <= most)
         return self.digits // 2 + 1 if self.is_packed else self.digits
 
     def commands(self):
         picture = "S" * self.is_signed + (f"9({self.whole})" if self.whole else "")
         picture += "V" + "9" * self.places if self.places else ""
-        return [f"FIELD {self.name} {picture} {'PACKED' * self.is_packed} {self.role}"]
+        return [f"FIELD {self.name} {picture} {self.usage} {self.role}"]
 
     def nearest(self, value):
         """Returns the value without whatever this field has no room for."""
@@ -79,6 +85,8 @@ class Number:
         return Fraction(-units if value < 0 and self.is_signed else units, 10**self.places)
 
     def encode(self, rng, value):
+        if self.usage == "BINARY":
+            return int(value * 10**self.places).to_bytes(self.size, "big", signed=self.is_signed)
         digits = "%0*d" % (self.digits, abs(value) * 10**self.places)
         is_negative = value < 0 or (value == 0 and self.is_signed and rng.random() < 0.2)
         sign = rng.choice("BD" if is_negative else "ACEF")
@@ -87,7 +95,12 @@ class Number:
         return bytes.fromhex("".join("F" + d for d in digits[:-1]) + sign + digits[-1])
 
     def damaged(self, rng, raw):
-        """Spoils one half byte, and returns the bytes and the problem."""
+        """Spoils one half byte or a whole binary number, and returns the bytes and the problem."""
+        if self.usage == "BINARY":
+            least, values = 10**self.digits, 256**self.size
+            most = values - (least if self.is_signed else 1)
+            raw = rng.choice([least, most, rng.randint(least, most)]).to_bytes(self.size, "big")
+            return raw, f"too many digits in X'{raw.hex().upper()}'"
         halves = list(raw.hex().upper())
         at = rng.randrange(len(halves))
         if at == len(halves) - (1 if self.is_packed else 2):
@@ -205,7 +218,7 @@ class Layouts:
 
     def block(self, kind, depth):
         rng = self.rng
-        digits = rng.choice([1, 2, 5, 31])
+        digits = rng.choice([1, 2, 5, 9, 10, 18, 31])
         places = rng.randint(0, digits)
         others = [
             Filler(rng.randint(1, 3)),
@@ -229,12 +242,15 @@ class Layouts:
         return parts
 
     def number(self, whole, places, role=""):
-        is_packed, is_signed = self.rng.random() < 0.5, role == "SUM" or self.rng.random() < 0.8
-        return Number(next(self.names), whole, places, is_packed, is_signed, role)
+        usage = self.rng.choice(["", "PACKED"] + ["BINARY"] * (whole + places <= 18))
+        is_signed = role == "SUM" or self.rng.random() < 0.8
+        return Number(next(self.names), whole, places, usage, is_signed, role)
 
     def money(self, role):
         places = self.rng.choice([self.most_places, self.rng.randint(0, self.most_places)])
         self.places = max(self.places, places)
+        if role == "SUM" and places <= 6 and self.rng.random() < 0.2:
+            return self.number(12, places, role)  # few enough digits to be binary
         if role == "SUM":
             return self.number(min(31 - places, 34 - self.most_places), places, role)
         return self.number(self.rng.choice([1, 5, 7, 28 - self.most_places]), places, role)

@@ -230,7 +230,7 @@ for pattern in [
     "FILE CONFIRMED batches=0", "FILE CONFIRMED batches=3", "FILE REJECTED no-trailer", "misplaced",
     "unchecked", "FILE.* trailer_batches.* trailer_count.* trailer_sum",
     r"FILE.* sum=\S* trailer_batches=\S*\n", r"FILE.* sum=\S* trailer_count=\S*\n",
-    r"FILE.* sum=\S* trailer_sum", "covers no AMOUNT\n.*covers no AMOUNT",
+    r"FILE.* sum=\S* trailer_sum", "covers no AMOUNT\n.*covers no AMOUNT", "too many digits",
 ]:
     count = sum(re.search(pattern, report) is not None for report in reports)
     assert count >= 10, f"only {count} reports have {pattern}"
