@@ -1,5 +1,6 @@
 // Why the server won't go on with a client. It sends the reason and closes the connection.
-pub data Refusal { reason: Text }
+// `line` is the one at fault, if that isn't the last that was read.
+pub data Refusal { reason: Text, line: Int? = none }
 
 // Reads a whole number from 1 to `most`. `what` names it in the refusal.
 pub fn parse_size(word: Str, most: Int, what: Str) -> Size fails Refusal {

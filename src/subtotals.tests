@@ -12,7 +12,7 @@ test "a category over the limit is refused" {
   var sums = Subtotals.new()
   for i in 0..max_categories { sums.add("{i}", 1) }
   sums.add("0", 1)
-  expect sums.add("one more", 1) fails Refusal { reason: "more than 50000 categories" }
+  expect sums.add("one more", 1) fails Refusal { reason: "more than 50000 categories", .. }
 }
 
 test "the limit on categories holds across batches" {
@@ -23,7 +23,7 @@ test "the limit on categories holds across batches" {
   expect all.by_category.size == 50_000 and all.total == 50_001
 
   batch.add("one more", 1)
-  expect all.add_all(batch) fails Refusal { reason: "more than 50000 categories" }
+  expect all.add_all(batch) fails Refusal { reason: "more than 50000 categories", .. }
 }
 
 test "the limit on a subtotal, and on the total, holds across batches" {
@@ -33,5 +33,5 @@ test "the limit on a subtotal, and on the total, holds across batches" {
   batch.add("a", first)
   batch.add("b", second)
   all.add_all(batch)
-  expect all.add_all(batch) fails Refusal { reason: "a sum has more than 34 digits" }
+  expect all.add_all(batch) fails Refusal { reason: "a sum has more than 34 digits", .. }
 }

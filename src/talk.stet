@@ -30,7 +30,8 @@ pub fn handle_connection(edit connection: listener.Connection) {
 
   // A refusal closes the connection, since raw bytes may follow that would be taken for commands.
   session.convert(edit connection) catch Refusal(refusal) {
-    session.report.add("ERROR line {session.line_number}: {refusal.reason}\n")
+    line = refusal.line else session.line_number
+    session.report.add("ERROR line {line}: {refusal.reason}\n")
   }
 
   session.send_report(edit connection)
