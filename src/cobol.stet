@@ -8,13 +8,19 @@ const last_column = 72
 // A quoted literal is one word, with its quotes.
 pub data Word { text: Text, line: Int }
 
-pub fn Word.refusal(self, take reason: Text) -> Refusal { Refusal { reason, line: @line } }
+// What a word is compared by, since case doesn't matter.
+pub fn Word.key(self) -> Text { @text.upper_ascii() }
 
-// It escapes any character that could break the ERROR's line.
-pub fn Word.not_understood(self) -> Refusal {
-  chars = @text.char_list().map(char => printable(char))
-  @refusal("{chars.join("")} isn't understood")
+pub fn Word.refusal(self, problem: Str) -> Refusal {
+  Refusal { reason: "{@shown()}: {problem}", line: @line }
 }
+
+pub fn Word.not_understood(self) -> Refusal {
+  Refusal { reason: "{@shown()} isn't understood", line: @line }
+}
+
+// Escapes any character that could break an ERROR's line.
+fn Word.shown(self) -> Text { @text.char_list().map(char => printable(char)).join("") }
 
 // `pending` has the words of an entry that hasn't reached its period.
 pub data Scanner { pending: List<Word> = [] }

@@ -5,11 +5,10 @@ import ./layout { Block, Counter, Field, Group, Kind, Layout, Layouts, Role, Roo
 import ./money
 import ./number { Format, Places, Usage }
 import ./picture { Picture, max_record_length }
-import ./refusal { Refusal, parse_size }
+import ./refusal { Refusal, check_name, parse_size }
 
 const max_layouts = 1_000
 const max_names = 50_000  // over all of the layouts
-const max_name_size = 30  // as in COBOL
 const max_code_size = 32
 const max_category_size = 64
 const max_nesting = 7  // groups within groups, as in COBOL
@@ -311,13 +310,6 @@ fn parse_field_options(options: [Str]) -> (Usage, Role?) fails Refusal {
 
   fail Refusal {
     reason: "expected [PACKED or BINARY] [AMOUNT, CATEGORY, COUNT, SUM or BATCHES] after the picture",
-  }
-}
-
-fn check_name(name: Str) fails Refusal {
-  is_plain = name.bytes.all(byte => byte.is_letter() or byte.is_digit() or byte is '-' | '_')
-  if not is_plain or name.size > max_name_size {
-    fail Refusal { reason: "a name has at most {max_name_size} letters, digits, - and _" }
   }
 }
 
