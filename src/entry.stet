@@ -20,6 +20,10 @@ pub data Entry {
   redefines: Word? = none,
 }
 
+pub fn Entry.refusal(self, problem: Str) -> Refusal {
+  Refusal { reason: "{@name else "FILLER"} {problem}", line: @line }
+}
+
 pub data Occurs { times: Size, depending: Depending? }
 
 // `counter` names the field that says how many of a table's items are in use.
