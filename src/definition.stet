@@ -100,11 +100,13 @@ fn Definition.continue_layout(edit self, take draft: Draft, words: [Str], length
     ["CODE", word] => @add_code(edit draft, parse_code(word))
     ["FIELD", name, _, ..] => {
       @add_name(edit draft, name)
-      @add_field(edit draft, name, words[2], words[3..])
+      (usage, role) = parse_field_options(words[3..])
+      @add_field(edit draft, name, picture.parse(words[2], usage), role)
     }
     ["GROUP", name, _, ..] => {
       @add_name(edit draft, name)
-      draft.begin_group(name, words[2], words[3..])
+      times = parse_size(words[2], max_record_length, "a group's repeat")
+      draft.begin_group(name, times, draft.scope.parse_counter(words[3..]))
     }
     ["SKIP", size] => _ = draft.scope.allot(parse_size(size, max_record_length, "a skip"))
     ["END"] if not draft.groups.is_empty() => draft.end_group()
@@ -114,10 +116,7 @@ fn Definition.continue_layout(edit self, take draft: Draft, words: [Str], length
     }
   }
 
-  if draft.scope.block.size > length {
-    fail Refusal { reason: "{draft.name} is longer than {length} bytes" }
-  }
-
+  draft.check_length(length)
   @open = draft
 }
 
@@ -134,13 +133,11 @@ fn Definition.add_code(edit self, edit draft: Draft, take code: List<u8>) fails 
   draft.code = code
 }
 
-fn Definition.add_field(edit self, edit draft: Draft, name: Str, picture_word: Str, options: [Str])
+fn Definition.add_field(edit self, edit draft: Draft, name: Str, parsed: Picture, role: Role?)
     fails Refusal {
   proved require @is_sound() and draft.is_sound(@room()) and @open is none
   claim if succeeds { @is_sound() and draft.is_sound(@room()) }
 
-  (usage, role) = parse_field_options(options)
-  parsed = picture.parse(picture_word, usage)
   if role is some(given) {
     draft.check_role(given, parsed)
     if given is :amount | :sum and parsed is :number(format) { @make_room_for(format) }
@@ -218,6 +215,12 @@ fn has_own_amount(block: Block) -> Bool {
   block.has_role(:amount)
 }
 
+fn Draft.check_length(self, length: Size) fails Refusal {
+  if @scope.block.size > length {
+    fail Refusal { reason: "{@name} is longer than {length} bytes" }
+  }
+}
+
 fn Draft.check_role(self, role: Role, given: Picture) fails Refusal {
   if not role.is_allowed_in(@kind) {
     fail Refusal { reason: "{role.word} belongs in a {role.belongs_in.word} layout" }
@@ -235,20 +238,14 @@ fn Draft.check_role(self, role: Role, given: Picture) fails Refusal {
   }
 }
 
-fn Draft.begin_group(edit self, name: Str, times_word: Str, options: [Str]) fails Refusal {
+fn Draft.begin_group(edit self, name: Str, times: Size, take counter: Counter?) fails Refusal {
+  proved require counter is not some(given) or given.ends_by(@scope.block.size)
   claim every room: Room {
     if succeeds and (old self).is_sound(room) { @is_sound(room) }
   }
 
   if @groups.size >= max_nesting {
     fail Refusal { reason: "groups nest at most {max_nesting} deep" }
-  }
-
-  times = parse_size(times_word, max_record_length, "a group's repeat")
-  counter: Counter? = match options {
-    [] => none
-    ["USING", field] => @scope.find_counter(field)
-    else => fail Refusal { reason: "expected USING field or nothing after the repeat" }
   }
 
   outer = replace(edit @scope, Scope {})
@@ -277,7 +274,15 @@ fn Scope.check_category(self, given: Picture) fails Refusal {
   }
 }
 
-fn Scope.find_counter(self, name: Str) -> Counter fails Refusal {
+fn Scope.parse_counter(self, options: [Str]) -> Counter? fails Refusal {
+  if options.is_empty() { return none }
+  ["USING", name] = options
+    else fail Refusal { reason: "expected USING field or nothing after the repeat" }
+  @find_counter(name)
+    else fail Refusal { reason: "USING must name an earlier whole number at the group's own level" }
+}
+
+fn Scope.find_counter(self, name: Str) -> Counter? {
   for member in @block.members {
     :field(field) = member else continue
     if field.name == name and field.picture is :number(format) and format.places == 0 {
@@ -285,7 +290,7 @@ fn Scope.find_counter(self, name: Str) -> Counter fails Refusal {
     }
   }
 
-  fail Refusal { reason: "USING must name an earlier whole number at the group's own level" }
+  none
 }
 
 // Returns the span of the next `size` bytes.
