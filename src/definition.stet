@@ -1,15 +1,17 @@
 // Builds the layouts from a client's commands, and refuses any that could misread a record.
-import codec
-import ./ebcdic
+part copying
+
+import ./copybook { Copybooks }
+import ./item { Item }
 import ./layout { Block, Counter, Field, Group, Kind, Layout, Layouts, Role, Room, Span }
 import ./money
 import ./number { Format, Places, Usage }
 import ./picture { Picture, max_record_length }
 import ./refusal { Refusal, check_name, parse_size }
+import ./selection { Purpose, Selection }
 
 const max_layouts = 1_000
 const max_names = 50_000  // over all of the layouts
-const max_code_size = 32
 const max_category_size = 64
 const max_nesting = 7  // groups within groups, as in COBOL
 
@@ -18,7 +20,9 @@ pub type Definition {
   code: Span? = none,  // where the layouts so far have their type code
   by_code: Map<List<u8>, Layout> = Map(),
   open: Draft? = none,
+  selection: Selection? = none,  // if the open layout's parts come from a copybook
   names: Size = 0,
+  copybooks: Copybooks = Copybooks.new(),
 
   // The most digits that any amount or sum has before its point, and after it.
   whole_digits: Int = 0,
@@ -45,8 +49,8 @@ pub fn Definition.new() -> Definition {
   Definition {}
 }
 
-// Applies one command. Returns the layouts if it was START, which ends the definition.
-pub fn Definition.apply(edit self, words: [Str]) -> Layouts? fails Refusal {
+// Applies one line. Returns the layouts if it was START, which ends the definition.
+pub fn Definition.apply(edit self, text: Str, line: Int) -> Layouts? fails Refusal {
   proved require @is_sound()
   claim if succeeds { @is_sound() }
   claim if succeeds and result is some(layouts) { layouts.are_sound() }
@@ -54,6 +58,14 @@ pub fn Definition.apply(edit self, words: [Str]) -> Layouts? fails Refusal {
     every _, layout in layouts.by_code { layout.body.uses_every_category() }
   }
 
+  // COBOL has its own comments, and a # may be part of a sequence number.
+  if @copybooks.is_open() {
+    @copybooks.add_line(text, line)
+    return none
+  }
+
+  if not is_command(text) { return none }
+  words = text.words().list()
   length = @length else {
     ["LENGTH", word] = words else fail Refusal { reason: "expected LENGTH first" }
     @length = parse_size(word, max_record_length, "the length")
@@ -61,20 +73,35 @@ pub fn Definition.apply(edit self, words: [Str]) -> Layouts? fails Refusal {
   }
 
   if @open.take() is some(draft) {
-    @continue_layout(draft, words, length)
+    if @selection.take() is some(selection) {
+      @continue_copied_layout(draft, selection, words, line, length)
+    } else {
+      @continue_layout(draft, words, length)
+    }
+
     return none
   }
 
   match words {
+    ["COPYBOOK"] => @copybooks.begin()
     ["LAYOUT", name, kind] => @begin_layout(name, kind)
+    ["LAYOUT", name, kind, "FROM", record] => {
+      @begin_layout(name, kind)
+      @selection = Selection { record: @copybooks.find(record) }
+    }
     ["START"] => {
       code = @code else fail Refusal { reason: "there are no layouts" }
       return Layouts { length, code, by_code: @by_code, places: @places }
     }
-    else => fail Refusal { reason: "expected LAYOUT name kind or START" }
+    else => fail Refusal { reason: "expected LAYOUT name kind [FROM record], COPYBOOK or START" }
   }
 
   none
+}
+
+// False for a blank line or a comment.
+pub fn is_command(line: Str) -> Bool {
+  not line.is_blank() and not line.trim_start().starts_with("#")
 }
 
 fn Definition.begin_layout(edit self, name: Str, kind_word: Str) fails Refusal {
@@ -97,7 +124,7 @@ fn Definition.continue_layout(edit self, take draft: Draft, words: [Str], length
   claim if succeeds { @is_sound() }
 
   match words {
-    ["CODE", word] => @add_code(edit draft, parse_code(word))
+    ["CODE", word] => @add_code(edit draft, layout.parse_code(word))
     ["FIELD", name, _, ..] => {
       @add_name(edit draft, name)
       (usage, role) = parse_field_options(words[3..])
@@ -309,25 +336,11 @@ fn parse_field_options(options: [Str]) -> (Usage, Role?) fails Refusal {
 
   rest = if usage is :zoned { options } else { options[1..] }
   if rest.is_empty() { return (usage, none) }
-  if rest is [word] and Role.all.first_where(each => each.word == word) is some(role) {
-    return (usage, role)
-  }
+  if rest is [word] and Role.for_word(word) is some(role) { return (usage, role) }
 
   fail Refusal {
     reason: "expected [PACKED or BINARY] [AMOUNT, CATEGORY, COUNT, SUM or BATCHES] after the picture",
   }
-}
-
-// Reads a type code, which is either text or hex such as X'01'.
-fn parse_code(word: Str) -> List<u8> fails Refusal {
-  code = if word.strip_prefix("X'")?.strip_suffix("'") is some(hex) {
-    codec.from_hex(hex)
-  } else {
-    ebcdic.encode(word)
-  }
-
-  if code is some(bytes) and 1 <= bytes.size <= max_code_size { return bytes }
-  fail Refusal { reason: "a code is 1 to {max_code_size} bytes, as text or as hex such as X'01'" }
 }
 
 // What holds between commands, until one is refused.

@@ -111,7 +111,7 @@ test "a category may follow amounts that are deeper, and an amount may have none
 
 test "a command that isn't understood is refused, and never passed over" {
   (commands, start) = each(
-    ("FIELD x X", "expected LAYOUT name kind or START"),
+    ("FIELD x X", "expected LAYOUT name kind [FROM record], COPYBOOK or START"),
     ("LAYOUT a FOOTER", "a layout's kind is HEADER"),
     ("LAYOUT a DETAIL; FEILD x 9 AMOUNT", "expected CODE code"),
     ("LAYOUT a DETAIL; CODE A; FIELD n 9; GROUP g 2 USES n", "expected USING field"),

@@ -6,8 +6,8 @@ import ./talk
 // Builds layouts from commands that have a semicolon between them.
 pub fn define(commands: Str) -> Layouts {
   var draft = Definition.new()
-  for command in commands.split(';') { _ = draft.apply(command.words().list()) }
-  draft.apply(["START"]) else panic("START ends a definition")
+  for at, command in commands.split(';').list() { _ = draft.apply(command, at + 1) }
+  draft.apply("START", 0) else panic("START ends a definition")
 }
 
 pub fn from_hex(hex: Str) -> List<u8> { talk.parse_hex(hex.words().list()) }

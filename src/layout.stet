@@ -1,7 +1,12 @@
 // The layouts of an extract's records, once definition.stet has checked them.
+import codec
+import ./ebcdic
 import ./money
 import ./number { Format, Places }
 import ./picture { Picture }
+import ./refusal { Refusal }
+
+const max_code_size = 32
 
 // A place in the nearest enclosing block.
 pub data Span { offset: Size, size: Size }
@@ -19,6 +24,8 @@ pub table Role | word: Str  | belongs_in: Kind {
   sum          | "SUM"      | :trailer
   batches      | "BATCHES"  | :file_trailer
 }
+
+pub fn Role.for_word(word: Str) -> Role? { Role.all.first_where(each => each.word == word) }
 
 // A file trailer may state whatever a batch's trailer does.
 pub fn Role.is_allowed_in(self, kind: Kind) -> Bool {
@@ -59,6 +66,18 @@ pub data Layouts { length: Size, code: Span, by_code: Map<List<u8>, Layout>, pla
 
 pub fn Layouts.have_file_trailer(self) -> Bool {
   @by_code.any((_, layout) => layout.kind is :file_trailer)
+}
+
+// Reads a type code, which is either text or hex such as X'01'.
+pub fn parse_code(word: Str) -> List<u8> fails Refusal {
+  code = if word.strip_prefix("X'")?.strip_suffix("'") is some(hex) {
+    codec.from_hex(hex)
+  } else {
+    ebcdic.encode(word)
+  }
+
+  if code is some(bytes) and 1 <= bytes.size <= max_code_size { return bytes }
+  fail Refusal { reason: "a code is 1 to {max_code_size} bytes, as text or as hex such as X'01'" }
 }
 
 // What definition.stet makes sure of, for claims.

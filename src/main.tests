@@ -279,3 +279,27 @@ test "a client that has sent at most a mark is told of a shutdown" with scenario
     expect send("a", "") == "ERROR the server is shutting down\n"
   })
 }
+
+test "in a copybook, a line that begins with # is COBOL" with scenarios {
+  with_server(() => {
+    expect send(
+      "a",
+      """
+        LENGTH 3
+        COPYBOOK
+        #00100 01 R.\r
+
+        #00200    05 T PIC X. 05 A PIC 9.
+          END-COPYBOOK\r
+        LAYOUT a OTHER FROM R
+          # a comment
+          CODE A IN T
+          SKIP 1
+        END
+        START
+        HEX C1F7F8
+
+        """,
+    ) == "READY\nRECORD 1 a A=7\n"
+  })
+}

@@ -83,8 +83,8 @@ fn Session.read_layouts(edit self, edit connection: listener.Connection) -> Layo
 
   var draft = Definition.new()
   loop {
-    line = @read_command(edit connection)
-    if draft.apply(line.words().list()) is some(layouts) { return layouts }
+    line = @read_line(edit connection)
+    if draft.apply(line, @line_number) is some(layouts) { return layouts }
   }
 }
 
@@ -92,12 +92,16 @@ fn Session.read_layouts(edit self, edit connection: listener.Connection) -> Layo
 fn Session.read_command(edit self, edit connection: listener.Connection) -> Text {
   @send_report(edit connection)
   loop {
-    connection.mark_idle()
-    @line_number += 1
-    line = connection.read_line(max_line_size).into_text()
-      else fail Refusal { reason: "a command must be UTF-8 text" }
-    if not line.is_blank() and not line.trim_start().starts_with("#") { return line }
+    line = @read_line(edit connection)
+    if definition.is_command(line) { return line }
   }
+}
+
+fn Session.read_line(edit self, edit connection: listener.Connection) -> Text {
+  connection.mark_idle()
+  @line_number += 1
+  connection.read_line(max_line_size).into_text()
+    else fail Refusal { reason: "a command must be UTF-8 text" }
 }
 
 fn Session.pour(

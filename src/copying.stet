@@ -1,0 +1,96 @@
+// Lays out a copybook's record by the same steps as typed commands, so that the same rules apply.
+part of definition
+
+// The name of each field that a layout reads, as it's written, by its name in capitals.
+type FieldNames = Map<Text, Text>
+
+fn Definition.continue_copied_layout(
+  edit self,
+  take draft: Draft,
+  take selection: Selection,
+  words: [Str],
+  line: Int,
+  length: Size,
+) fails Refusal {
+  if words is ["END"] { return @end_copied_layout(draft, selection, length) }
+  selection.apply(words, line)
+  @selection = selection
+  @open = draft
+}
+
+fn Definition.end_copied_layout(edit self, take draft: Draft, selection: Selection, length: Size)
+    fails Refusal {
+  var fields = FieldNames()
+  @copy_item(edit draft, selection.record.root, selection, edit fields)
+  for _, mark in selection.marks {
+    if not fields.has(mark.name.upper_ascii()) {
+      fail Refusal { reason: "{mark.name} isn't a field that {draft.name} reads", line: mark.line }
+    }
+  }
+
+  _ = draft.scope.allot(selection.skipped)
+  draft.check_length(length)
+  @end_layout(draft, length)
+}
+
+fn Definition.copy_item(
+  edit self,
+  edit draft: Draft,
+  item: Item,
+  selection: Selection,
+  edit fields: FieldNames,
+) fails Refusal {
+  if item.is_filler {
+    _ = draft.scope.allot(item.size)
+    return
+  }
+
+  occurs = item.occurs else return @copy_content(edit draft, item, selection, edit fields)
+  name = item.name else "FILLER"
+  if occurs.depending is some(depending) { fail depending.counter.not_understood() }
+  @add_name(edit draft, name.upper_ascii())
+  draft.begin_group(name, occurs.times, none)
+  @copy_content(edit draft, item, selection, edit fields)
+  draft.end_group()
+}
+
+// Lays out the item once, even if it repeats.
+fn Definition.copy_content(
+  edit self,
+  edit draft: Draft,
+  item: Item,
+  selection: Selection,
+  edit fields: FieldNames,
+) fails Refusal {
+  match item.content {
+    :field(given) => {
+      name = item.name else panic("an unnamed field is filler")
+      if fields.has(name.upper_ascii()) {
+        fail Refusal { reason: "{draft.name} would read two fields named {name}" }
+      }
+
+      fields[name.upper_ascii()] = name
+      mark = selection.marks.get(item.number)
+      @copy_field(edit draft, name, given, mark?.purpose) catch e {
+        fail Refusal { ..e, line: mark?.line }
+      }
+    }
+    :group(areas) => for area in areas {
+      @copy_item(edit draft, area.versions[0], selection, edit fields)
+    }
+  }
+}
+
+fn Definition.copy_field(edit self, edit draft: Draft, name: Str, given: Picture, purpose: Purpose?)
+    fails Refusal {
+  if purpose is some(:code(code)) {
+    if code.size != given.size() {
+      fail Refusal { reason: "{name} has {given.size()} bytes, but the code has {code.size}" }
+    }
+
+    return @add_code(edit draft, code)
+  }
+
+  @add_name(edit draft, name.upper_ascii())
+  @add_field(edit draft, name, given, if purpose is some(:role(role)) { role } else { none })
+}

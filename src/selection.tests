@@ -1,0 +1,74 @@
+import ./helpers { define, report_on }
+
+// The commands for a four-byte layout from the record R, whose entries begin on line 5.
+fn from_copybook(entries: Str, commands: Str, kind: Str = "DETAIL") -> Text {
+  lines = "01 R. | 05 T PIC X. | {entries}".split('|').map(line => "       {line.trim()}")
+  "LENGTH 4; COPYBOOK;{lines.join(";")}; END-COPYBOOK; LAYOUT a {kind} FROM r; {commands}; END"
+}
+
+fn refusal_of(commands: Str) -> Text {
+  _ = define(commands) catch e { return "{e.line else 0} {e.reason}" }
+  "accepted"
+}
+
+// Returns the fields that are shown for the record A123.
+fn shown(entries: Str, commands: Str = "") -> Text {
+  report_on(from_copybook(entries, "CODE A IN t; {commands}"), "C1F1F2F3")[0]
+    .trim_prefix("RECORD 1 a ")
+}
+
+expect shown("05 G. | 10 One PIC 9. | 10 PIC X. | 05 two PIC X.") == `One=1 two="3"`
+expect shown("05 A PIC 9.", "SKIP 1; SKIP 1") == "A=1"
+expect shown("05 A PIC 9 OCCURS 3.") == `A=[{A=1} {A=2} {A=3}]`
+expect shown("05 OCCURS 1. | 10 G OCCURS 3. | 15 A PIC 9.") == `FILLER=[{G=[{A=1} {A=2} {A=3}]}]`
+expect shown("05 OCCURS 2. | 10 PIC 9. | 05 A PIC 9.") == "A=3"
+expect shown("05 G OCCURS 2. | 10 PIC 9. | 05 A PIC 9.") == `G=[{} {}] A=3`
+expect shown("05 A PIC 99. | 05 B REDEFINES A PIC X. | 05 C PIC 9.") == "A=12 C=3"
+
+test "a command that can't be carried out is refused, on its own line" {
+  entries =
+    "05 G. | 10 N PIC 9. | 10 M PIC X OCCURS 2. | 05 H REDEFINES G. | 10 B PIC 9. | 10 H PIC 9."
+  (commands, refusal) = each(
+    ("FIELD x X", "0 expected CODE code IN field"),
+    ("CODE A", "0 expected CODE code IN field"),
+    ("MARK N TOTAL", "0 a role is AMOUNT"),
+    ("MARK Z AMOUNT", "0 the name Z is unknown"),
+    ("MARK FILLER AMOUNT", "0 the name FILLER is unknown"),
+    ("MARK h AMOUNT", "0 the name h is ambiguous"),
+    ("MARK N AMOUNT; MARK n CATEGORY", "0 n already has a CODE or a MARK"),
+    ("CODE A IN T; MARK T CATEGORY", "0 T already has a CODE or a MARK"),
+    ("CODE A IN T; MARK B AMOUNT", "14 B isn't a field that a reads"),
+    ("CODE A IN T; MARK G CATEGORY", "14 G isn't a field that a reads"),
+    ("CODE A IN B", "13 B isn't a field that a reads"),
+    ("CODE AA IN T", "13 T has 1 bytes, but the code has 2"),
+    ("CODE A IN M", "13 CODE can't be in a group"),
+    ("CODE A IN T; CODE 1 IN N", "14 a already has a code"),
+    ("MARK N SUM; CODE A IN T", "13 SUM belongs in a TRAILER layout"),
+    ("MARK M AMOUNT; CODE A IN T", "13 AMOUNT must be a number"),
+    ("MARK N AMOUNT", "0 a has no CODE"),
+    ("CODE A IN T; SKIP 1", "0 a is longer than 4 bytes"),
+  )
+
+  expect refusal_of(from_copybook(entries, commands)).starts_with(refusal)
+}
+
+test "no two fields that are read share a name, in any case or group" {
+  second = each("05 n PIC 99.", "05 n PIC 9 OCCURS 2.", "05 G OCCURS 2. | 10 n PIC 9.")
+  expect refusal_of(from_copybook("05 H OCCURS 1. | 10 N PIC 9. | {second}", "CODE A IN T"))
+    == "0 a would read two fields named n"
+}
+
+expect refusal_of(from_copybook("05 N PIC 9. | 05 n OCCURS 2. | 10 M PIC 9.", "CODE A IN T"))
+  == "0 the name N is used twice"
+
+test "tables nest 7 deep, and other groups don't count" {
+  depth = each(7, 8)
+  groups = List.filled_by(47, at => "{at + 2} G{at} {if at < depth { "OCCURS 1" } else { "" }}.")
+  expect refusal_of(from_copybook("{groups.join("|")} | 49 N PIC 999.", "CODE A IN T"))
+    == if depth == 7 { "accepted" } else { "0 groups nest at most 7 deep" }
+}
+
+expect refusal_of("LENGTH 1; LAYOUT a OTHER FROM R") == "0 the name R is unknown"
+
+expect refusal_of(from_copybook("05 N PIC 999.", "CODE A IN T; MARK N SUM", "TRAILER"))
+  == "0 a trailer needs a COUNT field and a SUM field"
