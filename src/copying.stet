@@ -76,7 +76,9 @@ fn Definition.copy_content(
       }
     }
     :group(areas) => for area in areas {
-      @copy_item(edit draft, area.versions[0], selection, edit fields)
+      version = selection.version_of(area)
+      @copy_item(edit draft, version, selection, edit fields)
+      _ = draft.scope.allot(area.size() - version.size)
     }
   }
 }

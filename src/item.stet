@@ -30,6 +30,18 @@ pub fn Item.new(number: Size, entry: Entry, take content: Content) -> Item {
   Item { number, name: entry.name, occurs: entry.occurs, content, size: times * size, is_filler }
 }
 
+// An area, by the number of its original, and a position among its versions.
+pub data Step { original: Size, version: Size }
+
+// Returns the way down to the item with this number, which has to be this one or in it.
+pub fn Item.path_to(self, number: Size) -> List<Step> {
+  if number == @number { return [] }
+  :group(areas) = @content else panic("the item is in this one")
+  versions = areas[areas.partition_point(area => area.versions[0].number <= number) - 1].versions
+  version = versions.partition_point(each => each.number <= number) - 1
+  [Step { original: versions[0].number, version }] + versions[version].path_to(number)
+}
+
 pub fn Area.new(take original: Item) -> Area { Area { versions: [original] } }
 
 pub fn Area.size(self) -> Size { @versions[0].size }

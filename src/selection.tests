@@ -25,6 +25,41 @@ expect shown("05 OCCURS 2. | 10 PIC 9. | 05 A PIC 9.") == "A=3"
 expect shown("05 G OCCURS 2. | 10 PIC 9. | 05 A PIC 9.") == `G=[{} {}] A=3`
 expect shown("05 A PIC 99. | 05 B REDEFINES A PIC X. | 05 C PIC 9.") == "A=12 C=3"
 
+const redefined = """
+  05 A. | 10 A1 PIC 9. | 10 A2 PIC 9. | 10 A3 REDEFINES A2 PIC X.
+  | 05 REDEFINES A. | 10 B1 PIC X. | 10 B2 PIC 9. | 10 B3 REDEFINES B2 PIC X.
+  | 05 C REDEFINES A PIC X. | 05 Z PIC 9. | 05 Y REDEFINES Z PIC X.
+  """
+
+test "USE picks every redefinition around its item, and moves nothing else" {
+  (commands, fields) = each(
+    ("", "A1=1 A2=2 Z=3"),
+    ("USE a3", `A1=1 A3="2" Z=3`),
+    ("USE B1; USE B2; USE B1", `B1="1" B2=2 Z=3`),
+    ("USE B3", `B1="1" B3="2" Z=3`),
+    ("USE Y; USE B1; USE B3", `B1="1" B3="2" Y="3"`),
+    ("USE C", `C="1" Z=3`),
+  )
+
+  expect shown(redefined, commands) == fields
+}
+
+expect shown("05 G OCCURS 1. | 10 A PIC XXX. | 10 B REDEFINES A PIC 9 OCCURS 2.", "USE B")
+  == `G=[{B=[{B=1} {B=2}]}]`
+
+test "two that compete for the same bytes are refused, in either order" {
+  (one, other) = each(("B1", "C"), ("A3", "C"), ("A3", "B3"), ("B2", "B3"))
+  (first, second) = each((one, other), (other, one))
+  expect refusal_of(from_copybook(redefined, "USE {first}; USE {second}"))
+    == "0 {second} and {first} compete for the same bytes"
+}
+
+test "a USE that would change nothing is refused" {
+  name = each("R", "A", "A2", "Z")
+  expect refusal_of(from_copybook(redefined, "USE {name}"))
+    == "0 {name} isn't a redefinition, or in one"
+}
+
 test "a command that can't be carried out is refused, on its own line" {
   entries =
     "05 G. | 10 N PIC 9. | 10 M PIC X OCCURS 2. | 05 H REDEFINES G. | 10 B PIC 9. | 10 H PIC 9."
