@@ -30,7 +30,7 @@ pub spec fn is_good_group(group: Group, bytes: [u8]) -> Bool {
 pub spec fn has_good_counter(group: Group, bytes: [u8]) -> Bool {
   counter = group.counter else return true
   counter.format.is_valid(bytes_at(counter.span, bytes))
-    and 0 <= used_items(group, bytes) <= group.times
+    and counter.least <= used_items(group, bytes) <= group.times
 }
 
 // A number that has a role. A count is whole, and other values are in the extract's last place.

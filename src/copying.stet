@@ -47,9 +47,14 @@ fn Definition.copy_item(
 
   occurs = item.occurs else return @copy_content(edit draft, item, selection, edit fields)
   name = item.name else "FILLER"
-  if occurs.depending is some(depending) { fail depending.counter.not_understood() }
+  var counter: Counter? = none
+  if occurs.depending is some(depending) {
+    _ = selection.record.names.find(depending.counter.text)  // It mustn't be unknown or ambiguous.
+    counter = draft.counter_for(depending, fields)
+  }
+
   @add_name(edit draft, name.upper_ascii())
-  draft.begin_group(name, occurs.times, none)
+  draft.begin_group(name, occurs.times, counter)
   @copy_content(edit draft, item, selection, edit fields)
   draft.end_group()
 }
@@ -95,4 +100,16 @@ fn Definition.copy_field(edit self, edit draft: Draft, name: Str, given: Picture
 
   @add_name(edit draft, name.upper_ascii())
   @add_field(edit draft, name, given, if purpose is some(:role(role)) { role } else { none })
+}
+
+fn Draft.counter_for(self, depending: Depending, fields: FieldNames) -> Counter fails Refusal {
+  if fields.get(depending.counter.key()) is some(name)
+      and @scope.find_counter(name, depending.least) is some(counter) {
+    return counter
+  }
+
+  fail Refusal {
+    reason: "the counter {depending.counter.text} must be an earlier whole number that {@name} shows,"
+      + " outside any table",
+  }
 }

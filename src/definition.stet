@@ -2,6 +2,7 @@
 part copying
 
 import ./copybook { Copybooks }
+import ./entry { Depending }
 import ./item { Item }
 import ./layout { Block, Counter, Field, Group, Kind, Layout, Layouts, Role, Room, Span }
 import ./money
@@ -305,15 +306,15 @@ fn Scope.parse_counter(self, options: [Str]) -> Counter? fails Refusal {
   if options.is_empty() { return none }
   ["USING", name] = options
     else fail Refusal { reason: "expected USING field or nothing after the repeat" }
-  @find_counter(name)
+  @find_counter(name, least: 0)
     else fail Refusal { reason: "USING must name an earlier whole number at the group's own level" }
 }
 
-fn Scope.find_counter(self, name: Str) -> Counter? {
+fn Scope.find_counter(self, name: Str, least: Size) -> Counter? {
   for member in @block.members {
     :field(field) = member else continue
     if field.name == name and field.picture is :number(format) and format.places == 0 {
-      return Counter { name, span: field.span, format }
+      return Counter { name, span: field.span, format, least }
     }
   }
 

@@ -55,8 +55,8 @@ pub type Member = field(Field) | group(Group)
 // There's room for `times` items, and `counter` says how many are in use, if not all of them are.
 pub data Group { name: Text, span: Span, times: Size, counter: Counter?, item: Block }
 
-// A whole number that comes before its group, in the same block.
-pub data Counter { name: Text, span: Span, format: Format }
+// A whole number that comes before its group, in the same block. It's bad if it's below `least`.
+pub data Counter { name: Text, span: Span, format: Format, least: Size }
 
 pub data Layout { name: Text, kind: Kind, body: Block }
 

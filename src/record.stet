@@ -152,8 +152,11 @@ fn items_in_use(group: Group, bytes: [u8]) -> Size fails BadField {
 
   counter = group.counter else return group.times
   used = decode(counter.name, counter.format, counter.span.within(bytes))
-  if 0 <= used <= group.times { return Int(used) }
-  fail BadField { path: counter.name, problem: "{used} isn't from 0 to {group.times}" }
+  if counter.least <= used <= group.times { return Int(used) }
+  fail BadField {
+    path: counter.name,
+    problem: "{used} isn't from {counter.least} to {group.times}",
+  }
 }
 
 fn show(field: Field, raw: [u8]) -> Text fails BadField {

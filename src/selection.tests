@@ -60,6 +60,29 @@ test "a USE that would change nothing is refused" {
     == "0 {name} isn't a redefinition, or in one"
 }
 
+const varying = "05 A PIC 9 OCCURS 0 TO 1 DEPENDING ON n."
+
+expect shown("05 G. | 10 N PIC 9. | 05 PIC X. | {varying}") == `N=1 A=[{A=3}]`
+expect shown("05 M PIC XX. | 05 N REDEFINES M PIC 9. | {varying}", "USE N") == `N=1 A=[{A=3}]`
+expect shown("05 PIC X. | 05 N PIC 9. | {varying}") == "BAD 1 a N: 2 isn't from 0 to 1"
+
+test "a table's counter is a whole number that's read before it" {
+  (before, start) = each(
+    ("05 M PIC 99.", "0 the name n is unknown"),
+    ("05 N PIC 99. | 05 G REDEFINES N. | 10 N PIC 9.", "0 the name n is ambiguous"),
+    ("05 N PIC XX.", "0 the counter n must be"),
+    ("05 N PIC 9V9.", "0 the counter n must be"),
+    ("05 N PIC 9 OCCURS 2.", "0 the counter n must be"),
+    ("05 N. | 10 M PIC 99.", "0 the counter n must be"),
+    ("05 M PIC XX. | 05 N REDEFINES M PIC 99.", "0 the counter n must be"),
+  )
+
+  expect refusal_of(from_copybook("{before} | {varying}", "CODE A IN T")).starts_with(start)
+}
+
+expect refusal_of(from_copybook("05 N PIC 9. | {varying}", "CODE 1 IN N"))
+  .starts_with("0 the counter n must be")
+
 test "a command that can't be carried out is refused, on its own line" {
   entries =
     "05 G. | 10 N PIC 9. | 10 M PIC X OCCURS 2. | 05 H REDEFINES G. | 10 B PIC 9. | 10 H PIC 9."
