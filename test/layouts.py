@@ -74,10 +74,13 @@ class Number:
             return next(size for most, size in [(4, 2), (9, 4), (18, 8)] if self.digits <= most)
         return self.digits // 2 + 1 if self.is_packed else self.digits
 
-    def commands(self):
+    @property
+    def picture(self):
         picture = "S" * self.is_signed + (f"9({self.whole})" if self.whole else "")
-        picture += "V" + "9" * self.places if self.places else ""
-        return [f"FIELD {self.name} {picture} {self.usage} {self.role}"]
+        return picture + ("V" + "9" * self.places if self.places else "")
+
+    def commands(self):
+        return [f"FIELD {self.name} {self.picture} {self.usage} {self.role}"]
 
     def nearest(self, value):
         """Returns the value without whatever this field has no room for."""
@@ -121,6 +124,7 @@ class Group:
     times: int
     counter: Number | None
     parts: list
+    least: int = 0  # that the counter may be
 
     @property
     def size(self):
@@ -295,7 +299,7 @@ def make_record(rng, layout, places, stated=None):
             if role_of(part) == "CATEGORY":
                 category = show(part, values[part.name])
             if isinstance(part, Group) and part.counter:
-                values[part.counter.name] = Fraction(rng.randint(0, part.times))
+                values[part.counter.name] = Fraction(rng.randint(part.least, part.times))
 
         words = []
         for part in parts:
@@ -332,11 +336,12 @@ def damage(rng, record):
     """Spoils one of the record's numbers or counters, if it has any."""
     if record.is_bad or not record.numbers:
         return
-    if record.counters and rng.random() < 0.3:
+    has_least = any(group.least for group, _ in record.counters)  # which few records have
+    if has_least or (record.counters and rng.random() < 0.3):
         group, prefix = rng.choice(record.counters)
         part, path, at = next(n for n in record.numbers if n[1] == prefix + group.counter.name)
-        used = rng.choice([group.times + 1] + [-1] * part.is_signed)
-        raw, problem = part.encode(rng, used), f"{used} isn't from 0 to {group.times}"
+        used = rng.choice([group.times + 1] + [group.least - 1] * (part.is_signed or group.least > 0))
+        raw, problem = part.encode(rng, used), f"{used} isn't from {group.least} to {group.times}"
     else:
         part, path, at = rng.choice(record.numbers)
         raw, problem = part.damaged(rng, record.raw[at : at + part.size])

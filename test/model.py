@@ -191,10 +191,10 @@ def expected_report(records, layouts):
 
 def mend_categories(seed, layouts):
     """Expects each CATEGORY that gets no amount to be refused in turn, and takes its role away."""
-    replies, line = [], 1
-    for layout in layouts.all:
-        line += len(layout.commands())
+    replies = []
+    for at, layout in enumerate(layouts.all):
         for part in layout.unused_categories():
+            line = 1 + sum(len(each.commands()) for each in layouts.all[: at + 1])
             reply = converse(request(layouts.commands()))
             expected = f"ERROR line {line}: the CATEGORY {part.name} covers no AMOUNT"
             assert reply == [expected], f"seed {seed}:\n  got      {reply}\n  expected {expected}"
@@ -203,9 +203,9 @@ def mend_categories(seed, layouts):
     return replies
 
 
-def check(seed):
+def check(seed, make_layouts, has_file_trailer):
     rng = random.Random(seed)
-    layouts = Layouts(rng, has_file_trailer=seed >= 2000)
+    layouts = make_layouts(rng, has_file_trailer)
     refusals = mend_categories(seed, layouts)
     records = make_extract(rng, layouts)
     expected = expected_report(records, layouts)
@@ -219,11 +219,17 @@ def check(seed):
     return "\n".join(refusals + report)
 
 
-with running(), concurrent.futures.ThreadPoolExecutor(8) as clients:
-    reports = list(clients.map(check, range(4000)))
+def check_many(count, make_layouts, patterns):
+    """A change to how extracts are made up mustn't leave one of the patterns untried."""
+    with running(), concurrent.futures.ThreadPoolExecutor(8) as clients:
+        reports = list(clients.map(lambda n: check(n, make_layouts, n >= count / 2), range(count)))
 
-# A change to how extracts are made up mustn't leave one of these untried.
-for pattern in [
+    for pattern in patterns:
+        found = sum(re.search(pattern, report) is not None for report in reports)
+        assert found >= 10, f"only {found} reports have {pattern}"
+
+
+PATTERNS = [
     "EXTRACT CONFIRMED", "BATCH.* mismatch", "BATCH.* no-trailer", "bad digit", "bad sign", r"=\[\]",
     r"BAD .*\]\..*\]\.", r"category=\d", r'category=""', "isn't from", "unknown type", "cut short",
     "REJECTED.* batches=0", "bad_records=1 .* rejected_batches=0",
@@ -231,6 +237,7 @@ for pattern in [
     "unchecked", "FILE.* trailer_batches.* trailer_count.* trailer_sum",
     r"FILE.* sum=\S* trailer_batches=\S*\n", r"FILE.* sum=\S* trailer_count=\S*\n",
     r"FILE.* sum=\S* trailer_sum", "covers no AMOUNT\n.*covers no AMOUNT", "too many digits",
-]:
-    count = sum(re.search(pattern, report) is not None for report in reports)
-    assert count >= 10, f"only {count} reports have {pattern}"
+]
+
+if __name__ == "__main__":
+    check_many(4000, Layouts, PATTERNS)
