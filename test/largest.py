@@ -125,6 +125,64 @@ def the_most_layouts_and_fields():
     assert report == ["ERROR line 53001: more than 50000 fields and groups"]
 
 
+def copybook(*entries):
+    return "COPYBOOK\n" + "".join(f"       {entry}.\n" for entry in entries) + "END-COPYBOOK\n"
+
+
+def the_most_entries_in_the_most_layouts():
+    # Each layout has to pass all of the filler to find its last field.
+    fillers = ["05 PIC X"] * 15_515 + ["05", "10 PIC X"] * 17_241
+    books = "LENGTH 32760\n" + copybook("01 R", "05 T PIC XXX", *fillers, "05 LAST PIC 9")
+    layouts = books + "".join(
+        f"LAYOUT a{i} OTHER FROM R\nCODE {i:03} IN T\nEND\n" for i in range(1000)
+    )
+    assert converse(request(layouts, text("999".ljust(32759) + "7", 32760)))[1] == "RECORD 1 a999 LAST=7"
+    report = converse(request(books + copybook("01 S PIC X")))
+    assert report == ["ERROR line 50005: more than 50000 entries"]
+
+
+def the_most_redefinitions():
+    groups = [f"{level} G{level}" for level in range(2, 49)]
+    names = [f"F{i:029}" for i in range(49_951)]
+    fields = [f"49 {name} REDEFINES A PIC 9" for name in names[1:]]
+    books = "LENGTH 4\n" + copybook("01 R", "02 T PIC XXX", *groups, "49 A PIC X", *fields)
+    layouts = books + "".join(
+        f"LAYOUT a{i} OTHER FROM R\nCODE {i:03} IN T\n" + f"USE {names[-1 - i]}\n" * 50 + "END\n"
+        for i in range(1000)
+    )
+    assert converse(request(layouts, text("9997", 4)))[1] == f"RECORD 1 a999 {names[-1000]}=7"
+
+
+def the_most_fields_from_copybooks():
+    fields = [f"05 F{i:029} PIC 9" for i in range(25_000)]
+    marks = "".join(f"MARK F{i:029} AMOUNT\n" for i in range(25_000))
+    layouts = "LENGTH 25001\n" + copybook("01 R", "05 T PIC X", *fields) + "".join(
+        f"LAYOUT {code} DETAIL FROM R\nCODE {code} IN T\n{marks}END\n" for code in "AB"
+    )
+    report = converse(request(layouts, text("B" + "7" * 25_000, 25_001)))
+    assert report[2] == "BATCH 1 REJECTED no-trailer count=1 sum=175000"
+    report = converse(request(layouts + "LAYOUT C OTHER FROM R\nCODE C IN T\nEND"))
+    assert report == ["ERROR line 75014: more than 50000 fields and groups"]
+
+
+def a_table_too_large_to_count():
+    tables = [f"{level} G{level} OCCURS 32760" for level in range(2, 49)]
+    report = converse(request("LENGTH 1\n" + copybook("01 R", *tables, "49 A PIC X(32760)")))
+    assert report == ["ERROR line 50: G48 is longer than 32760 bytes"]
+
+
+def the_largest_binary_numbers():
+    layouts = (
+        "LENGTH 17\nLAYOUT a DETAIL\nCODE A\n"
+        "FIELD up 9(18) BINARY AMOUNT\nFIELD down S9(2)V9(16) BINARY AMOUNT\nEND"
+    )
+    most = 10**18 - 1
+    record = text("A", 1) + most.to_bytes(8, "big") + (-most).to_bytes(8, "big", signed=True)
+    report = converse(request(layouts, record))
+    assert report[1] == f"RECORD 1 a up={most} down=-99.{'9' * 16}"
+    assert report[2] == f"BATCH 1 REJECTED no-trailer count=1 sum={most - 100}.{1:016}"
+
+
 def input_that_ends_early():
     report = converse(request(LAYOUTS, item("A", 1) * 2)[:-20])
     assert report[1:] == ['RECORD 1 item kind="A" amount=0.01', "ERROR the input ended before FINISH"]
@@ -141,6 +199,11 @@ with running():
         the_largest_figures_in_a_file_trailer,
         the_longest_line,
         the_most_layouts_and_fields,
+        the_most_entries_in_the_most_layouts,
+        the_most_redefinitions,
+        the_most_fields_from_copybooks,
+        a_table_too_large_to_count,
+        the_largest_binary_numbers,
         input_that_ends_early,
     ]:
         began = time.monotonic()
