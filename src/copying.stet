@@ -12,6 +12,9 @@ fn Definition.continue_copied_layout(
   line: Int,
   length: Size,
 ) fails Refusal {
+  proved require @is_sound() and draft.is_sound(@room()) and @length == length and @open is none
+  claim if succeeds { @is_sound() }
+
   if words is ["END"] { return @end_copied_layout(draft, selection, length) }
   selection.apply(words, line)
   @selection = selection
@@ -20,6 +23,9 @@ fn Definition.continue_copied_layout(
 
 fn Definition.end_copied_layout(edit self, take draft: Draft, selection: Selection, length: Size)
     fails Refusal {
+  proved require @is_sound() and draft.is_sound(@room()) and @length == length and @open is none
+  claim if succeeds { @is_sound() }
+
   var fields = FieldNames()
   @copy_item(edit draft, selection.record.root, selection, edit fields)
   for _, mark in selection.marks {
@@ -40,6 +46,9 @@ fn Definition.copy_item(
   selection: Selection,
   edit fields: FieldNames,
 ) fails Refusal {
+  proved require @is_sound() and draft.is_sound(@room()) and @open is none
+  claim if succeeds { @is_sound() and draft.is_sound(@room()) }
+
   if item.is_filler {
     _ = draft.scope.allot(item.size)
     return
@@ -67,6 +76,9 @@ fn Definition.copy_content(
   selection: Selection,
   edit fields: FieldNames,
 ) fails Refusal {
+  proved require @is_sound() and draft.is_sound(@room()) and @open is none
+  claim if succeeds { @is_sound() and draft.is_sound(@room()) }
+
   match item.content {
     :field(given) => {
       name = item.name else panic("an unnamed field is filler")
@@ -90,12 +102,16 @@ fn Definition.copy_content(
 
 fn Definition.copy_field(edit self, edit draft: Draft, name: Str, given: Picture, purpose: Purpose?)
     fails Refusal {
+  proved require @is_sound() and draft.is_sound(@room()) and @open is none
+  claim if succeeds { @is_sound() and draft.is_sound(@room()) }
+
   if purpose is some(:code(code)) {
     if code.size != given.size() {
       fail Refusal { reason: "{name} has {given.size()} bytes, but the code has {code.size}" }
     }
 
-    return @add_code(edit draft, code)
+    @add_code(edit draft, code)
+    return draft.check_length(@length else panic("LENGTH comes first"))
   }
 
   @add_name(edit draft, name.upper_ascii())

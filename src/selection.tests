@@ -130,3 +130,6 @@ expect refusal_of("LENGTH 1; LAYOUT a OTHER FROM R") == "0 the name R is unknown
 
 expect refusal_of(from_copybook("05 N PIC 999.", "CODE A IN T; MARK N SUM", "TRAILER"))
   == "0 a trailer needs a COUNT field and a SUM field"
+
+expect refusal_of(from_copybook("05 PIC XXX. | 05 N PIC 9.", "CODE A IN N"))
+  == "9 a is longer than 4 bytes"
