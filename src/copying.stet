@@ -13,6 +13,7 @@ fn Definition.continue_copied_layout(
   length: Size,
 ) fails Refusal {
   proved require @is_sound() and draft.is_sound(@room()) and @length == length and @open is none
+  proved require draft.is_blank()
   claim if succeeds { @is_sound() }
 
   if words is ["END"] { return @end_copied_layout(draft, selection, length) }
@@ -24,7 +25,15 @@ fn Definition.continue_copied_layout(
 fn Definition.end_copied_layout(edit self, take draft: Draft, selection: Selection, length: Size)
     fails Refusal {
   proved require @is_sound() and draft.is_sound(@room()) and @length == length and @open is none
+  proved require draft.is_blank()
   claim if succeeds { @is_sound() }
+
+  // The layout that this adds reads each of its fields from just the bytes that COBOL gives it.
+  claim if succeeds {
+    every code, added in @by_code {
+      (old @by_code).get(code) == added or storage.follows(added.body, selection.record.root)
+    }
+  }
 
   var fields = FieldNames()
   @copy_item(edit draft, selection.record.root, selection, edit fields)
@@ -48,6 +57,13 @@ fn Definition.copy_item(
 ) fails Refusal {
   proved require @is_sound() and draft.is_sound(@room()) and @open is none
   claim if succeeds { @is_sound() and draft.is_sound(@room()) }
+  claim identical(@by_code, old @by_code)
+  claim if succeeds { draft.has_grown_from(old draft, item.size) }
+  claim if succeeds {
+    every member in draft.scope.block.members[(old draft).scope.block.members.size..] {
+      storage.gives(item, (old draft).scope.block.size, member)
+    }
+  }
 
   if item.is_filler {
     _ = draft.scope.allot(item.size)
@@ -78,6 +94,16 @@ fn Definition.copy_content(
 ) fails Refusal {
   proved require @is_sound() and draft.is_sound(@room()) and @open is none
   claim if succeeds { @is_sound() and draft.is_sound(@room()) }
+  claim identical(@by_code, old @by_code)
+  claim if succeeds {
+    draft.has_grown_from(old draft, storage.size_of(item.content))
+  }
+
+  claim if succeeds {
+    every member in draft.scope.block.members[(old draft).scope.block.members.size..] {
+      storage.holds(item, (old draft).scope.block.size, member)
+    }
+  }
 
   match item.content {
     :field(given) => {
@@ -128,4 +154,13 @@ fn Draft.counter_for(self, depending: Depending, fields: FieldNames) -> Counter 
     reason: "the counter {depending.counter.text} must be an earlier whole number that {@name} shows,"
       + " outside any table",
   }
+}
+
+spec fn Draft.is_blank(self) -> Bool { @scope.block.size == 0 and @scope.block.members.is_empty() }
+
+// True if the same block is open, and has gained this many bytes and maybe some members.
+spec fn Draft.has_grown_from(self, before: Draft, size: Int) -> Bool {
+  identical(@groups, before.groups)
+    and @scope.block.size == before.scope.block.size + size
+    and before.scope.block.members.is_prefix_of(@scope.block.members)
 }

@@ -10,6 +10,7 @@ import ./number { Format, Places, Usage }
 import ./picture { Picture, max_record_length }
 import ./refusal { Refusal, check_name, parse_size }
 import ./selection { Purpose, Selection }
+import ./storage
 
 const max_layouts = 1_000
 const max_names = 50_000  // over all of the layouts
@@ -357,8 +358,9 @@ pub spec fn Definition.is_sound(self) -> Bool {
             and layout.body.uses_every_category()
         })
         and (@open is not some(draft) or draft.is_sound(@room()))
+        and (@selection is none or (@open is some(draft) and draft.is_blank()))
     } else {
-      @code is none and @by_code.is_empty() and @open is none
+      @code is none and @by_code.is_empty() and @open is none and @selection is none
     }
 }
 

@@ -1,6 +1,7 @@
 // The fields and groups of a copybook's record, and the room that COBOL gives each.
 import ./entry { Entry, Occurs }
 import ./picture { Picture }
+import ./storage
 
 pub type Item {
   pub readonly number: Size,  // which rises through the copybook, and tells items apart
@@ -10,11 +11,14 @@ pub type Item {
   pub readonly size: Size,       // with every repeat
   pub readonly is_filler: Bool,  // if it has nothing to show, however it's redefined
 }
+  claim @size == (@occurs?.times else 1) * storage.size_of(@content)
 
 pub type Content = field(Picture) | group(List<Area>)
 
 // A run of bytes, with its original description and then any that redefine it.
 pub type Area { pub readonly versions: List<Item> }
+  claim not @versions.is_empty()
+    and every version in @versions { version.size <= @versions[0].size }
 
 pub fn Item.new(number: Size, entry: Entry, take content: Content) -> Item {
   (size, is_filler) = match content {
