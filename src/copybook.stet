@@ -34,7 +34,6 @@ type OpenItem {
   picture: Picture?,
   areas: List<Area> = [],
   redefinable: Redefinable = Redefinable {},
-  varying_area: Size? = none,  // the first that is or holds a DEPENDING ON table
 }
 
 // The size of each named description of the latest area, which is all that may be redefined.
@@ -79,11 +78,10 @@ pub fn Copybooks.find(self, name: Str) -> Frozen<Record> fails Refusal {
 fn Copybooks.close_items(edit self, edit draft: Draft, level: Int) fails Refusal {
   while draft.items.last() is some(last) and last.entry.level >= level {
     open = draft.items.pop() else panic("an item is open")
-    varies = open.varying_area is not none or open.entry.occurs?.depending is not none
     described = copy open.entry
     closed = open.close()
     if edit draft.items.last() is some(group) {
-      group.add(described, closed, varies)
+      group.add(described, closed)
     } else {
       draft.redefinable.add(described, closed.size)
       if closed.name is some(name) { @names.add(name, @records.size) }
@@ -109,10 +107,6 @@ fn Draft.open_item(edit self, number: Size, take next: Entry) fails Refusal {
     fail next.refusal("is a record, so it can't have OCCURS")
   }
 
-  if next.occurs?.depending is not none and @items.any(outer => outer.entry.occurs is not none) {
-    fail next.refusal("has DEPENDING ON, so it can't be inside another table")
-  }
-
   var parsed: Picture? = none
   if next.picture is some(word) {
     parsed = picture.parse(word.key(), usage else :zoned) catch e { fail word.refusal(e.reason) }
@@ -133,16 +127,13 @@ fn OpenItem.close(take self) -> Item fails Refusal {
   closed
 }
 
-// `varies` is true if the item is or holds a DEPENDING ON table.
-fn OpenItem.add(edit self, described: Entry, take inner: Item, varies: Bool) fails Refusal {
+fn OpenItem.add(edit self, described: Entry, take inner: Item) fails Refusal {
   @redefinable.add(described, inner.size)
-  at = if described.redefines is none { @areas.size } else { @areas.size - 1 }
-  if @varying_area is some(first) and first < at and not inner.is_filler {
-    fail described.refusal("follows a DEPENDING ON table, where only filler may be")
+  if described.redefines is none {
+    @areas.push(Area.new(inner))
+  } else {
+    @areas[@areas.size - 1].redefine(inner)
   }
-
-  if varies and @varying_area is none { @varying_area = at }
-  if at == @areas.size { @areas.push(Area.new(inner)) } else { @areas[at].redefine(inner) }
 }
 
 fn Redefinable.add(edit self, described: Entry, size: Size) fails Refusal {

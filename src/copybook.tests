@@ -54,10 +54,7 @@ test "a record that COBOL wouldn't take is refused, on the line at fault" {
     ("01 R. | 05 A PIC X. | 05 B PIC X. | 05 C REDEFINES A PIC X.", "4 A: REDEFINES must name"),
     ("01 R. | 05 G. | 10 A PIC X. | 05 C REDEFINES A PIC X.", "4 A: REDEFINES must name"),
     ("01 R. | 05 G. | 10 C REDEFINES G PIC X.", "3 G: REDEFINES must name"),
-    (
-      "01 R. | 05 G OCCURS 2. | 10 H. | 15 {varying}",
-      "4 T has DEPENDING ON, so it can't be inside",
-    ),
+    ("01 R. | 05 G OCCURS 2. | 10 H. | 15 {varying}", "4 N: a DEPENDING ON table can't be inside"),
     ("01 Q PIC X.", "0 the name r is unknown"),
     ("01 R PIC X. | 01 r PIC X.", "0 the name r is ambiguous"),
   )

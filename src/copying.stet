@@ -59,6 +59,7 @@ fn Definition.copy_item(
   claim if succeeds { @is_sound() and draft.is_sound(@room()) }
   claim identical(@by_code, old @by_code)
   claim if succeeds { draft.has_grown_from(old draft, item.size) }
+  claim if item.is_filler { draft.scope.block.members == (old draft).scope.block.members }
   claim if succeeds {
     every member in draft.scope.block.members[(old draft).scope.block.members.size..] {
       storage.gives(item, (old draft).scope.block.size, member)
