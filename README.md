@@ -69,8 +69,51 @@ cat <&3
 
 The report comes back as the bytes go in, so a client that sends more than 8 MB has to read while it sends, as this one does.
 
+## With a copybook
+In place of typing a layout's fields, send the COBOL copybook that came with the extract:
+
+```text
+LENGTH 16
+COPYBOOK
+000100* GENERAL LEDGER EXTRACT
+000200 01  GL-REC.
+000300     05  REC-TYPE            PIC X.
+000400     05  POSTING.
+000500         10  BRANCH          PIC 9(4) COMP.
+000600         10  KIND            PIC X(4).
+000700         10  AMT             PIC S9(7)V99 COMP-3.
+000800         10  FILLER          PIC X(4).
+000900     05  TOTALS REDEFINES POSTING COMP.
+001000         10  ITEMS           PIC 9(5).
+001100         10  NET             PIC S9(13)V99.
+END-COPYBOOK
+LAYOUT posting DETAIL FROM GL-REC
+  CODE D IN REC-TYPE
+  MARK KIND CATEGORY
+  MARK AMT AMOUNT
+END
+LAYOUT control TRAILER FROM GL-REC
+  CODE T IN REC-TYPE
+  USE TOTALS
+  MARK ITEMS COUNT
+  MARK NET SUM
+END
+START
+HEX C4 04D2 C6C5C5E2 000145025C 40404040
+HEX E3 00000001 0000000000023681 404040
+FINISH
+```
+
+```text
+READY
+RECORD 1 posting BRANCH=1234 KIND="FEES" AMT=1450.25
+RECORD 2 control ITEMS=1 NET=1450.25
+BATCH 1 CONFIRMED count=1 sum=1450.25
+…
+```
+
 ## Commands
-A connection converts one extract. Each command is a line. Blank lines, and lines that begin with `#`, are ignored, but every line has to be UTF-8 and end in a newline. One byte order mark is ignored at the very start of a connection, and nowhere else.
+A connection converts one extract. Each command is a line. Outside a copybook, blank lines and lines that begin with `#` are ignored, but every line has to be UTF-8 and end in a newline. One byte order mark is ignored at the very start of a connection, and nowhere else.
 
 | Command | Meaning |
 |-|-|
@@ -80,6 +123,8 @@ A connection converts one extract. Each command is a line. Blank lines, and line
 | `FIELD name picture [PACKED or BINARY] [role]` | EBCDIC text such as `X(8)`, or a number such as `S9(7)V99`, where `S` allows negatives and `V` is the implied point. A number is zoned (DISPLAY) unless it's `PACKED` (COMP-3) or `BINARY` (COMP). |
 | `GROUP name times [USING field]` … `END` | A repeated group, which may hold others. With `USING`, an earlier number beside the group says how many items are in use. The rest take up room, but aren't read. |
 | `SKIP n` | n bytes of filler. |
+| `COPYBOOK` … `END-COPYBOOK` | COBOL, outside any layout. There may be several. |
+| `LAYOUT name kind FROM record` … `END` | A layout whose parts come from an earlier level 01, as below. Both forms may be mixed. |
 | `START` | Ends the layouts. The reply is `READY`. |
 | `DATA n` | Exactly n raw bytes follow the line. Send as many of these as you like, split anywhere. |
 | `HEX digits` | The same, with the bytes in hex. Spaces may go between bytes, but a word with an odd number of digits gets an `ERROR`, and none of that line is read. |
@@ -92,6 +137,43 @@ A binary number is big-endian, and in two's complement if its picture has `S`. I
 In a detail, each `AMOUNT` field adds to the batch's sum, under the `CATEGORY` field of its own group, or else of the nearest group or record around it. A `CATEGORY` that no `AMOUNT` would go under is refused at its layout's `END`. A trailer has one `COUNT` field, for the number of detail records, and one `SUM` field.
 
 A file trailer has at least one of `BATCHES` (the number of batches), `COUNT` (the extract's detail records) and `SUM` (all of their amounts), each at most once and outside any group. Only `OTHER` records may follow it. **Without a `FILE-TRAILER` layout, a lost or repeated batch goes unnoticed,** and the extract is confirmed with the wrong totals. With one, it's noticed if it changes a figure that the file trailer states.
+
+## Copybooks
+Columns 1 to 6, and 73 onward, are ignored. Column 7 is blank, or `*` or `/` for a comment. An entry may span lines, and ends at a period that's outside quotes and before a space or the line's end. Case doesn't matter, but names are shown as written. Each level 01 begins a record, and levels 02 to 49 nest. These clauses may come in any order, with COBOL's optional words and long spellings:
+
+| Clause | Meaning |
+|-|-|
+| `PIC` | Any picture that `FIELD` takes. |
+| `DISPLAY`, `COMP-3` or `PACKED-DECIMAL`, and `COMP`, `COMP-4` or `BINARY` | The usage. A group's applies to all under it. |
+| `OCCURS n` | A repeated group. On a field, the group and its one field share the name. Other groups aren't shown, but their fields are. |
+| `OCCURS m TO n DEPENDING ON name` | The same as `USING`, except that a counter below m is bad too. |
+| `REDEFINES name` | Another description of the item just before it. |
+
+Level 88, `VALUE` and `INDEXED BY` are ignored, and fields that are unnamed or `FILLER` aren't read. Only these commands may be in a `LAYOUT … FROM`, in any order:
+
+| Command | Meaning |
+|-|-|
+| `CODE code IN field` | The type code, and the field that holds it, which isn't shown. |
+| `MARK field role` | Gives a field one role. |
+| `USE item` | Reads the redefinition that is or holds the item, in place of the original. Any room left over is filler. |
+| `SKIP n` | n bytes of filler at the end of a short record. |
+
+### What's refused
+Each gets an `ERROR` with its line. In a copybook, even in a record that no layout uses:
+- Any other clause or usage, such as `SYNC`, `SIGN`, `JUSTIFIED`, `BLANK WHEN ZERO`, `ASCENDING KEY`, `COMP-1`, `COMP-2` or `COMP-5`, and any other level or statement, such as 66, 77 or `COPY`.
+- Any other picture, such as one that's edited or has `P`, text that's packed or binary, and a binary number of more than 18 digits.
+- A tab, anything else in column 7 (so no continuation lines), a quote that isn't closed on its line, and a missing period.
+- An entry that isn't under a level 01, `OCCURS` on a level 01, a group with a `PIC`, a field without one, a clause that's given twice, and a usage that contradicts its group's.
+- A redefinition that's longer than the item that it names, or doesn't follow it.
+- `DEPENDING ON` inside another table, without `m TO`, or with a qualified name. Anything but filler after such a table, since COBOL moves it.
+
+In a layout:
+- A name that's unknown, or ambiguous because the record has it twice. The same goes for two records of one name.
+- A `CODE` or `MARK` on anything but a field that's read, two of them on one field, and a code whose size isn't its field's.
+- Two `USE`s that compete for the same bytes, and one whose item is in no redefinition.
+- Reading two fields of one name, even in different groups.
+- A counter that isn't an earlier whole number that's shown, outside any table.
+- Whatever would be refused in a typed layout.
 
 ## The report
 | Line | Meaning |
@@ -109,16 +191,17 @@ A file trailer has at least one of `BATCHES` (the number of batches), `COUNT` (t
 A report is complete only if it ends with an `EXTRACT` line.
 
 ## Limits
-A record has up to 32,760 bytes, a number 31 digits (18 if it's binary), a sum 34 digits, a name 30 characters, a code 32 bytes, a category 64 bytes and a command 128 KB. Groups nest 7 deep. An extract has up to 1,000 layouts, 50,000 fields and groups, 50,000 categories, and any number of records. A client that neither sends nor reads for a minute is disconnected, which can take a second minute if part of its report is waiting.
+A record has up to 32,760 bytes, a number 31 digits (18 if it's binary), a sum 34 digits, a name 30 characters, a code 32 bytes, a category 64 bytes and a command 128 KB. Groups nest 7 deep. An extract has up to 1,000 layouts, 50,000 fields and groups in them, 50,000 copybook entries, 50,000 categories, and any number of records. A client that neither sends nor reads for a minute is disconnected, which can take a second minute if part of its report is waiting.
 
 A connection that's at every limit at once takes about 160 MB of memory, and one is ended if it passes 256 MB. Connections aren't capped, so many large ones together can use up the machine's memory.
 
 ## What's proved
-These hold for any layouts that are accepted and any bytes, however they're split, up to the point where a report ends in `ERROR`. src/contents.stet and src/ledger.stet state the rules that the code is held to.
+These hold for any layouts that are accepted and any bytes, however they're split, up to the point where a report ends in `ERROR`. src/storage.stet, src/contents.stet and src/ledger.stet state the rules that the code is held to.
 
 - **Layouts.** Every field lies inside its record, and no two share a byte. Every amount and sum can be brought to the extract's decimal places without losing a digit. Each layout is checked at its `END`, so that every `CATEGORY` has an `AMOUNT` field that goes under it.
-- **Numbers.** A packed or zoned field decodes to exactly the number that its digits and sign spell, and is written out as exactly that.
-- **Records.** Each one is counted, and gets a `RECORD` or `BAD` line with its number. It's bad exactly when it's cut short, its code is unknown, a number in use has a bad digit or sign, or a counter doesn't fit its group. Reading one never overflows or goes outside its bytes.
+- **Copybooks.** Given a record's entries as they were read and nested, each field and table that a layout takes from it has the offset, size and picture that COBOL gives it, whichever redefinitions are used. None follows a `DEPENDING ON` table. What's proved of layouts holds for these too, so no byte is read as two fields.
+- **Numbers.** A packed or zoned field decodes to exactly the number that its digits and sign spell, and a binary one to exactly the number that its bytes hold. Each is written out as exactly that.
+- **Records.** Each one is counted, and gets a `RECORD` or `BAD` line with its number. It's bad exactly when it's cut short, its code is unknown, a number in use has a bad digit or sign or too many digits, or a counter doesn't fit its group. Reading one never overflows or goes outside its bytes.
 - **Amounts.** Each amount in use in a good detail is added once, at its exact value, to its batch's sum and to its own category. A bad record adds nothing.
 - **Batches.** A batch is reported as `CONFIRMED` exactly when all of its records are good, and it ends in a trailer that states the number of its details and the sum of their amounts. That includes where batches begin and end.
 - **The file.** Where the layouts have a file trailer, the report gets a `FILE` line with the right verdict and reason, and the extract is confirmed exactly when its file is. Then just one file trailer came, only `OTHER` records followed it, and each figure that it states is right.
@@ -127,6 +210,7 @@ These hold for any layouts that are accepted and any bytes, however they're spli
 
 ## What's only tested
 - That the layouts are the ones that the commands describe: each field's picture, place, size and role, which field is a block's category, that a trailer has just one count and one sum, and that a file trailer states at least one figure and none twice. The proofs start from the layouts as they were read.
+- Reading COBOL: its columns, clauses and levels, a group's usage, and how many bytes a picture takes, which the claims share with the code. Also that a layout from a copybook reads all of the fields that it should, that `CODE`, `MARK`, `USE` and `DEPENDING ON` pick the right ones, and that the code's field isn't read again.
 - That valid layouts are accepted, that a refusal names the right line and field, and that only the limits above stop an extract with `ERROR`.
 - Reading `DATA`, `HEX` and a byte order mark, sending all of the report to a client of any pace, and that clients don't affect each other.
 - That the `SUBTOTAL` and `TOTAL` lines get into the report. The proofs cover when they're written and what they say.
@@ -134,6 +218,6 @@ These hold for any layouts that are accepted and any bytes, however they're spli
 - The rest of the report's text: its lines' order, how a `RECORD` line is put together from its fields, the reason on a `BAD` line, what follows the verdict on a `BATCH` line, the figures on a `FILE` line, that there's no `FILE` line beyond the one that's due, and the `batch=` label on subtotals.
 - Which subtotals get rounded up, and which way a total goes that's exactly halfway.
 
-test/model.py makes up 4,000 extracts, each with its own layouts and many with damaged, unknown, lost or cut-short records, and checks each whole report against separate Python code. Half have a file trailer in their layouts, and in some of those it's misplaced, or it or a batch is lost or repeated. test/largest.py tries the limits.
+test/model.py makes up 4,000 extracts, each with its own layouts and many with damaged, unknown, lost or cut-short records, and checks each whole report against separate Python code. Half have a file trailer in their layouts, and in some of those it's misplaced, or it or a batch is lost or repeated. test/copybooks.py does the same for 1,000 more, with most of their layouts written as copybooks, among redefinitions that aren't read. test/largest.py tries the limits.
 
 Outside the reading of a record, overflow and indexes are checked at run time, and so is the depth of the stack everywhere. A failure there would end only its own connection.
