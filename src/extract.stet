@@ -312,6 +312,9 @@ fn Tally.finish(edit self, layouts: Layouts, edit report: Text) {
 
   spec closed = report
   proof ledger.batches_add_up(@entries, @confirmed)
+
+  // Both verdicts rest on this, and their proofs are slow without it.
+  prove @is_clean() == ledger.is_clean(@entries)
   is_confirmed = if layouts.have_file_trailer() {
     @check_file(edit report)
   } else {
