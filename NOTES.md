@@ -1,8 +1,8 @@
 # Notes
 
 ## Open questions
-- **Is a name ambiguous if the record has it twice, but the layout reads only one?** It's taken to be, as in COBOL. So if two redefinitions each have an `AMT`, either may be read, but one has to be renamed before `MARK` can name it.
-- **Do level 88 entries count toward the 50,000?** They do, though they're otherwise ignored.
+- **What should happen when the pins can't all be kept?** If 1,450, 1,400 and 1,300 are all pinned, each is 1 thousand, but their total is 4. It can also happen with only some pinned, if the others can't take up enough, as when they're whole thousands. Rules 4 and 5 come first, and a pin may not change a `TOTAL`, so as few pins as possible give way, and these come out as 2, 1 and 1. Such a figure will differ from the other report's.
+- **Should the report say when a pin gave way?** It doesn't, since the ticket gave no line for that. It shows only in that the `SUBTOTAL` line's `thousands` isn't the nearest to its `exact`.
 
 ## Rules that must always hold
 1. An amount is shown and added exactly as the mainframe wrote it, to the last digit.
@@ -17,6 +17,7 @@
 10. Every field from a copybook is read from exactly the bytes that COBOL gives it, or its layout is refused.
 11. However a copybook redefines them, no byte is read as two fields.
 12. A binary number is shown and added exactly, or reported as bad.
+13. A pin changes no exact figure, no `TOTAL` line and no verdict.
 
 ## Other rules
 - A trailer counts its batch's detail records, and not its header, itself or the items of a repeated group.
@@ -39,9 +40,15 @@
 - Amounts and sums may have different decimal places. They're compared and totalled at the finest, and layouts are refused if a field would then need more than 34 digits.
 - A sum's limit of 34 digits includes its decimal places, and applies to each running subtotal and total: a batch's after each amount, and the extract's after each confirmed batch.
 - Amounts with no `CATEGORY` go under the blank category, `""`. Categories are the same if they're shown the same, so the text `"12"` isn't the number `12`.
-- Subtotals are listed in order of category as shown, by UTF-8 bytes. All are rounded down, and then those that lost the most are rounded up. In a tie, the one listed first goes up.
+- Subtotals are listed in order of category as shown, by UTF-8 bytes. Those that aren't pinned are rounded down, and then those that lost the most are rounded up. In a tie, the one listed first goes up.
+- A pinned subtotal is rounded to its own nearest thousand, with a half going away from zero, in each batch and in the extract, unless that would break rule 4 or 5. Then the pins nearest to halfway give way, and in a tie the one listed first gets the higher rounding.
+- A pin is compared with a category letter for letter, so `PIN 0100` and `PIN "CASH "` are accepted but never match. A number there is digits, with an optional `-` before them and an optional point between them. Anything that begins and ends with its own double quote is one text, even `"A" "B"`.
+- A repeated `PIN` line counts toward the 100.
 - The extract's subtotals are rounded from the exact amounts, so they may differ from the sum of the batches' rounded ones.
 - A copybook's columns are counted in characters. A tab is refused unless it's in a comment's text or past column 72. A comma or semicolon before a space counts as a space.
+- In a copybook, a `PIN` line is read as COBOL. So it's refused, unless it passes for a sequence number or a comment, as `PIN 10` does.
+- Level 88 entries count toward the 50,000, though they're otherwise ignored.
+- A name is ambiguous if the record has it twice, even if the layout reads only one, as in COBOL. So if two redefinitions each have an `AMT`, either may be read, but one has to be renamed before `MARK` can name it.
 - A group holds every entry up to the next one whose level is no higher than its own, so its parts needn't all have one level.
 - A `REDEFINES` names the item just before it at its level, or an earlier description of the same bytes. A level 01 that redefines another is a record of its own, with its own size.
 - Only filler may follow a `DEPENDING ON` table, even one that no layout reads. Another description of the bytes that hold the table doesn't count as following it.
