@@ -14,17 +14,23 @@ pub fn nearest(exact: i128, unit: i128) -> i128 {
   exact.div_round(unit, :half_up) else panic("the unit is positive")
 }
 
-// Rounds every subtotal down, and then rounds up as many as it takes to reach `target`. Those that
-// lost the most go first, and in a tie, the category that sorts first. The result is in order of
-// category, so it doesn't depend on the order of the records.
-pub fn share_out(take subtotals: List<Subtotal>, unit: i128, target: i128) -> List<Share> {
+// Rounds every subtotal down, and then rounds up as many as it takes to reach `target`. They go by
+// turn, then those that lost the most first, and in a tie, the category that sorts first. So a pin
+// gives way only if `target` can't be reached otherwise. The result is in order of category, so it
+// doesn't depend on the order of the records.
+pub fn share_out(
+  take subtotals: List<Subtotal>,
+  unit: i128,
+  target: i128,
+  pins: Set<Text>,
+) -> List<Share> {
   require unit >= 1
   proved require -unit < target * unit - subtotals.sum(each => each.exact) < unit
   claim result.sum(share => share.rounded) == target
   claim every share in result { -unit < share.rounded * unit - share.subtotal.exact < unit }
   claim is_permutation(result.map(share => share.subtotal), old subtotals)
 
-  subtotals.sort_by(each => (-each.exact.floor_mod(unit), each.category[..]))
+  subtotals.sort_by(each => (each.turn(unit, pins), -each.exact.floor_mod(unit), each.category[..]))
 
   var shortfall = target
   for at, subtotal in subtotals {
@@ -57,6 +63,15 @@ pub fn share_out(take subtotals: List<Subtotal>, unit: i128, target: i128) -> Li
 
   shares.sort_by(share => share.subtotal.category[..])
   shares
+}
+
+// A subtotal that's pinned to the unit above it is the first to be rounded up, and one that's
+// pinned to the unit below is the last.
+fn Subtotal.turn(self, unit: i128, pins: Set<Text>) -> Int {
+  require unit >= 1
+
+  if not pins.has(@category) { return 2 }
+  if nearest(@exact, unit) > @exact.floor_div(unit) { 1 } else { 3 }
 }
 
 spec fn floor_sum(subtotals: [Subtotal], unit: i128) -> Int {

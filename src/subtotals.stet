@@ -132,7 +132,7 @@ pub fn Subtotals.in_thousands(self, places: Places) -> Summary {
 
   unit = 1000 * money.power_of_ten(places)
   rounded_total = rounding.nearest(@total, unit)
-  Summary { shares: rounding.share_out(@listed(), unit, rounded_total), rounded_total }
+  Summary { shares: rounding.share_out(@listed(), unit, rounded_total, Set()), rounded_total }
 }
 
 fn Subtotals.listed(self) -> List<Subtotal> {
