@@ -8,6 +8,7 @@ import ./layout { Block, Counter, Field, Group, Kind, Layout, Layouts, Role, Roo
 import ./money
 import ./number { Format, Places, Usage }
 import ./picture { Picture, max_record_length }
+import ./pins { Pins }
 import ./refusal { Refusal, check_name, parse_size }
 import ./selection { Purpose, Selection }
 import ./storage
@@ -25,6 +26,7 @@ pub type Definition {
   selection: Selection? = none,  // if the open layout's parts come from a copybook
   names: Size = 0,
   copybooks: Copybooks = Copybooks.new(),
+  pins: Pins = Pins.new(),
 
   // The most digits that any amount or sum has before its point, and after it.
   whole_digits: Int = 0,
@@ -91,9 +93,10 @@ pub fn Definition.apply(edit self, text: Str, line: Int) -> Layouts? fails Refus
       @begin_layout(name, kind)
       @selection = Selection { record: @copybooks.find(record) }
     }
+    ["PIN", ..] => @pins.add(text.trim().trim_prefix("PIN").trim())
     ["START"] => {
       code = @code else fail Refusal { reason: "there are no layouts" }
-      return Layouts { length, code, by_code: @by_code, places: @places }
+      return Layouts { length, code, by_code: @by_code, places: @places, pins: @pins.categories }
     }
     else => fail Refusal { reason: "expected LAYOUT name kind [FROM record], COPYBOOK or START" }
   }

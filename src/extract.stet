@@ -35,7 +35,7 @@ pub fn Extract.new(take layouts: Layouts) -> Extract {
   proved require layouts.are_sound()
   claim result.is_up_to_date() and result.received.is_empty()
 
-  tally = Tally { places: layouts.places }
+  tally = Tally { places: layouts.places, pins: layouts.pins }
   Extract { layouts, tally }
 }
 
@@ -105,6 +105,7 @@ pub fn Extract.finish(edit self, edit report: Text) {
 // What the records so far have come to.
 type Tally {
   places: Places,
+  pins: Set<Text>,
   records: Int = 0,
   bad_records: Int = 0,
   details: Int = 0,
@@ -257,7 +258,7 @@ fn Tally.close_batch(edit self, trailer: Trailer?, edit report: Text) {
   }
 
   // Only a batch that balances gets subtotals, and they're those of its own records.
-  claim before add_summary(_, sums, places, _) {
+  claim before add_summary(_, sums, places, _, _) {
     ledger.balances(batch) and ledger.add_up_to(batch, sums) and places == old @places
   }
 
@@ -285,7 +286,7 @@ fn Tally.close_batch(edit self, trailer: Trailer?, edit report: Text) {
 
   report.add("BATCH {@batches} {outcome}\n")
   if verdict is :confirmed {
-    add_summary("batch={@batches}", closed.sums, @places, edit report)
+    add_summary("batch={@batches}", closed.sums, @places, @pins, edit report)
     @confirmed.add_all(closed.sums)
   }
 }
@@ -300,7 +301,7 @@ fn Tally.finish(edit self, layouts: Layouts, edit report: Text) {
   }
 
   // Only a confirmed extract gets subtotals, and they're those of all of its records.
-  claim before add_summary(_, sums, places, _) {
+  claim before add_summary(_, sums, places, _, _) {
     ledger.is_confirmed(layouts, old @entries)
       and ledger.add_up_to(old @entries, sums)
       and places == old @places
@@ -323,7 +324,9 @@ fn Tally.finish(edit self, layouts: Layouts, edit report: Text) {
   }
 
   prove is_confirmed == ledger.is_confirmed(layouts, @entries)
-  if is_confirmed { add_summary("batch=all", @confirmed, @places, edit report) }
+  if is_confirmed {
+    add_summary("batch=all", @confirmed, @places, @pins, edit report)
+  }
 
   spec before = report
   outcome = if is_confirmed { "CONFIRMED" } else { "REJECTED" }
@@ -356,11 +359,11 @@ fn Tally.check_file(self, edit report: Text) -> Bool {
   verdict is :confirmed
 }
 
-fn add_summary(scope: Str, sums: Subtotals, places: Places, edit report: Text) {
+fn add_summary(scope: Str, sums: Subtotals, places: Places, pins: Set<Text>, edit report: Text) {
   claim (old report).is_prefix_of(report)
 
   // The figures that are printed are the ones that were proved to add up.
-  claim if sums.in_thousands(places) returns rounded {
+  claim if sums.in_thousands(places, pins) returns rounded {
     report
       == old report
         + rounded.shares.flat_map(share => subtotal_line(scope, share, places))
@@ -368,7 +371,7 @@ fn add_summary(scope: Str, sums: Subtotals, places: Places, edit report: Text) {
         + figures_text(sums.total, rounded.rounded_total, places)
   }
 
-  summary = sums.in_thousands(places)
+  summary = sums.in_thousands(places, pins)
   for at, share in summary.shares {
     invariant report
       == old report + summary.shares[..at].flat_map(each => subtotal_line(scope, each, places))

@@ -61,8 +61,14 @@ pub data Counter { name: Text, span: Span, format: Format, least: Size }
 pub data Layout { name: Text, kind: Kind, body: Block }
 
 // Every record is `length` bytes long, and its type code at `code` chooses its layout. `places`
-// is the most decimal places that any amount or sum has.
-pub data Layouts { length: Size, code: Span, by_code: Map<List<u8>, Layout>, places: Places }
+// is the most decimal places that any amount or sum has, and `pins` has the pinned categories.
+pub data Layouts {
+  length: Size,
+  code: Span,
+  by_code: Map<List<u8>, Layout>,
+  places: Places,
+  pins: Set<Text>,
+}
 
 pub fn Layouts.have_file_trailer(self) -> Bool {
   @by_code.any((_, layout) => layout.kind is :file_trailer)

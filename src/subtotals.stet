@@ -114,8 +114,8 @@ fn check_category_count(count: Int) fails Refusal {
 // The rounded figures count thousands.
 pub data Summary { shares: List<Share>, rounded_total: i128 }
 
-// `places` is how many decimal places the amounts have.
-pub fn Subtotals.in_thousands(self, places: Places) -> Summary {
+// `places` is how many decimal places the amounts have, and `pins` has the pinned categories.
+pub fn Subtotals.in_thousands(self, places: Places, pins: Set<Text>) -> Summary {
   spec thousand = 1000 * pow10(places)
 
   // The rounded total is the nearest thousand, and the rounded subtotals add up to it.
@@ -132,7 +132,7 @@ pub fn Subtotals.in_thousands(self, places: Places) -> Summary {
 
   unit = 1000 * money.power_of_ten(places)
   rounded_total = rounding.nearest(@total, unit)
-  Summary { shares: rounding.share_out(@listed(), unit, rounded_total, Set()), rounded_total }
+  Summary { shares: rounding.share_out(@listed(), unit, rounded_total, pins), rounded_total }
 }
 
 fn Subtotals.listed(self) -> List<Subtotal> {

@@ -3,7 +3,7 @@ test "a thousand is a thousand whole units, whatever the decimal places" {
   var sums = Subtotals.new()
   for category in ["b", "a", "b"] { sums.add(category, money.scale(1_300, 0, places)) }
 
-  summary = sums.in_thousands(places)
+  summary = sums.in_thousands(places, Set())
   expect summary.rounded_total == 4
   expect summary.shares.map(share => "{share.subtotal.category}={share.rounded}") == ["a=1", "b=3"]
 }
