@@ -76,6 +76,19 @@ def the_most_categories():
     assert report[-1] == "ERROR line 14: more than 50000 categories"
 
 
+def the_most_pins():
+    def thousands(pins):
+        report = converse(request("\nPIN ".join([LAYOUTS, *pins]), data))
+        return [line.split("=")[-1] for line in report if line.startswith("SUBTOTAL batch=all")]
+
+    data = b"".join(item("\1" * 59 + "%05d" % i, 40_000) for i in range(50_000))
+    data += foot(50_000, 50_000 * 40_000)
+    first = ['"%s%05d"' % ("\\x01" * 59, i) for i in range(100)]
+    assert thousands(first) == ["0"] * 100 + ["1"] * 20_000 + ["0"] * 29_900
+    longest = [str(i).rjust(128 * 1024 - len("PIN \n"), "9") for i in range(100, 200)]
+    assert thousands(longest) == ["1"] * 20_000 + ["0"] * 30_000
+
+
 def the_largest_sum():
     up, down = item("A", 10**31 - 1), item("A", 1 - 10**31)
     report = converse(request(LAYOUTS, up * 1000 + down * 1000 + foot(2000, 0)))
@@ -194,6 +207,7 @@ with running():
         a_client_that_sends_8_mb_before_it_reads,
         a_client_that_sends_far_more_is_held_back,
         the_most_categories,
+        the_most_pins,
         the_largest_sum,
         a_file_of_many_batches,
         the_largest_figures_in_a_file_trailer,

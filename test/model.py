@@ -2,7 +2,7 @@
 """Makes up layouts and extracts, some of them damaged, and checks the built server's whole report.
 
 The report that is expected comes from the figures that went in, by Python's own arithmetic and code
-page. Several clients run at once.
+page. Each extract is sent without pins and then with some. Several clients run at once.
 """
 import collections
 import concurrent.futures
@@ -104,16 +104,30 @@ def make_extract(rng, layouts):
     return records
 
 
-def summary(scope, records, places):
+def nearest(amount):
+    return math.floor(abs(amount) / 1000 + Fraction(1, 2)) * (-1 if amount < 0 else 1)
+
+
+def summary(scope, records, places, pins):
     exact = collections.defaultdict(Fraction)
     for record in records:
         for category, amount in record.amounts:
             exact[category] += amount
     total = sum(exact.values(), Fraction())
-    target = math.floor(abs(total) / 1000 + Fraction(1, 2)) * (-1 if total < 0 else 1)
-    rounded = {name: exact[name] // 1000 for name in sorted(exact)}
+    target = nearest(total)
+    rounded = {
+        name: nearest(exact[name]) if name in pins else exact[name] // 1000 for name in sorted(exact)
+    }
+
+    def lost(name):
+        return exact[name] - rounded[name] * 1000
+
+    # A pin gives way only once the others can take up no more.
     while sum(rounded.values()) < target:
-        rounded[max(rounded, key=lambda name: exact[name] - rounded[name] * 1000)] += 1
+        others = [name for name in rounded if name not in pins and lost(name) > 0]
+        rounded[max(others or rounded, key=lost)] += 1
+    while sum(rounded.values()) > target:
+        rounded[min(reversed(rounded), key=lost)] -= 1
     return [
         f"SUBTOTAL batch={scope} category={name} exact={shown(exact[name], places)} thousands={n}"
         for name, n in rounded.items()
@@ -157,7 +171,7 @@ def file_verdict(records, confirmed, places):
     return f"CONFIRMED {words('', found)}"
 
 
-def expected_report(records, layouts):
+def expected_report(records, layouts, pins):
     report, batch, confirmed, places = ["READY"], [], [], layouts.places
 
     def close():
@@ -165,7 +179,7 @@ def expected_report(records, layouts):
             outcome = verdict(batch, places)
             confirmed.append(outcome.startswith("CONFIRMED"))
             report.append(f"BATCH {len(confirmed)} {outcome}")
-            report.extend(summary(len(confirmed), batch, places) if confirmed[-1] else [])
+            report.extend(summary(len(confirmed), batch, places, pins) if confirmed[-1] else [])
             batch.clear()
 
     for number, record in enumerate(records, 1):
@@ -183,7 +197,7 @@ def expected_report(records, layouts):
     if layouts.has_file_trailer:
         report.append(f"FILE {file_verdict(records, confirmed, places)}")
         is_confirmed = report[-1].startswith("FILE CONFIRMED")
-    return report + (summary("all", records, places) if is_confirmed else []) + [
+    return report + (summary("all", records, places, pins) if is_confirmed else []) + [
         f"EXTRACT {'CONFIRMED' if is_confirmed else 'REJECTED'} records={len(records)} "
         f"bad_records={bad} batches={len(confirmed)} rejected_batches={confirmed.count(False)}"
     ]
@@ -208,15 +222,41 @@ def check(seed, make_layouts, has_file_trailer):
     layouts = make_layouts(rng, has_file_trailer)
     refusals = mend_categories(seed, layouts)
     records = make_extract(rng, layouts)
-    expected = expected_report(records, layouts)
+    report = check_report(seed, rng, layouts, records, [])
 
+    share = rng.choice([0.2, 0.5, 0.8, 1])
+    categories = {category for record in records for category, _ in record.amounts} | {'"GOLD"', "3"}
+    pins = [category for category in sorted(categories) if rng.random() < share]
+    pinned = check_report(seed, rng, layouts, records, pins)
+    return "\n".join(refusals + report + effects_of(pins, report, pinned))
+
+
+def effects_of(pins, plain, pinned):
+    """Checks that the pins changed only subtotals' thousands, and returns what they did to each."""
+    effects = []
+    for before, after in zip(plain, pinned, strict=True):
+        if not (found := re.fullmatch(r"(SUBTOTAL \S+ category=(.*) exact=(.*) thousands=)(.*)", after)):
+            assert before == after
+            continue
+        start, category, exact, thousands = found.groups()
+        assert before.startswith(start)
+        if category in pins and (off := int(thousands) - nearest(Fraction(exact))):
+            effects.append(f"a pin gave way by {off}")
+        elif before != after:
+            effects.append("a pin moved its own" if category in pins else "a pin moved another")
+    return effects
+
+
+def check_report(seed, rng, layouts, records, pins):
+    expected = expected_report(records, layouts, pins)
+    commands = layouts.commands() + "".join(f"\nPIN {category}" for category in pins)
     data = b"".join(record.raw for record in records)
     cuts = [0, *sorted(rng.choices(range(len(data) + 1), k=5)), len(data)]
-    report = converse(request(layouts.commands(), *(data[a:b] for a, b in zip(cuts, cuts[1:]))))
+    report = converse(request(commands, *(data[a:b] for a, b in zip(cuts, cuts[1:]))))
     for line, expected_line in zip(report, expected):
         assert line == expected_line, f"seed {seed}:\n  got      {line}\n  expected {expected_line}"
     assert len(report) == len(expected), f"seed {seed}"
-    return "\n".join(refusals + report)
+    return report
 
 
 def check_many(count, make_layouts, patterns):
@@ -237,6 +277,7 @@ PATTERNS = [
     "unchecked", "FILE.* trailer_batches.* trailer_count.* trailer_sum",
     r"FILE.* sum=\S* trailer_batches=\S*\n", r"FILE.* sum=\S* trailer_count=\S*\n",
     r"FILE.* sum=\S* trailer_sum", "covers no AMOUNT\n.*covers no AMOUNT", "too many digits",
+    "a pin moved its own", "a pin moved another", "a pin gave way by 1", "a pin gave way by -1",
 ]
 
 if __name__ == "__main__":
