@@ -17,7 +17,7 @@ pub type Extract {
   tally: Tally,
   pub readonly received: ProofOnly<List<u8>> = proof_only([]),
 }
-  claim @layouts.are_sound() and @tally.places == @layouts.places
+  claim @layouts.are_sound() and @tally.places == @layouts.places and @tally.pins == @layouts.pins
 
 // The tally is of just the whole records that were received, however their bytes were split. This
 // holds until a call fails.
@@ -258,8 +258,11 @@ fn Tally.close_batch(edit self, trailer: Trailer?, edit report: Text) {
   }
 
   // Only a batch that balances gets subtotals, and they're those of its own records.
-  claim before add_summary(_, sums, places, _, _) {
-    ledger.balances(batch) and ledger.add_up_to(batch, sums) and places == old @places
+  claim before add_summary(_, sums, places, pins, _) {
+    ledger.balances(batch)
+      and ledger.add_up_to(batch, sums)
+      and places == old @places
+      and pins == old @pins
   }
 
   claim if succeeds {
@@ -301,10 +304,11 @@ fn Tally.finish(edit self, layouts: Layouts, edit report: Text) {
   }
 
   // Only a confirmed extract gets subtotals, and they're those of all of its records.
-  claim before add_summary(_, sums, places, _, _) {
+  claim before add_summary(_, sums, places, pins, _) {
     ledger.is_confirmed(layouts, old @entries)
       and ledger.add_up_to(old @entries, sums)
       and places == old @places
+      and pins == old @pins
   }
 
   claim if succeeds and ledger.is_confirmed(layouts, old @entries) { add_summary called }

@@ -127,6 +127,10 @@ pub fn Subtotals.in_thousands(self, places: Places, pins: Set<Text>) -> Summary 
     -thousand < share.rounded * thousand - share.subtotal.exact < thousand
   }
 
+  // The total's half goes away from zero whatever is pinned, and so does a pin's that can be kept.
+  claim rounding.is_nearest(result.rounded_total, @total, thousand)
+  claim rounding.keeps_pins(result.shares, thousand, pins)
+
   // Each category is there once, with its own subtotal.
   claim is_permutation(result.shares.map(share => share.subtotal), @listed())
 
