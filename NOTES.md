@@ -1,7 +1,7 @@
 # Notes
 
 ## Open questions
-- **What should happen when the pins can't all be kept?** If 1,450, 1,400 and 1,300 are all pinned, each is 1 thousand, but their total is 4. It can also happen with only some pinned, if the others can't take up enough, as when they're whole thousands. Rules 4 and 5 come first, and a pin may not change a `TOTAL`, so as few pins as possible give way, and these come out as 2, 1 and 1. Such a figure will differ from the other report's.
+- **What should happen when the pins can't all be kept?** If 1,450, 1,400 and 1,300 are all pinned, each is 1 thousand, but their total is 4. It can also happen with only some pinned, if the others can't take up enough, and even with one: 500 pinned beside -1,000 has a total of -1. Rules 4 and 5 come first, and a pin may not change a `TOTAL`, so as few pins as possible give way, and the first three come out as 2, 1 and 1. Such a figure will differ from the other report's.
 - **Should the report say when a pin gave way?** It doesn't, since the ticket gave no line for that. It shows only in that the `SUBTOTAL` line's `thousands` isn't the nearest to its `exact`.
 
 ## Rules that must always hold

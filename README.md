@@ -112,6 +112,24 @@ BATCH 1 CONFIRMED count=1 sum=1450.25
 …
 ```
 
+## Pinning a category
+A subtotal may take up the rounding, as LOAN's 1450.25 does in the first example, where it comes out as 2 thousand. To keep it at its own nearest thousand, as another report would print it, add this line before `START`:
+
+```text
+PIN "LOAN"
+```
+
+```text
+SUBTOTAL batch=1 category="FEES" exact=1400.00 thousands=2
+SUBTOTAL batch=1 category="LOAN" exact=1450.25 thousands=1
+SUBTOTAL batch=1 category="RENT" exact=1300.00 thousands=1
+TOTAL batch=1 exact=4150.25 thousands=4
+```
+
+A half goes away from zero, and the other categories take up the rounding, in each batch and in `batch=all`. A pin changes no exact figure, `TOTAL` line or verdict. One that matches no category does nothing, so mind its spelling.
+
+**A pin gives way, with no warning, if the others can't take up the rounding.** The subtotals always add up to the total, and each moves by less than one thousand. With all three pinned above, 1 + 1 + 1 wouldn't be 4, so LOAN gets 2 again. Even a lone pin can give way on an exact half: with 500 pinned and -1,000 beside it, the total is -1, so they get 0 and -1. As few pins give way as possible, starting with those nearest to halfway.
+
 ## Commands
 A connection converts one extract. Each command is a line. Outside a copybook, blank lines and lines that begin with `#` are ignored, but every line has to be UTF-8 and end in a newline. One byte order mark is ignored at the very start of a connection, and nowhere else.
 
@@ -125,6 +143,7 @@ A connection converts one extract. Each command is a line. Outside a copybook, b
 | `SKIP n` | n bytes of filler. |
 | `COPYBOOK` … `END-COPYBOOK` | COBOL, outside any layout. There may be several. |
 | `LAYOUT name kind FROM record` … `END` | A layout whose parts come from an earlier level 01, as below. Both forms may be mixed. |
+| `PIN category` | Rounds that category's subtotal to its own nearest thousand. It goes outside any layout or copybook. The category is the rest of the line, exactly as a `SUBTOTAL` line shows it, such as `"CASH"` or `100`. One that's neither in double quotes nor a number is refused. |
 | `START` | Ends the layouts. The reply is `READY`. |
 | `DATA n` | Exactly n raw bytes follow the line. Send as many of these as you like, split anywhere. |
 | `HEX digits` | The same, with the bytes in hex. Spaces may go between bytes, but a word with an odd number of digits gets an `ERROR`, and none of that line is read. |
@@ -191,9 +210,9 @@ In a layout:
 A report is complete only if it ends with an `EXTRACT` line.
 
 ## Limits
-A record has up to 32,760 bytes, a number 31 digits (18 if it's binary), a sum 34 digits, a name 30 characters, a code 32 bytes, a category 64 bytes and a command 128 KB. Groups nest 7 deep. An extract has up to 1,000 layouts, 50,000 fields and groups in them, 50,000 copybook entries, 50,000 categories, and any number of records. A client that neither sends nor reads for a minute is disconnected, which can take a second minute if part of its report is waiting.
+A record has up to 32,760 bytes, a number 31 digits (18 if it's binary), a sum 34 digits, a name 30 characters, a code 32 bytes, a category 64 bytes and a command 128 KB. Groups nest 7 deep. An extract has up to 1,000 layouts, 50,000 fields and groups in them, 50,000 copybook entries, 50,000 categories, 100 `PIN` lines, and any number of records. A client that neither sends nor reads for a minute is disconnected, which can take a second minute if part of its report is waiting.
 
-A connection that's at every limit at once takes about 160 MB of memory, and one is ended if it passes 256 MB. Connections aren't capped, so many large ones together can use up the machine's memory.
+A connection that's at every limit at once takes about 160 MB of memory, or 30 MB more if its `PIN` lines are as long as a command may be, and one is ended if it passes 256 MB. Connections aren't capped, so many large ones together can use up the machine's memory.
 
 ## What's proved
 These hold for any layouts that are accepted and any bytes, however they're split, up to the point where a report ends in `ERROR`. src/storage.stet, src/contents.stet and src/ledger.stet state the rules that the code is held to.
@@ -206,7 +225,8 @@ These hold for any layouts that are accepted and any bytes, however they're spli
 - **Batches.** A batch is reported as `CONFIRMED` exactly when all of its records are good, and it ends in a trailer that states the number of its details and the sum of their amounts. That includes where batches begin and end.
 - **The file.** Where the layouts have a file trailer, the report gets a `FILE` line with the right verdict and reason, and the extract is confirmed exactly when its file is. Then just one file trailer came, only `OTHER` records followed it, and each figure that it states is right.
 - **The extract.** The `EXTRACT` line has the right verdict and counts for the bytes that came in. If it says `CONFIRMED`, no record was bad, and the batch trailers' counts and sums add up to those of all the details.
-- **Subtotals.** A batch or an extract gets them exactly when it's confirmed, and they come from its own records, with every category there once. As printed, the rounded total is the nearest thousand, the rounded subtotals add up to it, and each moves by less than one thousand.
+- **Subtotals.** A batch or an extract gets them exactly when it's confirmed, and they come from its own records, with every category there once. As printed, the rounded total is the nearest thousand, with a half going away from zero, the rounded subtotals add up to it, and each moves by less than one thousand.
+- **Pins.** All of the above holds whatever is pinned. Given the pins as they were read, every pinned subtotal is at its own nearest thousand if there's any such way to round that keeps them all. Otherwise, one gives way only if no other subtotal could take its place without leaving a pin of its own.
 
 ## What's only tested
 - That the layouts are the ones that the commands describe: each field's picture, place, size and role, which field is a block's category, that a trailer has just one count and one sum, and that a file trailer states at least one figure and none twice. The proofs start from the layouts as they were read.
@@ -216,8 +236,9 @@ These hold for any layouts that are accepted and any bytes, however they're spli
 - That the `SUBTOTAL` and `TOTAL` lines get into the report. The proofs cover when they're written and what they say.
 - The table of EBCDIC characters, which the claims share with the code, and that different texts never look the same.
 - The rest of the report's text: its lines' order, how a `RECORD` line is put together from its fields, the reason on a `BAD` line, what follows the verdict on a `BATCH` line, the figures on a `FILE` line, that there's no `FILE` line beyond the one that's due, and the `batch=` label on subtotals.
-- Which subtotals get rounded up, and which way a total goes that's exactly halfway.
+- Which of the unpinned subtotals get rounded up, and which pins give way when some must.
+- Reading a `PIN` line, and that its category is the one that gets pinned.
 
-test/model.py makes up 4,000 extracts, each with its own layouts and many with damaged, unknown, lost or cut-short records, and checks each whole report against separate Python code. Half have a file trailer in their layouts, and in some of those it's misplaced, or it or a batch is lost or repeated. test/copybooks.py does the same for 1,000 more, with most of their layouts written as copybooks, among redefinitions that aren't read. test/largest.py tries the limits.
+test/model.py makes up 4,000 extracts, each with its own layouts and many with damaged, unknown, lost or cut-short records, and checks each whole report against separate Python code, without pins and then with some. Half have a file trailer in their layouts, and in some of those it's misplaced, or it or a batch is lost or repeated. test/copybooks.py does the same for 1,000 more, with most of their layouts written as copybooks, among redefinitions that aren't read. test/largest.py tries the limits.
 
 Outside the reading of a record, overflow and indexes are checked at run time, and so is the depth of the stack everywhere. A failure there would end only its own connection.

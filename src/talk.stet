@@ -13,7 +13,8 @@ const max_line_size = 128 << 10  // fits the longest record in hex, with a space
 const piece_size = 64 << 10
 const byte_order_mark: [u8] = [0xef, 0xbb, 0xbf]
 
-// A connection that is at every limit at once was measured at about 160 MB.
+// A connection that is at every limit at once was measured at about 160 MB. The longest pins
+// add 30.
 pub const options: listener.Options = listener.Options {
   shutdown_timeout: 4s,
   files_per_connection: 0,
