@@ -222,20 +222,20 @@ These hold for any layouts that are accepted and any bytes, however they're spli
 - **Numbers.** A packed or zoned field decodes to exactly the number that its digits and sign spell, and a binary one to exactly the number that its bytes hold. Each is written out as exactly that.
 - **Records.** Each one is counted, and gets a `RECORD` or `BAD` line with its number. It's bad exactly when it's cut short, its code is unknown, a number in use has a bad digit or sign or too many digits, or a counter doesn't fit its group. Reading one never overflows or goes outside its bytes.
 - **Amounts.** Each amount in use in a good detail is added once, at its exact value, to its batch's sum and to its own category. A bad record adds nothing.
-- **Batches.** A batch is reported as `CONFIRMED` exactly when all of its records are good, and it ends in a trailer that states the number of its details and the sum of their amounts. That includes where batches begin and end.
-- **The file.** Where the layouts have a file trailer, the report gets a `FILE` line with the right verdict and reason, and the extract is confirmed exactly when its file is. Then just one file trailer came, only `OTHER` records followed it, and each figure that it states is right.
-- **The extract.** The `EXTRACT` line has the right verdict and counts for the bytes that came in. If it says `CONFIRMED`, no record was bad, and the batch trailers' counts and sums add up to those of all the details.
+- **Batches.** A batch is reported as `CONFIRMED` exactly when all of its records are good, and it ends in a trailer that states the number of its details and the sum of their amounts. Where each batch begins and ends is proved too.
+- **The file.** Where the layouts have a file trailer, the report gets a `FILE` line with the right verdict and reason, and the extract is confirmed exactly when its file is. A confirmed file has just one file trailer, with only `OTHER` records after it, and each figure that it states is right.
+- **The extract.** The `EXTRACT` line has the right verdict and counts for the bytes that came in. If it says `CONFIRMED`, no record was bad, and the batch trailers' counts and sums add up to those of all the details. That doesn't rule out a lost or repeated batch, which is noticed only if it changes a figure that a file trailer states.
 - **Subtotals.** A batch or an extract gets them exactly when it's confirmed, and they come from its own records, with every category there once. As printed, the rounded total is the nearest thousand, with a half going away from zero, the rounded subtotals add up to it, and each moves by less than one thousand.
-- **Pins.** All of the above holds whatever is pinned. Given the pins as they were read, every pinned subtotal is at its own nearest thousand if there's any such way to round that keeps them all. Otherwise, one gives way only if no other subtotal could take its place without leaving a pin of its own.
+- **Pins.** All of the above holds whatever is pinned. Every pinned subtotal is at its own nearest thousand if the unpinned ones can take up the rounding, each moving by less than one thousand. If they can't, a pin gives way only where keeping it would break another pin or one of the rules for subtotals.
 
 ## What's only tested
-- That the layouts are the ones that the commands describe: each field's picture, place, size and role, which field is a block's category, that a trailer has just one count and one sum, and that a file trailer states at least one figure and none twice. The proofs start from the layouts as they were read.
+- That the layouts are the ones that the commands describe: each field's picture, place, size and role, which field is a category or a counter, that a trailer has just one count and one sum, and that a file trailer states at least one figure and none twice. The proofs start from the layouts as they were read.
 - Reading COBOL: its columns, clauses and levels, a group's usage, and how many bytes a picture takes, which the claims share with the code. Also that a layout from a copybook reads all of the fields that it should, that `CODE`, `MARK`, `USE` and `DEPENDING ON` pick the right ones, and that the code's field isn't read again.
 - That valid layouts are accepted, that a refusal names the right line and field, and that only the limits above stop an extract with `ERROR`.
 - Reading `DATA`, `HEX` and a byte order mark, sending all of the report to a client of any pace, and that clients don't affect each other.
 - That the `SUBTOTAL` and `TOTAL` lines get into the report. The proofs cover when they're written and what they say.
 - The table of EBCDIC characters, which the claims share with the code, and that different texts never look the same.
-- The rest of the report's text: its lines' order, how a `RECORD` line is put together from its fields, the reason on a `BAD` line, what follows the verdict on a `BATCH` line, the figures on a `FILE` line, that there's no `FILE` line beyond the one that's due, and the `batch=` label on subtotals.
+- The rest of the report's text: its lines' order, how a `RECORD` line is put together from its fields, the reason on a `BAD` line, what follows the verdict on a `BATCH` line, the figures on a `FILE` line, that it has no lines beyond those that are due, and the `batch=` label on subtotals.
 - Which of the unpinned subtotals get rounded up, and which pins give way when some must.
 - Reading a `PIN` line, and that its category is the one that gets pinned.
 
