@@ -300,3 +300,37 @@ test "a file gets the first reason that applies" {
 
   expect file_report(records).last_items(2)[0] == "FILE REJECTED {reason}"
 }
+
+// Returns the report on 1000.00 under the first kind, 2000.00 under the second, and their trailer.
+fn report_on_kinds(picture: Str, first: Str, second: Str, count: Str = "F0F0F0F2") -> List<Text> {
+  layouts = """
+    LENGTH 10;
+    LAYOUT posting DETAIL; CODE D;
+    FIELD kind {picture} CATEGORY; FIELD amount S9(7)V99 PACKED AMOUNT; END;
+    LAYOUT control TRAILER; CODE T; FIELD records 9(4) COUNT; FIELD total S9(7)V99 PACKED SUM; END
+    """
+
+  report_on(layouts, "C4 {first} 000100000C C4 {second} 000200000C E3 {count} 000300000C")
+}
+
+test "a letter at the end of a zoned number without S is a bad sign" {
+  kind = each("F1F2F3C1", "F1F0F0E0", "F1F2F3A1")
+  expect report_on_kinds("9(4)", kind, "F1F2F3F1") == [
+    "BAD 1 posting kind: bad sign in X'{kind}'",
+    "RECORD 2 posting kind=1231 amount=2000.00",
+    "RECORD 3 control records=2 total=3000.00",
+    "BATCH 1 REJECTED unreadable bad_records=1",
+    "EXTRACT REJECTED records=3 bad_records=1 batches=1 rejected_batches=1",
+  ]
+}
+
+test "a zoned number with S, and any packed one, may have a positive sign" {
+  (picture, first, second) =
+    each(("S9(4)", "F1F2F3C1", "F1F2F3F1"), ("9(7) PACKED", "0001231C", "0001231F"))
+  report = report_on_kinds(picture, first, second)
+  expect report.has("SUBTOTAL batch=all category=1231 exact=3000.00 thousands=3")
+  expect report.last() == "EXTRACT CONFIRMED records=3 bad_records=0 batches=1 rejected_batches=0"
+}
+
+expect report_on_kinds("S9(4)", "F1F2F3C1", "F1F2F3F1", count: "F0F0F0C2")[2..4]
+  == ["BAD 3 control records: bad sign in X'F0F0F0C2'", "BATCH 1 REJECTED unreadable bad_records=1"]
