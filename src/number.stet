@@ -36,6 +36,11 @@ pub fn Format.decode(self, bytes: [u8]) -> i128 fails Flaw {
     fits_its_picture(self, bytes)
   }
 
+  // No letter is read as a digit. Without S, a zoned number has only EBCDIC's characters 0 to 9.
+  claim if @usage is :zoned and not @is_signed {
+    succeeds == every byte in bytes { 0xf0 <= byte <= 0xf9 }
+  }
+
   claim never panics
 
   last = bytes[bytes.size - 1]

@@ -11,7 +11,7 @@ from dataclasses import dataclass, field
 
 sys.dont_write_bytecode = True
 from layouts import Code, Filler, Group, Layout, Layouts, Number, Text, role_of, size_of
-from model import check_many
+from model import LETTER_FOR_DIGIT, check_many
 
 SPELLINGS = {
     "": ["DISPLAY"],
@@ -210,4 +210,5 @@ class Writer:
 check_many(1000, MixedLayouts, [
     "EXTRACT CONFIRMED", "FILE CONFIRMED", "too many digits", "covers no AMOUNT", r"=\[\]",
     r"(n\d+)=\[\{\1=", r"BAD .*\]\..*\]\.", r" (0 isn't from 1|1 isn't from 2|2 isn't from 3)",
+    LETTER_FOR_DIGIT,
 ])

@@ -69,6 +69,10 @@ class Number:
         return self.usage == "PACKED"
 
     @property
+    def has_only_digits(self):
+        return not self.usage and not self.is_signed
+
+    @property
     def size(self):
         if self.usage == "BINARY":
             return next(size for most, size in [(4, 2), (9, 4), (18, 8)] if self.digits <= most)
@@ -92,7 +96,7 @@ class Number:
             return int(value * 10**self.places).to_bytes(self.size, "big", signed=self.is_signed)
         digits = "%0*d" % (self.digits, abs(value) * 10**self.places)
         is_negative = value < 0 or (value == 0 and self.is_signed and rng.random() < 0.2)
-        sign = rng.choice("BD" if is_negative else "ACEF")
+        sign = rng.choice("BD" if is_negative else "F" if self.has_only_digits else "ACEF")
         if self.is_packed:
             return bytes.fromhex(digits.zfill(self.digits | 1) + sign)
         return bytes.fromhex("".join("F" + d for d in digits[:-1]) + sign + digits[-1])
@@ -104,6 +108,9 @@ class Number:
             most = values - (least if self.is_signed else 1)
             raw = rng.choice([least, most, rng.randint(least, most)]).to_bytes(self.size, "big")
             return raw, f"too many digits in X'{raw.hex().upper()}'"
+        if self.has_only_digits and rng.random() < 0.5:
+            raw = raw[:-1] + bytes([rng.choice([0xA0, 0xC0, 0xE0]) | raw[-1] & 0xF])
+            return raw, f"bad sign in X'{raw.hex().upper()}'"
         halves = list(raw.hex().upper())
         at = rng.randrange(len(halves))
         if at == len(halves) - (1 if self.is_packed else 2):
@@ -247,7 +254,7 @@ class Layouts:
 
     def number(self, whole, places, role=""):
         usage = self.rng.choice(["", "PACKED"] + ["BINARY"] * (whole + places <= 18))
-        is_signed = role == "SUM" or self.rng.random() < 0.8
+        is_signed = role == "SUM" or self.rng.random() < 0.7
         return Number(next(self.names), whole, places, usage, is_signed, role)
 
     def money(self, role):

@@ -269,6 +269,8 @@ def check_many(count, make_layouts, patterns):
         assert found >= 10, f"only {found} reports have {pattern}"
 
 
+LETTER_FOR_DIGIT = r"bad sign in X'(F\d)*[ACE]\d'"
+
 PATTERNS = [
     "EXTRACT CONFIRMED", "BATCH.* mismatch", "BATCH.* no-trailer", "bad digit", "bad sign", r"=\[\]",
     r"BAD .*\]\..*\]\.", r"category=\d", r'category=""', "isn't from", "unknown type", "cut short",
@@ -278,6 +280,7 @@ PATTERNS = [
     r"FILE.* sum=\S* trailer_batches=\S*\n", r"FILE.* sum=\S* trailer_count=\S*\n",
     r"FILE.* sum=\S* trailer_sum", "covers no AMOUNT\n.*covers no AMOUNT", "too many digits",
     "a pin moved its own", "a pin moved another", "a pin gave way by 1", "a pin gave way by -1",
+    LETTER_FOR_DIGIT,
 ]
 
 if __name__ == "__main__":
