@@ -18,6 +18,7 @@
 11. However a copybook redefines them, no byte is read as two fields.
 12. A binary number is shown and added exactly, or reported as bad.
 13. A pin changes no exact figure, no `TOTAL` line and no verdict.
+14. A letter in a zoned number without `S` is never read as a digit.
 
 ## Other rules
 - A trailer counts its batch's detail records, and not its header, itself or the items of a repeated group.
@@ -28,7 +29,7 @@
 - A total that's halfway between two thousands goes away from zero.
 - Even a comment has to be UTF-8.
 - There's no cap on connections, beyond the listener's own estimate of how many fit.
-- The signs A, C, E and F are positive, and B and D are negative. A negative sign is bad in a picture without `S`. Negative zero is shown as zero.
+- The signs A, C, E and F are positive, and B and D are negative. Without `S`, a packed number may have any positive sign, and a zoned one only F. Negative zero is shown as zero.
 - Spaces and low values in a packed or zoned number are bad digits or signs. So is anything but 0 in the spare half byte of a packed number with an even count of digits.
 - A binary number with more digits than its picture is bad. Low values are a true zero there, and without `S` the top bit is part of the value.
 - A counter that is negative, below the m of `OCCURS m TO n`, or more than its group has room for, makes the record bad.

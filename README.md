@@ -151,6 +151,8 @@ A connection converts one extract. Each command is a line. Outside a copybook, b
 
 Text is read as EBCDIC code page 037. Text in another code page is shown wrongly with no warning, so code page 273's `Ü` comes out as `!`.
 
+**A zoned field that carries a sign needs `S`, even if it's never negative.** The bytes can't tell a positive sign from a letter, so without `S` the number has to end in a plain digit, `F0` to `F9`, and any other sign is a `bad sign`. That holds whatever its role, and in copybooks too. With `S`, the text `123A` is the number 1231.
+
 A binary number is big-endian, and in two's complement if its picture has `S`. It takes 2 bytes for up to 4 digits, 4 for up to 9, and 8 for up to 18. A value with more digits than its picture makes the record bad, and low values are zero.
 
 In a detail, each `AMOUNT` field adds to the batch's sum, under the `CATEGORY` field of its own group, or else of the nearest group or record around it. A `CATEGORY` that no `AMOUNT` would go under is refused at its layout's `END`. A trailer has one `COUNT` field, for the number of detail records, and one `SUM` field.
@@ -219,7 +221,7 @@ These hold for any layouts that are accepted and any bytes, however they're spli
 
 - **Layouts.** Every field lies inside its record, and no two share a byte. Every amount and sum can be brought to the extract's decimal places without losing a digit. Each layout is checked at its `END`, so that every `CATEGORY` has an `AMOUNT` field that goes under it.
 - **Copybooks.** Given a record's entries as they were read and nested, each field and table that a layout takes from it has the offset, size and picture that COBOL gives it, whichever redefinitions are used. None follows a `DEPENDING ON` table. What's proved of layouts holds for these too, so no byte is read as two fields.
-- **Numbers.** A packed or zoned field decodes to exactly the number that its digits and sign spell, and a binary one to exactly the number that its bytes hold. Each is written out as exactly that.
+- **Numbers.** A packed or zoned field decodes to exactly the number that its digits and sign spell, and a binary one to exactly the number that its bytes hold. Each is written out as exactly that. A zoned number without `S` is read exactly when all of its bytes are `F0` to `F9`, so no letter there is read as a digit.
 - **Records.** Each one is counted, and gets a `RECORD` or `BAD` line with its number. It's bad exactly when it's cut short, its code is unknown, a number in use has a bad digit or sign or too many digits, or a counter doesn't fit its group. Reading one never overflows or goes outside its bytes.
 - **Amounts.** Each amount in use in a good detail is added once, at its exact value, to its batch's sum and to its own category. A bad record adds nothing.
 - **Batches.** A batch is reported as `CONFIRMED` exactly when all of its records are good, and it ends in a trailer that states the number of its details and the sum of their amounts. Where each batch begins and ends is proved too.

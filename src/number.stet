@@ -59,7 +59,9 @@ pub fn Format.decode(self, bytes: [u8]) -> i128 fails Flaw {
   }
 
   match sign {
-    0xa | 0xc | 0xe | 0xf => magnitude
+    0xf => magnitude
+    // A zoned number's sign can't be told from a letter, so it may have one only with S.
+    0xa | 0xc | 0xe if @is_signed or @usage is :packed => magnitude
     0xb | 0xd if @is_signed => -magnitude
     else => fail Flaw.bad_sign
   }
@@ -196,6 +198,7 @@ spec fn has_good_digits(format: Format, bytes: [u8]) -> Bool {
 
 spec fn has_good_sign(format: Format, bytes: [u8]) -> Bool {
   sign = sign_of(format.usage, bytes)
+  if format.usage is :zoned and not format.is_signed { return sign == 0xf }
   sign >= 0xa and (format.is_signed or sign is not 0xb | 0xd)
 }
 
