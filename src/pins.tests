@@ -99,14 +99,13 @@ test "a pin holds in each batch, and in the whole extract" with scenarios {
 test "a pin for a category that doesn't occur does nothing" with scenarios {
   plain = report("", cash_fees_rent)
   expect thousands(plain) == [2, 1, 1, 4]
-  expect report("PIN \"GOLD\"\nPIN \"cash\"\nPIN \"CASH \"", cash_fees_rent) == plain
+  expect report("PIN \"GOLD\"\nPIN \"cash\"", cash_fees_rent) == plain
 }
 
 test "a number is pinned just as it's shown" with scenarios {
   (picture, pin, expected) = each(
     ("9(4)", "100", [1, 2, 1, 4]),
     ("9(4)", `"100"`, [2, 1, 1, 4]),
-    ("9(4)", "0100", [2, 1, 1, 4]),
     ("99V99", "1.00", [1, 2, 1, 4]),
     ("99V99", "1", [2, 1, 1, 4]),
   )
@@ -141,6 +140,32 @@ test "a pin that's neither in double quotes nor a number is refused" with scenar
   category = each("", "CASH", `"`, `"CASH`, `CASH"`, `"CASH" # a`, "-", "1.", ".5", "1.2.3", "1 2")
   expect report("PIN {category}".trim(), cash_fees_rent)
     == "ERROR line 12: PIN needs a category in double quotes, or a number\n"
+}
+
+test "a pin with a stray quote or backslash is refused" with scenarios {
+  category =
+    each(`"CASH", "FEES"`, `"CASH" "FEES"`, `"CASH" # see "x"`, `"A\B"`, `"CASH\"`, `"\x0"`)
+  expect report("PIN {category}", cash_fees_rent)
+    == `ERROR line 12: PIN takes one category, in which a " or \ must be part of \", \\,`
+      + " or \\x and two hex digits\n"
+}
+
+test "a pin that ends in a space is refused" with scenarios {
+  expect report("PIN {each(`"CASH "`, `" "`)}", cash_fees_rent)
+    == "ERROR line 12: PIN's text can't have a space just before its closing quote\n"
+}
+
+test "a pin with a needless leading zero is refused" with scenarios {
+  expect report("PIN {each("0100", "-01.5", "00")}", cash_fees_rent)
+    == "ERROR line 12: PIN's number can't have a needless leading zero\n"
+}
+
+test "any other pin is accepted, and does nothing unless it matches" with scenarios {
+  matching = `"A\"\\\x00"`
+  pin = each(matching, `""`, `" A"`, `"GOLD"`, `"\xff"`, `"\xC1"`, "0", "-0", "100", "-0.50")
+  hex = cash_fees_rent.replace("C3C1E2C8", "C17FE000")
+  expect thousands(report("PIN {pin}", hex))
+    == if pin == matching { [1, 2, 1, 4] } else { [2, 1, 1, 4] }
 }
 
 test "a pin over the limit is refused, even if it repeats another" with scenarios {
