@@ -3,6 +3,7 @@ import codec
 import server/scenarios { write_bytes }
 import ./ebcdic
 import ./main
+import ./number
 
 const layouts = """
   LENGTH 10
@@ -182,4 +183,59 @@ test "a pin that's out of place is refused" with scenarios {
   )
 
   expect reply_to("{before}PIN \"CASH\"\n").starts_with(start)
+}
+
+fn is_accepted(category: Str) -> Bool {
+  var pins = Pins.new()
+  pins.add(category) catch _ { return false }
+  true
+}
+
+// Returns every text of at most `most` of these characters.
+fn texts_of(characters: Str, most: Int) -> List<Text> {
+  if most == 0 { return [""] }
+  [""] + texts_of(characters, most - 1)
+    .flat_map(text => characters.char_list().map(last => "{text}{last}"))
+}
+
+test "text is accepted as a pin exactly when some field is shown that way" {
+  fields = texts_of("\"\\ x0G\0", 5).map(text => ebcdic.encode(text) else panic("it's EBCDIC"))
+  shown = Set.of(fields.map(field => ebcdic.quoted(field)))
+  pins = texts_of(`"\ x0G`, 5).map(text => "\"{text}\"")
+  expect pins.filter(pin => is_accepted(pin) != shown.has(pin)) == []
+}
+
+test "a number is accepted as a pin exactly when one is shown that way, or it's a negative zero" {
+  var allowed = Set<Text>.of(["-0", "-0.0", "-0.00"])
+  for places in 0..=3 {
+    for units in -11_111..=11_111 { allowed.add(number.show(units, places)) }
+  }
+
+  expect texts_of("-.01", 5).filter(pin => is_accepted(pin) != allowed.has(pin)) == []
+}
+
+test "any two bytes of text are accepted as a pin, as they're shown" {
+  for pair in 0..=0xffff { expect is_accepted(ebcdic.quoted(u16(pair).be_bytes())) }
+}
+
+type Units = Int where -999_999_998 <= it <= 999_999_998
+type Decimals = Int where 0 <= it <= 9
+type Category = text([u8; 4]) | number(Units, Decimals)
+
+test "any category, copied from its SUBTOTAL line, is the one that's pinned" (category: Category)
+    with scenarios {
+  (picture, bytes): (Text, [u8; 4]) = match category {
+    :text(raw) => ("X(4)", raw)
+    :number(units, places) =>
+      ("S{"9".repeat(9 - places)}V{"9".repeat(places)} BINARY", u32.wrap(units).be_bytes())
+  }
+
+  other = [bytes[0], bytes[1], bytes[2], bytes[3] ^ 1]
+  hex = "C4 {codec.hex(bytes)} 000145000C C4 {codec.hex(other)} 000140000C E3 F0F0F0F2 000285000C"
+  opening = layouts.replace("X(4)", picture)
+  plain = report("", hex, opening)
+  line =
+    plain.lines().first_where(each => each.contains(" exact=1450.00 ")) else panic("it's confirmed")
+  shown = line.trim_prefix("SUBTOTAL batch=1 category=").trim_suffix(" exact=1450.00 thousands=2")
+  expect report("PIN {shown}", hex, opening).contains("={shown} exact=1450.00 thousands=1\n")
 }
