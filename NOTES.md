@@ -19,6 +19,7 @@
 12. A binary number is shown and added exactly, or reported as bad.
 13. A pin changes no exact figure, no `TOTAL` line and no verdict.
 14. A letter in a zoned number without `S` is never read as a digit.
+15. Any category, copied from a `SUBTOTAL` line, is accepted by `PIN` and pins that category.
 
 ## Other rules
 - A trailer counts its batch's detail records, and not its header, itself or the items of a repeated group.
@@ -43,7 +44,7 @@
 - Amounts with no `CATEGORY` go under the blank category, `""`. Categories are the same if they're shown the same, so the text `"12"` isn't the number `12`.
 - Subtotals are listed in order of category as shown, by UTF-8 bytes. Those that aren't pinned are rounded down, and then those that lost the most are rounded up. In a tie, the one listed first goes up.
 - A pinned subtotal is rounded to its own nearest thousand, with a half going away from zero, in each batch and in the extract, unless that would break rule 4 or 5. Then the pins nearest to halfway give way, and in a tie the one listed first gets the higher rounding.
-- A pin is compared with a category letter for letter, so `PIN 0100` and `PIN "CASH "` are accepted but never match. A number there is digits, with an optional `-` before them and an optional point between them. Anything that begins and ends with its own double quote is one text, even `"A" "B"`.
+- A pin is compared with a category letter for letter, so `PIN -0`, `PIN "\xff"` (shown as `\xFF`) and `PIN "\xC1"` (shown as `A`) are accepted but never match. A number there is digits, with an optional `-` before them and an optional point between them.
 - A repeated `PIN` line counts toward the 100.
 - The extract's subtotals are rounded from the exact amounts, so they may differ from the sum of the batches' rounded ones.
 - A copybook's columns are counted in characters. A tab is refused unless it's in a comment's text or past column 72. A comma or semicolon before a space counts as a space.

@@ -126,7 +126,12 @@ SUBTOTAL batch=1 category="RENT" exact=1300.00 thousands=1
 TOTAL batch=1 exact=4150.25 thousands=4
 ```
 
-A half goes away from zero, and the other categories take up the rounding, in each batch and in `batch=all`. A pin changes no exact figure, `TOTAL` line or verdict. One that matches no category does nothing, so mind its spelling.
+A half goes away from zero, and the other categories take up the rounding, in each batch and in `batch=all`. A pin changes no exact figure, `TOTAL` line or verdict. Each `PIN` line names one category, and these are refused, since they could never match:
+- Text with a `"` or `\` inside it that isn't part of `\"`, `\\`, or `\x` and two hex digits, such as `"CASH", "FEES"`.
+- Text with a space just before its closing quote.
+- A number with a needless leading zero, such as `0100`.
+
+Any other pin that matches no category does nothing, so mind its spelling.
 
 **A pin gives way, with no warning, if the others can't take up the rounding.** The subtotals always add up to the total, and each moves by less than one thousand. With all three pinned above, 1 + 1 + 1 wouldn't be 4, so LOAN gets 2 again. Even a lone pin can give way on an exact half: with 500 pinned and -1,000 beside it, the total is -1, so they get 0 and -1. As few pins give way as possible, starting with those nearest to halfway.
 
@@ -239,7 +244,7 @@ These hold for any layouts that are accepted and any bytes, however they're spli
 - The table of EBCDIC characters, which the claims share with the code, and that different texts never look the same.
 - The rest of the report's text: its lines' order, how a `RECORD` line is put together from its fields, the reason on a `BAD` line, what follows the verdict on a `BATCH` line, the figures on a `FILE` line, that it has no lines beyond those that are due, and the `batch=` label on subtotals.
 - Which of the unpinned subtotals get rounded up, and which pins give way when some must.
-- Reading a `PIN` line, and that its category is the one that gets pinned.
+- Reading a `PIN` line: which are refused, that any category from a `SUBTOTAL` line is accepted, and that it's the one that gets pinned.
 
 test/model.py makes up 4,000 extracts, each with its own layouts and many with damaged, unknown, lost or cut-short records, and checks each whole report against separate Python code, without pins and then with some. Half have a file trailer in their layouts, and in some of those it's misplaced, or it or a batch is lost or repeated. test/copybooks.py does the same for 1,000 more, with most of their layouts written as copybooks, among redefinitions that aren't read. test/largest.py tries the limits.
 
