@@ -1,4 +1,4 @@
-// Whole conversations about a general ledger's copybook, with the real main.
+// Whole conversations about copybooks, mostly a general ledger's, with the real main.
 import server/scenarios { write_bytes }
 import ./main
 
@@ -77,9 +77,13 @@ const whole_report = """
 // Returns the whole reply. Each record is padded with spaces.
 fn reply_to(layouts: Str, records: [Text] = whole_batch) -> List<Text> {
   hex = records.map(record => "HEX {record} {"40".repeat(16 - record.replace(" ", "").size / 2)}\n")
+  converse("{layouts}\n{hex.join("")}FINISH\n")
+}
+
+fn converse(request: Str) -> List<Text> {
   var reply = ""
   scenarios.run(main.main, settings: ["--listen", "127.0.0.1:8090"], () => {
-    reply = write_bytes("a", "{layouts}\n{hex.join("")}FINISH\n", 1s).bytes().utf8_lossy()
+    reply = write_bytes("a", request, 1s).bytes().utf8_lossy()
   })
 
   reply.lines().map(line => copy line)
@@ -176,4 +180,40 @@ test "filler may follow a table that varies, but a field may not" with scenarios
     } else {
       "ERROR line 24: TAIL follows a DEPENDING ON table, where only filler may be"
     }
+}
+
+// Returns the reply about one record, whose entries after its type code begin on line 5.
+fn reply_about(entries: [Str], record: Str) -> List<Text> {
+  lines = ["01 R.", "05 T PIC X."] + entries
+  converse("""
+    LENGTH {record.size / 2}
+    COPYBOOK
+    {lines.map(line => "       {line}").join("\n")}
+    END-COPYBOOK
+    LAYOUT p DETAIL FROM R
+    CODE D IN T
+    END
+    START
+    HEX {record}
+    FINISH
+
+    """)
+}
+
+fn reply_about_tables(first: Str, second: Str, field: Str = "B") -> List<Text> {
+  reply_about(
+    ["05 {first} OCCURS 2.", "10 A PIC X.", "05 {second} OCCURS 2.", "10 {field} PIC X."],
+    "C4C1C2C3C4",
+  )
+}
+
+test "tables that are FILLER or unnamed are each shown as FILLER" with scenarios {
+  expect reply_about_tables(each("FILLER", ""), each("FILLER", "filler", "")).first_items(2)
+    == ["READY", `RECORD 1 p FILLER=[{A="A"} {A="B"}] FILLER=[{B="C"} {B="D"}]`]
+}
+
+test "a real name can't repeat, for a table or for a field in one" with scenarios {
+  expect reply_about_tables("E", "E") == ["ERROR line 12: the name E is used twice"]
+  expect reply_about_tables("FILLER", "FILLER", field: "A")
+    == ["ERROR line 12: p would read two fields named A"]
 }
