@@ -67,6 +67,8 @@ class MixedLayouts(Layouts):
             group.counter = None
             if len(group.parts) == 1 and isinstance(group.parts[0], Text | Number):
                 group.name = group.parts[0].name
+            if any(not isinstance(part, Filler) for part in group.parts) and rng.random() < 0.3:
+                group.name = "FILLER"
         last = layout.parts[-1]
         if isinstance(last, Group):
             last.counter, last.least = self.number(2, 0), rng.randint(0, last.times)
@@ -99,6 +101,9 @@ class Writer:
     def any_case(self, word):
         return self.rng.choice([word, word.upper(), word.lower()])
 
+    def no_name(self):
+        return self.rng.choice(["", "FILLER", "filler"])
+
     def usage(self, usage):
         return self.rng.choice([[], ["USAGE"], ["USAGE", "IS"]]) + [self.rng.choice(SPELLINGS[usage])]
 
@@ -115,7 +120,7 @@ class Writer:
             usage = [] if is_implied else self.usage(part.usage)
             return Item(part.name, [self.picture(part.picture), usage, self.maybe("VALUE", "-1.5")])
 
-        name = part.name if isinstance(part, Text) else self.rng.choice(["", "FILLER", "filler"])
+        name = part.name if isinstance(part, Text) else self.no_name()
         if isinstance(part, Code):
             name = next(self.names)
             self.commands.append(f"{part.commands()[0]} IN {self.any_case(name)}")
@@ -127,6 +132,8 @@ class Writer:
             occurs = [str(group.least), "TO", *occurs, "DEPENDING", *self.maybe("ON")]
             occurs.append(group.counter.name)
         occurs = ["OCCURS", *occurs, *self.maybe("INDEXED", "BY", next(self.names))]
+        if group.name == "FILLER":
+            return Item(self.no_name(), [occurs], self.items(group.parts, 2))
         if getattr(group.parts[0], "name", "") == group.name:
             item = self.item(group.parts[0])
             return Item(item.name, item.clauses + [occurs])
@@ -162,7 +169,7 @@ class Writer:
         if len(run) > 1 and isinstance(run[-1], Filler):
             run = run[:-1]  # Its room is left over.
         name = next(self.names)
-        inner = [part.name for part in run if hasattr(part, "name")]
+        inner = [part.name for part in run if getattr(part, "name", "FILLER") != "FILLER"]
         self.commands.append(f"USE {self.any_case(self.rng.choice([name] + inner))}")
         chosen = Item(name, [["REDEFINES", original.name]], self.items(run, depth))
         others = self.unread_redefinitions(original, size)
@@ -210,5 +217,5 @@ class Writer:
 check_many(1000, MixedLayouts, [
     "EXTRACT CONFIRMED", "FILE CONFIRMED", "too many digits", "covers no AMOUNT", r"=\[\]",
     r"(n\d+)=\[\{\1=", r"BAD .*\]\..*\]\.", r" (0 isn't from 1|1 isn't from 2|2 isn't from 3)",
-    LETTER_FOR_DIGIT,
+    LETTER_FOR_DIGIT, r"\] FILLER=\[", r"FILLER=\[\{FILLER=", r"BAD .*FILLER\[",
 ])
