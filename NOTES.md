@@ -54,6 +54,7 @@
 - A group holds every entry up to the next one whose level is no higher than its own, so its parts needn't all have one level.
 - A `REDEFINES` names the item just before it at its level, or an earlier description of the same bytes. A level 01 that redefines another is a record of its own, with its own size.
 - Only filler may follow a `DEPENDING ON` table, even one that no layout reads. Another description of the bytes that hold the table doesn't count as following it.
-- An unnamed or `FILLER` table is shown as `FILLER` if it holds something named. Otherwise it's filler, and any counter that it has isn't checked against it.
+- An unnamed or `FILLER` table that's shown counts toward the 50,000 fields and groups. One that holds nothing named is filler, and any counter that it has isn't checked against it.
+- In a typed layout, `FILLER` is a name like any other.
 - A `USE` picks every redefinition around its item, and competes with any other that would leave that item unread.
 - The field that holds the type code can't also have a role or be a counter.

@@ -175,7 +175,9 @@ Columns 1 to 6, and 73 onward, are ignored. Column 7 is blank, or `*` or `/` for
 | `OCCURS m TO n DEPENDING ON name` | The same as `USING`, except that a counter below m is bad too. |
 | `REDEFINES name` | Another description of the item just before it. |
 
-Level 88, `VALUE` and `INDEXED BY` are ignored, and fields that are unnamed or `FILLER` aren't read. Only these commands may be in a `LAYOUT … FROM`, in any order:
+Level 88, `VALUE` and `INDEXED BY` are ignored, and fields that are unnamed or `FILLER` aren't read. `FILLER` isn't a name, so a record may have any number of unnamed or `FILLER` tables. Each one that holds something named is shown as `FILLER`, in order.
+
+Only these commands may be in a `LAYOUT … FROM`, in any order:
 
 | Command | Meaning |
 |-|-|

@@ -72,15 +72,15 @@ fn Definition.copy_item(
   }
 
   occurs = item.occurs else return @copy_content(edit draft, item, selection, edit fields)
-  name = item.name else "FILLER"
   var counter: Counter? = none
   if occurs.depending is some(depending) {
     _ = selection.record.names.find(depending.counter.text)  // It mustn't be unknown or ambiguous.
     counter = draft.counter_for(depending, fields)
   }
 
-  @add_name(edit draft, name.upper_ascii())
-  draft.begin_group(name, occurs.times, counter)
+  // FILLER isn't a name, so any number of tables may be shown that way.
+  if item.name is some(name) { @add_name(edit draft, name.upper_ascii()) } else { @count_member() }
+  draft.begin_group(item.name else "FILLER", occurs.times, counter)
   @copy_content(edit draft, item, selection, edit fields)
   draft.end_group()
 }

@@ -14,7 +14,7 @@ import ./selection { Purpose, Selection }
 import ./storage
 
 const max_layouts = 1_000
-const max_names = 50_000  // over all of the layouts
+const max_members = 50_000  // fields and groups, over all of the layouts
 const max_category_size = 64
 const max_nesting = 7  // groups within groups, as in COBOL
 
@@ -24,7 +24,7 @@ pub type Definition {
   by_code: Map<List<u8>, Layout> = Map(),
   open: Draft? = none,
   selection: Selection? = none,  // if the open layout's parts come from a copybook
-  names: Size = 0,
+  members: Size = 0,
   copybooks: Copybooks = Copybooks.new(),
   pins: Pins = Pins.new(),
 
@@ -193,11 +193,15 @@ fn Definition.make_room_for(edit self, format: Format) fails Refusal {
 fn Definition.add_name(edit self, edit draft: Draft, name: Str) fails Refusal {
   check_name(name)
   if not draft.scope.names.add(name) { fail Refusal { reason: "the name {name} is used twice" } }
-  if @names >= max_names {
-    fail Refusal { reason: "more than {max_names} fields and groups" }
+  @count_member()
+}
+
+fn Definition.count_member(edit self) fails Refusal {
+  if @members >= max_members {
+    fail Refusal { reason: "more than {max_members} fields and groups" }
   }
 
-  @names += 1
+  @members += 1
 }
 
 // A layout has to account for every byte, since a field left out would shift all that follow it.

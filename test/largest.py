@@ -178,6 +178,18 @@ def the_most_fields_from_copybooks():
     assert report == ["ERROR line 75014: more than 50000 fields and groups"]
 
 
+def the_most_filler_tables():
+    # Each table counts as a group, beside its field.
+    tables = [entry for i in range(12_500) for entry in ["05 OCCURS 1", f"10 F{i} PIC 9"]]
+    layouts = "LENGTH 12501\n" + copybook("01 R", "05 T PIC X", *tables) + "".join(
+        f"LAYOUT {code} OTHER FROM R\nCODE {code} IN T\nEND\n" for code in "AB"
+    )
+    report = converse(request(layouts, text("B" + "7" * 12_500, 12_501)))
+    assert report[1] == "RECORD 1 B" + "".join(f" FILLER=[{{F{i}=7}}]" for i in range(12_500))
+    report = converse(request(layouts + "LAYOUT C OTHER\nFIELD g X"))
+    assert report == ["ERROR line 25013: more than 50000 fields and groups"]
+
+
 def a_table_too_large_to_count():
     tables = [f"{level} G{level} OCCURS 32760" for level in range(2, 49)]
     report = converse(request("LENGTH 1\n" + copybook("01 R", *tables, "49 A PIC X(32760)")))
@@ -216,6 +228,7 @@ with running():
         the_most_entries_in_the_most_layouts,
         the_most_redefinitions,
         the_most_fields_from_copybooks,
+        the_most_filler_tables,
         a_table_too_large_to_count,
         the_largest_binary_numbers,
         input_that_ends_early,
