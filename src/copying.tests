@@ -217,3 +217,18 @@ test "a real name can't repeat, for a table or for a field in one" with scenario
   expect reply_about_tables("FILLER", "FILLER", field: "A")
     == ["ERROR line 12: p would read two fields named A"]
 }
+
+fn reply_about_indexes(first: Str, next_line: Str) -> List<Text> {
+  reply_about(["05 A PIC X OCCURS 2 INDEXED BY {first}", next_line], "C4C1C2")
+}
+
+test "a statement isn't taken for the name of an index" with scenarios {
+  line = each("COPY MORE.", "EJECT.")
+  expect reply_about_indexes(each("I", ""), line)
+    == ["ERROR line 6: {line.trim_suffix(".").cut(' ').0} isn't understood"]
+}
+
+test "a table may have several indexes" with scenarios {
+  expect reply_about_indexes("I", "J COPY-IX.").first_items(2)
+    == ["READY", `RECORD 1 p A=[{A="A"} {A="B"}]`]
+}
