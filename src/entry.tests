@@ -54,6 +54,48 @@ test "an unknown clause is refused on its own line, wherever it could hide" {
     == "{before.words().count() + 1} {word} isn't understood"
 }
 
+// Returns why the entry is refused, or else the clauses that it has.
+fn outcome_of(text: Str) -> Text {
+  found = entry_of(text) catch e { return e.reason }
+  "{found?.usage else :zoned} {found?.picture?.text else ""} {found?.redefines?.text else ""}"
+}
+
+test "whatever follows INDEXED BY is read or refused just as it is without it" {
+  indexes = each("INDEXED BY I", "INDEXED I J", "INDEXED BY COPY-IX DATE")
+  clause = each("PIC X", "COMP-3", "USAGE BINARY", "REDEFINES B", "VALUE 1")
+  unknown = each(
+    "",
+    "COPY MORE",
+    "copy more of lib suppress",
+    "COPY 'MORE' REPLACING ==A== BY ==B==",
+    "REPLACE OFF",
+    "REPLACE ==A== BY ==B==",
+    "EJECT",
+    "SKIP1",
+    "SKIP2",
+    "skip3",
+    "EXEC SQL INCLUDE MORE END-EXEC",
+    "DATE FORMAT YYXXXX",
+    "date format is yyxxxx",
+    "BLANK WHEN ZERO",
+    "SIGN IS LEADING",
+    "ASCENDING KEY IS K",
+    "JUSTIFIED RIGHT",
+  )
+
+  rest = each("{unknown} {clause}", "{clause} {unknown}")
+  expect outcome_of("05 A OCCURS 2 {indexes} {rest}") == outcome_of("05 A OCCURS 2 {rest}")
+}
+
+test "an item may be named by a word that would begin a statement" {
+  name = each("COPY", "REPLACE", "EJECT", "SKIP1", "DATE", "FORMAT", "EXEC")
+  expect entry_of("05 {name} PIC X")?.name == name
+}
+
+test "DATE and FORMAT are names for indexes, unless they come together" {
+  expect refusal_of("05 A INDEXED BY {each("DATE", "I DATE J", "FORMAT DATE")}") == "accepted"
+}
+
 test "an entry that lacks its period doesn't swallow the next" {
   first = each("05 A", "05 A PIC X", "05 A VALUE 1", "05 A OCCURS 2 INDEXED BY I", "88 A VALUE 1")
   expect refusal_of("{first} 05 {each("B", "FILLER", "")} PIC X").ends_with("isn't understood")
