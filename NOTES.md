@@ -49,6 +49,7 @@
 - The extract's subtotals are rounded from the exact amounts, so they may differ from the sum of the batches' rounded ones.
 - A copybook's columns are counted in characters. A tab is refused unless it's in a comment's text or past column 72. A comma or semicolon before a space counts as a space.
 - In a copybook, a `PIN` line is read as COBOL. So it's refused, unless it passes for a sequence number or a comment, as `PIN 10` does.
+- After `INDEXED BY`, any word that could be a name is taken for an index, unless it begins a clause or statement that the program knows of. An item may still have a name such as `DATE` or `SKIP1`.
 - Level 88 entries count toward the 50,000, though they're otherwise ignored.
 - A name is ambiguous if the record has it twice, even if the layout reads only one, as in COBOL. So if two redefinitions each have an `AMT`, either may be read, but one has to be renamed before `MARK` can name it.
 - A group holds every entry up to the next one whose level is no higher than its own, so its parts needn't all have one level.

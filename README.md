@@ -188,7 +188,7 @@ Only these commands may be in a `LAYOUT … FROM`, in any order:
 
 ### What's refused
 Each gets an `ERROR` with its line. In a copybook, even in a record that no layout uses:
-- Any other clause or usage, such as `SYNC`, `SIGN`, `JUSTIFIED`, `BLANK WHEN ZERO`, `ASCENDING KEY`, `COMP-1`, `COMP-2` or `COMP-5`, and any other level or statement, such as 66, 77 or `COPY`.
+- Any other clause or usage, such as `SYNC`, `SIGN`, `JUSTIFIED`, `BLANK WHEN ZERO`, `ASCENDING KEY`, `COMP-1`, `COMP-2` or `COMP-5`, and any other level or statement, such as 66, 77 or `COPY`. After `INDEXED BY` too, `COPY`, `REPLACE`, `EJECT`, `SKIP1` to `SKIP3`, `DATE FORMAT` and `EXEC SQL` are refused, and aren't taken for indexes.
 - Any other picture, such as one that's edited or has `P`, text that's packed or binary, and a binary number of more than 18 digits.
 - A tab, anything else in column 7 (so no continuation lines), a quote that isn't closed on its line, and a missing period.
 - An entry that isn't under a level 01, `OCCURS` on a level 01, a group with a `PIC`, a field without one, a clause that's given twice, and a usage that contradicts its group's.

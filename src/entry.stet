@@ -93,8 +93,9 @@ fn Clauses.add_next(edit self, edit entry: Entry) fails Refusal {
     }
     "INDEXED" => {
       _ = @skip(["BY"])
+      if @is_at_phrase() { fail @next().not_understood() }
       _ = @name()
-      while @optional_name() is not none {}
+      while not @is_at_phrase() and @optional_name() is not none {}
     }
     else => set_once(edit entry.usage, parse_usage(word), word)
   }
@@ -153,6 +154,16 @@ fn Clauses.optional_name(edit self) -> Word? fails Refusal {
   if is_keyword(word.key()) or not word.text.bytes.any(byte => byte.is_letter()) { return none }
   check_name(word.text) catch e { fail word.refusal(e.reason) }
   @next()
+}
+
+// True at a statement or clause that isn't understood, but whose words could pass for a list of
+// indexes. They aren't keywords, since an item may have a name such as DATE.
+fn Clauses.is_at_phrase(self) -> Bool {
+  match @words[@at..].first_items(2).map(word => word.key()) {
+    ["COPY" | "REPLACE" | "EJECT" | "SKIP1" | "SKIP2" | "SKIP3", ..] => true
+    ["DATE", "FORMAT"] | ["EXEC", "SQL"] => true
+    else => false
+  }
 }
 
 // Passes over the next word if it's one of these, and says whether it was.
