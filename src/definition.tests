@@ -51,7 +51,7 @@ test "a group's counter is a whole number beside it" {
 }
 
 expect reason_in_layout("FIELD x XXX AMOUNT") == "AMOUNT must be a number"
-expect reason_in_layout("FIELD x 999 SUM") == "SUM belongs in a TRAILER layout"
+expect reason_in_layout("FIELD x 999 SUM") == "SUM belongs in a TRAILER or FILE-TRAILER layout"
 
 expect reason_for("LENGTH 99; LAYOUT a DETAIL; FIELD x 9(31) AMOUNT; FIELD y V9(4) AMOUNT")
   == "amounts and sums span more than 34 digits together"
@@ -111,7 +111,7 @@ test "a category may follow amounts that are deeper, and an amount may have none
 
 test "a command that isn't understood is refused, and never passed over" {
   (commands, start) = each(
-    ("FIELD x X", "expected LAYOUT name kind [FROM record], COPYBOOK or START"),
+    ("FIELD x X", "expected LAYOUT name kind [FROM record], COPYBOOK, PIN category or START"),
     ("LAYOUT a FOOTER", "a layout's kind is HEADER"),
     ("LAYOUT a DETAIL; FEILD x 9 AMOUNT", "expected CODE code"),
     ("LAYOUT a DETAIL; CODE A; FIELD n 9; GROUP g 2 USES n", "expected USING field"),
@@ -126,12 +126,12 @@ test "a role is refused in a layout where it would do nothing" {
   (role, home) = each(
     ("AMOUNT", "DETAIL"),
     ("CATEGORY", "DETAIL"),
-    ("COUNT", "TRAILER"),
-    ("SUM", "TRAILER"),
+    ("COUNT", "TRAILER or FILE-TRAILER"),
+    ("SUM", "TRAILER or FILE-TRAILER"),
     ("BATCHES", "FILE-TRAILER"),
   )
 
-  is_allowed = kind == home or (kind == "FILE-TRAILER" and role is "COUNT" | "SUM")
+  is_allowed = home.words().has(kind)
   reason = reason_for("LENGTH 4; LAYOUT a {kind}; FIELD x 9 {role}; FIELD y X(9)")
   expect reason
     == if is_allowed { "a is longer than 4 bytes" } else { "{role} belongs in a {home} layout" }

@@ -174,6 +174,11 @@ test "a pin over the limit is refused, even if it repeats another" with scenario
     == "ERROR line 112: more than 100 PIN lines\n"
 }
 
+test "a misspelled PIN is told of the command" with scenarios {
+  expect report(`PINN "CASH"`, cash_fees_rent)
+    == "ERROR line 12: expected LAYOUT name kind [FROM record], COPYBOOK, PIN category or START\n"
+}
+
 test "a pin that's out of place is refused" with scenarios {
   (before, start) = each(
     ("", "ERROR line 1: expected LENGTH first"),

@@ -101,7 +101,7 @@ test "a command that can't be carried out is refused, on its own line" {
     ("CODE AA IN T", "13 T has 1 bytes, but the code has 2"),
     ("CODE A IN M", "13 CODE can't be in a group"),
     ("CODE A IN T; CODE 1 IN N", "14 a already has a code"),
-    ("MARK N SUM; CODE A IN T", "13 SUM belongs in a TRAILER layout"),
+    ("MARK N SUM; CODE A IN T", "13 SUM belongs in a TRAILER or FILE-TRAILER layout"),
     ("MARK M AMOUNT; CODE A IN T", "13 AMOUNT must be a number"),
     ("MARK N AMOUNT", "0 a has no CODE"),
     ("CODE A IN T; SKIP 1", "0 a is longer than 4 bytes"),
