@@ -146,3 +146,41 @@ test "amounts and sums may span just 34 digits, in either order" {
   expect reason
     == if places == 3 { "accepted" } else { "amounts and sums span more than 34 digits together" }
 }
+
+// The same as reason_for, but with no START after the commands.
+fn reason_so_far(commands: Str) -> Text {
+  var definition = Definition.new()
+  for command in commands.split(';') {
+    _ = definition.apply(command, 0) catch e { return e.reason }
+  }
+
+  "accepted"
+}
+
+test "a role's refusal names just the kinds of layout that take it" {
+  role = each(Role.all).word
+  kinds = Kind.all.map(kind => copy kind.word)
+  reasons = kinds.map(kind => reason_so_far("LENGTH 1; LAYOUT a {kind}; FIELD x 9 {role}"))
+  refusal =
+    reasons.first_where(reason => reason != "accepted") else panic("no role goes everywhere")
+  for at, kind in kinds {
+    expect refusal.words().has(kind) == (reasons[at] == "accepted")
+  }
+}
+
+test "an unknown command's refusal names just the commands that are understood there" {
+  before =
+    each("", "LAYOUT a OTHER", "COPYBOOK;       01 R PIC X.; END-COPYBOOK; LAYOUT a OTHER FROM R")
+  commands = """
+    LENGTH 1, COPYBOOK, LAYOUT b OTHER, PIN 1, START, CODE A, CODE A IN R, FIELD x X, GROUP g 1,
+    SKIP 1, MARK R AMOUNT, USE R, END, DATA 1, HEX 00, FINISH
+    """.split(',')
+    .map(command => copy command.trim())
+
+  refusal = reason_so_far("LENGTH 1; {before}; UNKNOWN")
+  understood = commands.filter(command => reason_so_far("LENGTH 1; {before}; {command}") != refusal)
+  for word in commands.map(command => copy command.cut(' ').0) {
+    is_named = refusal.replace(",", "").words().has(word)
+    expect is_named == understood.any(command => command.cut(' ').0 == word)
+  }
+}
