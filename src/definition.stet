@@ -98,7 +98,9 @@ pub fn Definition.apply(edit self, text: Str, line: Int) -> Layouts? fails Refus
       code = @code else fail Refusal { reason: "there are no layouts" }
       return Layouts { length, code, by_code: @by_code, places: @places, pins: @pins.categories }
     }
-    else => fail Refusal { reason: "expected LAYOUT name kind [FROM record], COPYBOOK or START" }
+    else => fail Refusal {
+      reason: "expected LAYOUT name kind [FROM record], COPYBOOK, PIN category or START",
+    }
   }
 
   none
@@ -259,7 +261,8 @@ fn Draft.check_length(self, length: Size) fails Refusal {
 
 fn Draft.check_role(self, role: Role, given: Picture) fails Refusal {
   if not role.is_allowed_in(@kind) {
-    fail Refusal { reason: "{role.word} belongs in a {role.belongs_in.word} layout" }
+    kinds = Kind.all.filter(kind => role.is_allowed_in(kind)).map(kind => kind.word)
+    fail Refusal { reason: "{role.word} belongs in a {kinds.join(" or ")} layout" }
   }
 
   if role is :category { return @scope.check_category(given) }
