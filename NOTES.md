@@ -1,8 +1,7 @@
 # Notes
 
 ## Open questions
-- **What should happen when the pins can't all be kept?** If 1,450, 1,400 and 1,300 are all pinned, each is 1 thousand, but their total is 4. It can also happen with only some pinned, if the others can't take up enough, and even with one: 500 pinned beside -1,000 has a total of -1. Rules 4 and 5 come first, and a pin may not change a `TOTAL`, so as few pins as possible give way, and the first three come out as 2, 1 and 1. Such a figure will differ from the other report's.
-- **Should the report say when a pin gave way?** It doesn't, since the ticket gave no line for that. It shows only in that the `SUBTOTAL` line's `thousands` isn't the nearest to its `exact`.
+- **Should two tables of one name be refused when they're inside different tables?** The owner's answer was that two of one real name are refused, even in different groups, and that the program stays as it is. It refuses them in different plain groups, but has always accepted a table `E` inside the table `G` with another `E` inside the table `H`, since the report tells them apart. It still does, and README.md says so.
 
 ## Rules that must always hold
 1. An amount is shown and added exactly as the mainframe wrote it, to the last digit.
@@ -43,7 +42,8 @@
 - A sum's limit of 34 digits includes its decimal places, and applies to each running subtotal and total: a batch's after each amount, and the extract's after each confirmed batch.
 - Amounts with no `CATEGORY` go under the blank category, `""`. Categories are the same if they're shown the same, so the text `"12"` isn't the number `12`.
 - Subtotals are listed in order of category as shown, by UTF-8 bytes. Those that aren't pinned are rounded down, and then those that lost the most are rounded up. In a tie, the one listed first goes up.
-- A pinned subtotal is rounded to its own nearest thousand, with a half going away from zero, in each batch and in the extract, unless that would break rule 4 or 5. Then the pins nearest to halfway give way, and in a tie the one listed first gets the higher rounding.
+- A pinned subtotal is rounded to its own nearest thousand, with a half going away from zero, in each batch and in the extract, unless that would break rule 4 or 5. Then as few pins as possible give way, starting with those nearest to halfway, and in a tie the one listed first gets the higher rounding.
+- The report adds no line for a pin that gave way. It shows only in that the `SUBTOTAL` line's `thousands` isn't the nearest to its `exact`.
 - A pin is compared with a category letter for letter, so `PIN -0`, `PIN "\xff"` (shown as `\xFF`) and `PIN "\xC1"` (shown as `A`) are accepted but never match. A number there is digits, with an optional `-` before them and an optional point between them.
 - A repeated `PIN` line counts toward the 100.
 - The extract's subtotals are rounded from the exact amounts, so they may differ from the sum of the batches' rounded ones.

@@ -160,7 +160,9 @@ Text is read as EBCDIC code page 037. Text in another code page is shown wrongly
 
 A binary number is big-endian, and in two's complement if its picture has `S`. It takes 2 bytes for up to 4 digits, 4 for up to 9, and 8 for up to 18. A value with more digits than its picture makes the record bad, and low values are zero.
 
-In a detail, each `AMOUNT` field adds to the batch's sum, under the `CATEGORY` field of its own group, or else of the nearest group or record around it. A `CATEGORY` that no `AMOUNT` would go under is refused at its layout's `END`. A trailer has one `COUNT` field, for the number of detail records, and one `SUM` field.
+In a detail, each `AMOUNT` field adds to the batch's sum, under the `CATEGORY` field of its own repeated group, or else of the nearest repeated group or record around it. **In a copybook, only a table (`OCCURS`) limits a `CATEGORY`'s reach.** One in a plain group covers the amounts of the whole table item or record around it, even those in other plain groups, and that item or record may have only one. A `CATEGORY` that no `AMOUNT` would go under is refused at its layout's `END`.
+
+A trailer has one `COUNT` field, for the number of detail records, and one `SUM` field.
 
 A file trailer has at least one of `BATCHES` (the number of batches), `COUNT` (the extract's detail records) and `SUM` (all of their amounts), each at most once and outside any group. Only `OTHER` records may follow it. **Without a `FILE-TRAILER` layout, a lost or repeated batch goes unnoticed,** and the extract is confirmed with the wrong totals. With one, it's noticed if it changes a figure that the file trailer states.
 
@@ -200,6 +202,7 @@ In a layout:
 - A `CODE` or `MARK` on anything but a field that's read, two of them on one field, and a code whose size isn't its field's.
 - Two `USE`s that compete for the same bytes, and one whose item is in no redefinition.
 - Reading two fields of one name, even in different groups.
+- Reading two tables of one name, or a table and a field of one name, even in different groups, unless one is inside a table that the other isn't in. `FILLER` isn't a name.
 - A counter that isn't an earlier whole number that's shown, outside any table.
 - Whatever would be refused in a typed layout.
 
@@ -219,7 +222,9 @@ In a layout:
 A report is complete only if it ends with an `EXTRACT` line.
 
 ## Limits
-A record has up to 32,760 bytes, a number 31 digits (18 if it's binary), a sum 34 digits, a name 30 characters, a code 32 bytes, a category 64 bytes and a command 128 KB. Groups nest 7 deep. An extract has up to 1,000 layouts, 50,000 fields and groups in them, 50,000 copybook entries, 50,000 categories, 100 `PIN` lines, and any number of records. A client that neither sends nor reads for a minute is disconnected, which can take a second minute if part of its report is waiting.
+A record has up to 32,760 bytes, a number 31 digits (18 if it's binary), a sum 34 digits, a name 30 characters, a code 32 bytes, a category 64 bytes and a command 128 KB. Groups nest 7 deep. An extract has up to 1,000 layouts, 50,000 fields and groups in them, 50,000 copybook entries, 50,000 categories, 100 `PIN` lines, and any number of records. A client that neither sends nor reads for a minute is disconnected, which can take a second minute if part of its report is waiting. A very slow reader may be cut off too, even though it keeps reading, and its report then has no `EXTRACT` line.
+
+A first line that looks like an HTTP request is turned away, even if it's a comment such as `# GL HTTP/1.1`, so that a web page can't use the server. The only reply is `ERROR the input ended before FINISH`.
 
 A connection that's at every limit at once takes about 160 MB of memory, or 30 MB more if its `PIN` lines are as long as a command may be, and one is ended if it passes 256 MB. Connections aren't capped, so many large ones together can use up the machine's memory.
 
@@ -240,7 +245,7 @@ These hold for any layouts that are accepted and any bytes, however they're spli
 ## What's only tested
 - That the layouts are the ones that the commands describe: each field's picture, place, size and role, which field is a category or a counter, that a trailer has just one count and one sum, and that a file trailer states at least one figure and none twice. The proofs start from the layouts as they were read.
 - Reading COBOL: its columns, clauses and levels, a group's usage, and how many bytes a picture takes, which the claims share with the code. Also that a layout from a copybook reads all of the fields that it should, that `CODE`, `MARK`, `USE` and `DEPENDING ON` pick the right ones, and that the code's field isn't read again.
-- That valid layouts are accepted, that a refusal names the right line and field, and that only the limits above stop an extract with `ERROR`.
+- That valid layouts are accepted, that a refusal names the right line, field and choices, and that only the limits above stop an extract with `ERROR`.
 - Reading `DATA`, `HEX` and a byte order mark, sending all of the report to a client of any pace, and that clients don't affect each other.
 - That the `SUBTOTAL` and `TOTAL` lines get into the report. The proofs cover when they're written and what they say.
 - The table of EBCDIC characters, which the claims share with the code, and that different texts never look the same.
@@ -248,6 +253,6 @@ These hold for any layouts that are accepted and any bytes, however they're spli
 - Which of the unpinned subtotals get rounded up, and which pins give way when some must.
 - Reading a `PIN` line: which are refused, that any category from a `SUBTOTAL` line is accepted, and that it's the one that gets pinned.
 
-test/model.py makes up 4,000 extracts, each with its own layouts and many with damaged, unknown, lost or cut-short records, and checks each whole report against separate Python code, without pins and then with some. Half have a file trailer in their layouts, and in some of those it's misplaced, or it or a batch is lost or repeated. test/copybooks.py does the same for 1,000 more, with most of their layouts written as copybooks, among redefinitions that aren't read. test/largest.py tries the limits.
+test/model.py makes up 4,000 extracts, each with its own layouts and many with damaged, unknown, lost or cut-short records, and checks each whole report against separate Python code, without pins and then with some. Half have a file trailer in their layouts, and in some of those it's misplaced, or it or a batch is lost or repeated. test/copybooks.py does the same for 1,000 more, with most of their layouts written as copybooks, among redefinitions that aren't read, and with some tables unnamed. test/largest.py tries the limits.
 
 Outside the reading of a record, overflow and indexes are checked at run time, and so is the depth of the stack everywhere. A failure there would end only its own connection.

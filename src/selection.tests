@@ -1,4 +1,5 @@
-import ./helpers { define, report_on }
+import ./helpers { define, from_hex, report_on }
+import ./record
 
 // The commands for a four-byte layout from the record R, whose entries begin on line 5.
 fn from_copybook(entries: Str, commands: Str, kind: Str = "DETAIL") -> Text {
@@ -118,6 +119,21 @@ test "no two fields that are read share a name, in any case or group" {
 
 expect refusal_of(from_copybook("05 N PIC 9. | 05 n OCCURS 2. | 10 M PIC 9.", "CODE A IN T"))
   == "0 the name N is used twice"
+
+test "two tables can't share a name, unless another table keeps them apart" {
+  occurs = each("", "OCCURS 1")
+  entries = "05 G. | 10 E OCCURS 1. | 15 A PIC 9. | 05 H {occurs}. | 10 E OCCURS 2. | 15 B PIC 9."
+  expect refusal_of(from_copybook(entries, "CODE A IN T"))
+    == if occurs.is_empty() { "0 the name E is used twice" } else { "accepted" }
+}
+
+test "only a table limits a category's reach" {
+  (occurs, category) = each(("", "1"), ("OCCURS 1", `""`))
+  entries = "05 G {occurs}. | 10 K PIC 9. | 10 A PIC 9. | 05 H. | 10 B PIC 9."
+  commands = from_copybook(entries, "CODE A IN T; MARK K CATEGORY; MARK A AMOUNT; MARK B AMOUNT")
+  reading = record.read(define(commands).by_code.values()[0], 0, from_hex("C1F1F2F3"))
+  expect reading.postings.map(posting => copy posting.category) == ["1", category]
+}
 
 test "tables nest 7 deep, and other groups don't count" {
   depth = each(7, 8)
