@@ -233,7 +233,7 @@ These hold for any layouts that are accepted and any bytes, however they're spli
 
 - **Layouts.** Every field lies inside its record, and no two share a byte. Every amount and sum can be brought to the extract's decimal places without losing a digit. Each layout is checked at its `END`, so that every `CATEGORY` has an `AMOUNT` field that goes under it.
 - **Copybooks.** Given a record's entries as they were read and nested, each field and table that a layout takes from it has the offset, size and picture that COBOL gives it, whichever redefinitions are used. None follows a `DEPENDING ON` table. What's proved of layouts holds for these too, so no byte is read as two fields.
-- **Numbers.** A packed or zoned field decodes to exactly the number that its digits and sign spell, and a binary one to exactly the number that its bytes hold. Each is written out as exactly that. A zoned number without `S` is read exactly when all of its bytes are `F0` to `F9`, so no letter there is read as a digit.
+- **Numbers.** A packed or zoned field decodes to exactly the number that its digits and sign spell, and a binary one to exactly the number that its bytes hold. Each is written out as exactly that. A zoned number without `S` is good exactly when all of its bytes are `F0` to `F9`, so no letter there is read as a digit.
 - **Records.** Each one is counted, and gets a `RECORD` or `BAD` line with its number. It's bad exactly when it's cut short, its code is unknown, a number in use has a bad digit or sign or too many digits, or a counter doesn't fit its group. Reading one never overflows or goes outside its bytes.
 - **Amounts.** Each amount in use in a good detail is added once, at its exact value, to its batch's sum and to its own category. A bad record adds nothing.
 - **Batches.** A batch is reported as `CONFIRMED` exactly when all of its records are good, and it ends in a trailer that states the number of its details and the sum of their amounts. Where each batch begins and ends is proved too.
