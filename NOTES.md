@@ -1,8 +1,5 @@
 # Notes
 
-## Open questions
-- **Should two tables of one name be refused when they're inside different tables?** The owner's answer was that two of one real name are refused, even in different groups, and that the program stays as it is. It refuses them in different plain groups, but has always accepted a table `E` inside the table `G` with another `E` inside the table `H`, since the report tells them apart. It still does, and README.md says so.
-
 ## Rules that must always hold
 1. An amount is shown and added exactly as the mainframe wrote it, to the last digit.
 2. A bad digit or sign is reported. It is never read as zero, or as any other number.

@@ -202,7 +202,7 @@ In a layout:
 - A `CODE` or `MARK` on anything but a field that's read, two of them on one field, and a code whose size isn't its field's.
 - Two `USE`s that compete for the same bytes, and one whose item is in no redefinition.
 - Reading two fields of one name, even in different groups.
-- Reading two tables of one name, or a table and a field of one name, even in different groups, unless one is inside a table that the other isn't in. `FILLER` isn't a name.
+- A table can't share its name with another table or a field, even in another plain group. They may share it when one is inside a table that the other isn't in.
 - A counter that isn't an earlier whole number that's shown, outside any table.
 - Whatever would be refused in a typed layout.
 
