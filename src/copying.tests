@@ -1,6 +1,6 @@
 // Whole conversations about copybooks, mostly a general ledger's, with the real main.
-import server/scenarios { write_bytes }
-import ./main
+import server/scenarios
+import ./helpers { converse, reply_to }
 
 const general_ledger = """
   LENGTH 16
@@ -75,18 +75,9 @@ const whole_report = """
   """
 
 // Returns the whole reply. Each record is padded with spaces.
-fn reply_to(layouts: Str, records: [Text] = whole_batch) -> List<Text> {
+fn ledger_reply(layouts: Str, records: [Text] = whole_batch) -> List<Text> {
   hex = records.map(record => "HEX {record} {"40".repeat(16 - record.replace(" ", "").size / 2)}\n")
-  converse("{layouts}\n{hex.join("")}FINISH\n")
-}
-
-fn converse(request: Str) -> List<Text> {
-  var reply = ""
-  scenarios.run(main.main, settings: ["--listen", "127.0.0.1:8090"], () => {
-    reply = write_bytes("a", request, 1s).bytes().utf8_lossy()
-  })
-
-  reply.lines().map(line => copy line)
+  reply_to("{layouts}\n{hex.join("")}FINISH\n").lines().map(line => copy line)
 }
 
 // Replaces the first `part`, which has to be there.
@@ -103,7 +94,7 @@ fn with_lines(first: Int, last: Int, by: Str) -> Text {
 }
 
 test "a whole batch is read by a copybook" with scenarios {
-  expect reply_to(general_ledger).join("\n") == whole_report
+  expect ledger_reply(general_ledger).join("\n") == whole_report
 }
 
 test "both forms of layout may be in one extract" with scenarios {
@@ -116,7 +107,7 @@ test "both forms of layout may be in one extract" with scenarios {
     END
     """
 
-  expect reply_to(with_lines(37, 42, typed)).join("\n") == whole_report
+  expect ledger_reply(with_lines(37, 42, typed)).join("\n") == whole_report
 }
 
 test "a binary number is bad just past its picture, and a counter just past its table"
@@ -133,7 +124,7 @@ test "a binary number is bad just past its picture, and a counter just past its 
     ("E2 0003", `BAD 1 split USED: 3 isn't from 1 to 2`),
   )
 
-  expect reply_to(general_ledger, [record])[1] == line
+  expect ledger_reply(general_ledger, [record])[1] == line
 }
 
 test "a repeated field is a group of its own name, and filler isn't read" with scenarios {
@@ -144,7 +135,7 @@ test "a repeated field is a group of its own name, and filler isn't read" with s
     """
 
   layouts = changed(with_lines(20, 23, entries), "  MARK KIND CATEGORY\n  MARK amt", "  MARK amt")
-  expect reply_to(layouts, ["E2 FFFF 001C 020D 300C"])[1..3] == [
+  expect ledger_reply(layouts, ["E2 FFFF 001C 020D 300C"])[1..3] == [
     `RECORD 1 split AMT=[{AMT=1} {AMT=-20} {AMT=300}]`,
     "BATCH 1 REJECTED no-trailer count=1 sum=281.00",
   ]
@@ -163,18 +154,18 @@ test "COBOL that isn't understood, and a layout that breaks a rule, get one ERRO
     ("  MARK AMT AMOUNT\n", "", "29: the CATEGORY Kind covers no AMOUNT"),
   )
 
-  expect reply_to(changed(general_ledger, part, by)) == ["ERROR line {error}"]
+  expect ledger_reply(changed(general_ledger, part, by)) == ["ERROR line {error}"]
 }
 
 test "a redefinition can't be longer than its original" with scenarios {
-  expect reply_to(changed(changed(general_ledger, "x(4)", "X(8)"), "S9(7)V99", "S9(9)V99"))
+  expect ledger_reply(changed(changed(general_ledger, "x(4)", "X(8)"), "S9(7)V99", "S9(9)V99"))
     == ["ERROR line 8: POSTING has 16 bytes, but redefines REC-BODY, which has 15"]
 }
 
 test "filler may follow a table that varies, but a field may not" with scenarios {
   name = each("TAIL", "FILLER")
   layouts = changed(with_lines(24, 23, "002200     05  {name} PIC X."), "  SKIP 1\n", "")
-  expect reply_to(layouts).join("\n")
+  expect ledger_reply(layouts).join("\n")
     == if name == "FILLER" {
       whole_report
     } else {
@@ -185,7 +176,7 @@ test "filler may follow a table that varies, but a field may not" with scenarios
 // Returns the reply about one record, whose entries after its type code begin on line 5.
 fn reply_about(entries: [Str], record: Str) -> List<Text> {
   lines = ["01 R.", "05 T PIC X."] + entries
-  converse("""
+  layouts = """
     LENGTH {record.size / 2}
     COPYBOOK
     {lines.map(line => "       {line}").join("\n")}
@@ -193,11 +184,9 @@ fn reply_about(entries: [Str], record: Str) -> List<Text> {
     LAYOUT p DETAIL FROM R
     CODE D IN T
     END
-    START
-    HEX {record}
-    FINISH
+    """
 
-    """)
+  converse(layouts, record).lines().map(line => copy line)
 }
 
 fn reply_about_tables(first: Str, second: Str, field: Str = "B") -> List<Text> {

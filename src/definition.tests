@@ -1,31 +1,26 @@
-import ./helpers { define }
-
-fn reason_for(commands: Str) -> Text {
-  _ = define(commands) catch e { return e.reason }
-  "accepted"
-}
+import ./helpers { refusal_of }
 
 // Returns why a four-byte layout with this after its code is refused.
-fn reason_in_layout(body: Str) -> Text {
-  reason_for("LENGTH 4; LAYOUT a DETAIL; CODE A; {body}; END")
+fn refusal_in_layout(body: Str) -> Text {
+  refusal_of("LENGTH 4; LAYOUT a DETAIL; CODE A; {body}; END")
 }
 
-expect reason_for("LAYOUT a DETAIL") == "expected LENGTH first"
-expect reason_for("LENGTH 32761") == "the length must be a number from 1 to 32760"
-expect reason_for("LENGTH 1") == "there are no layouts"
-expect reason_for("LENGTH 1; LAYOUT a DETAIL; SKIP 1; END") == "a has no CODE"
-expect reason_for("LENGTH 1; LAYOUT a DETAIL; CODE €").starts_with("a code is 1 to 32 bytes")
-expect reason_for("LENGTH 1; LAYOUT a DETAIL; CODE X''").starts_with("a code is 1 to 32 bytes")
+expect refusal_of("LAYOUT a DETAIL") == "expected LENGTH first"
+expect refusal_of("LENGTH 32761") == "the length must be a number from 1 to 32760"
+expect refusal_of("LENGTH 1") == "there are no layouts"
+expect refusal_of("LENGTH 1; LAYOUT a DETAIL; SKIP 1; END") == "a has no CODE"
+expect refusal_of("LENGTH 1; LAYOUT a DETAIL; CODE €").starts_with("a code is 1 to 32 bytes")
+expect refusal_of("LENGTH 1; LAYOUT a DETAIL; CODE X''").starts_with("a code is 1 to 32 bytes")
 
-expect reason_in_layout("FIELD x 9(5) PACKED") == "accepted"
-expect reason_in_layout("FIELD x 9(5)") == "a is longer than 4 bytes"
-expect reason_in_layout("FIELD x 99") == "a covers 3 of the record's 4 bytes"
-expect reason_in_layout("FIELD x 9; FIELD x 99") == "the name x is used twice"
-expect reason_in_layout("FIELD x=1 999") == "a name has at most 30 letters, digits, - and _"
-expect reason_in_layout("FIELD x 999 COMP").starts_with("expected [PACKED or BINARY]")
-expect reason_in_layout("FIELD x 9 PACKED BINARY").starts_with("expected [PACKED or BINARY]")
-expect reason_in_layout("FIELD n 9 BINARY; GROUP g 1 USING n; SKIP 1; END") == "accepted"
-expect reason_in_layout("CODE B") == "a already has a code"
+expect refusal_in_layout("FIELD x 9(5) PACKED") == "accepted"
+expect refusal_in_layout("FIELD x 9(5)") == "a is longer than 4 bytes"
+expect refusal_in_layout("FIELD x 99") == "a covers 3 of the record's 4 bytes"
+expect refusal_in_layout("FIELD x 9; FIELD x 99") == "the name x is used twice"
+expect refusal_in_layout("FIELD x=1 999") == "a name has at most 30 letters, digits, - and _"
+expect refusal_in_layout("FIELD x 999 COMP").starts_with("expected [PACKED or BINARY]")
+expect refusal_in_layout("FIELD x 9 PACKED BINARY").starts_with("expected [PACKED or BINARY]")
+expect refusal_in_layout("FIELD n 9 BINARY; GROUP g 1 USING n; SKIP 1; END") == "accepted"
+expect refusal_in_layout("CODE B") == "a already has a code"
 
 test "a code picks just one layout" {
   (second, reason) = each(
@@ -35,25 +30,25 @@ test "a code picks just one layout" {
     ("LAYOUT b DETAIL; CODE BB", "every layout's code must have the same place and size"),
   )
 
-  expect reason_in_layout("SKIP 3; END; {second}") == reason
+  expect refusal_in_layout("SKIP 3; END; {second}") == reason
 }
 
-expect reason_in_layout("FIELD n 9; GROUP g 2 USING n; FIELD n X; END") == "accepted"
-expect reason_in_layout("GROUP g 2; FIELD x XX; END") == "a is longer than 4 bytes"
-expect reason_in_layout("GROUP g 0") == "a group's repeat must be a number from 1 to 32760"
-expect reason_in_layout("GROUP g 3; END") == "the group g is empty"
-expect reason_in_layout("GROUP g 1; ".repeat(8)) == "groups nest at most 7 deep"
-expect reason_for("LENGTH 1; LAYOUT a DETAIL; GROUP g 1; CODE A") == "CODE can't be in a group"
+expect refusal_in_layout("FIELD n 9; GROUP g 2 USING n; FIELD n X; END") == "accepted"
+expect refusal_in_layout("GROUP g 2; FIELD x XX; END") == "a is longer than 4 bytes"
+expect refusal_in_layout("GROUP g 0") == "a group's repeat must be a number from 1 to 32760"
+expect refusal_in_layout("GROUP g 3; END") == "the group g is empty"
+expect refusal_in_layout("GROUP g 1; ".repeat(8)) == "groups nest at most 7 deep"
+expect refusal_of("LENGTH 1; LAYOUT a DETAIL; GROUP g 1; CODE A") == "CODE can't be in a group"
 
 test "a group's counter is a whole number beside it" {
   before = each("FIELD m 9", "FIELD n X", "FIELD n V9", "FIELD n 9; GROUP outer 1")
-  expect reason_in_layout("{before}; GROUP g 2 USING n").starts_with("USING must name")
+  expect refusal_in_layout("{before}; GROUP g 2 USING n").starts_with("USING must name")
 }
 
-expect reason_in_layout("FIELD x XXX AMOUNT") == "AMOUNT must be a number"
-expect reason_in_layout("FIELD x 999 SUM") == "SUM belongs in a TRAILER or FILE-TRAILER layout"
+expect refusal_in_layout("FIELD x XXX AMOUNT") == "AMOUNT must be a number"
+expect refusal_in_layout("FIELD x 999 SUM") == "SUM belongs in a TRAILER or FILE-TRAILER layout"
 
-expect reason_for("LENGTH 99; LAYOUT a DETAIL; FIELD x 9(31) AMOUNT; FIELD y V9(4) AMOUNT")
+expect refusal_of("LENGTH 99; LAYOUT a DETAIL; FIELD x 9(31) AMOUNT; FIELD y V9(4) AMOUNT")
   == "amounts and sums span more than 34 digits together"
 
 test "a trailer states one count and one sum" {
@@ -65,7 +60,7 @@ test "a trailer states one count and one sum" {
     ("GROUP g 2; FIELD n 9 COUNT", "a trailer has one COUNT, outside any group"),
   )
 
-  expect reason_for("LENGTH 3; LAYOUT t TRAILER; CODE T; {body}; END") == reason
+  expect refusal_of("LENGTH 3; LAYOUT t TRAILER; CODE T; {body}; END") == reason
 }
 
 test "a file trailer states at least one figure, and each at most once" {
@@ -83,11 +78,11 @@ test "a file trailer states at least one figure, and each at most once" {
     ("GROUP g 1; FIELD n 999 {role}; END", "a trailer has one {role}, outside any group"),
   )
 
-  expect reason_for("LENGTH 4; LAYOUT z FILE-TRAILER; CODE Z; {body}; END") == reason
+  expect refusal_of("LENGTH 4; LAYOUT z FILE-TRAILER; CODE Z; {body}; END") == reason
 }
 
-expect reason_in_layout("FIELD x X CATEGORY; FIELD y X CATEGORY") == "x is already the CATEGORY"
-expect reason_in_layout("FIELD x X(65) CATEGORY") == "a CATEGORY has at most 64 bytes"
+expect refusal_in_layout("FIELD x X CATEGORY; FIELD y X CATEGORY") == "x is already the CATEGORY"
+expect refusal_in_layout("FIELD x X(65) CATEGORY") == "a CATEGORY has at most 64 bytes"
 
 test "the first category that covers no amount is named, however deep it is" {
   (body, name) = each(
@@ -97,7 +92,7 @@ test "the first category that covers no amount is named, however deep it is" {
     ("GROUP g 1; FIELD x X CATEGORY; END; GROUP h 2; FIELD n 9 AMOUNT; END", "x"),
   )
 
-  expect reason_in_layout(body) == "the CATEGORY {name} covers no AMOUNT"
+  expect refusal_in_layout(body) == "the CATEGORY {name} covers no AMOUNT"
 }
 
 test "a category may follow amounts that are deeper, and an amount may have none" {
@@ -106,7 +101,7 @@ test "a category may follow amounts that are deeper, and an amount may have none
     "FIELD m 9 AMOUNT; GROUP g 1; FIELD x X CATEGORY; FIELD n 9 AMOUNT; END",
   )
 
-  expect reason_in_layout(body) == "accepted"
+  expect refusal_in_layout(body) == "accepted"
 }
 
 test "a command that isn't understood is refused, and never passed over" {
@@ -117,7 +112,7 @@ test "a command that isn't understood is refused, and never passed over" {
     ("LAYOUT a DETAIL; CODE A; FIELD n 9; GROUP g 2 USES n", "expected USING field"),
   )
 
-  expect reason_for("LENGTH 4; {commands}").starts_with(start)
+  expect refusal_of("LENGTH 4; {commands}").starts_with(start)
 }
 
 // Only a detail's amounts are added up, and only a trailer's figures are checked.
@@ -132,7 +127,7 @@ test "a role is refused in a layout where it would do nothing" {
   )
 
   is_allowed = home.words().has(kind)
-  reason = reason_for("LENGTH 4; LAYOUT a {kind}; FIELD x 9 {role}; FIELD y X(9)")
+  reason = refusal_of("LENGTH 4; LAYOUT a {kind}; FIELD x 9 {role}; FIELD y X(9)")
   expect reason
     == if is_allowed { "a is longer than 4 bytes" } else { "{role} belongs in a {home} layout" }
 }
@@ -142,25 +137,15 @@ test "amounts and sums may span just 34 digits, in either order" {
   amount = "LAYOUT a DETAIL; CODE A; FIELD x 9(31) AMOUNT; END"
   kind = each("TRAILER", "FILE-TRAILER")
   sum = "LAYOUT t {kind}; CODE T; FIELD n 9({31 - places}) COUNT; FIELD s V9({places}) SUM; END"
-  reason = reason_for(each("LENGTH 32; {amount}; {sum}", "LENGTH 32; {sum}; {amount}"))
+  reason = refusal_of(each("LENGTH 32; {amount}; {sum}", "LENGTH 32; {sum}; {amount}"))
   expect reason
     == if places == 3 { "accepted" } else { "amounts and sums span more than 34 digits together" }
-}
-
-// The same as reason_for, but with no START after the commands.
-fn reason_so_far(commands: Str) -> Text {
-  var definition = Definition.new()
-  for command in commands.split(';') {
-    _ = definition.apply(command, 0) catch e { return e.reason }
-  }
-
-  "accepted"
 }
 
 test "a role's refusal names just the kinds of layout that take it" {
   role = each(Role.all).word
   kinds = Kind.all.map(kind => copy kind.word)
-  reasons = kinds.map(kind => reason_so_far("LENGTH 1; LAYOUT a {kind}; FIELD x 9 {role}"))
+  reasons = kinds.map(kind => refusal_of("LENGTH 1; LAYOUT a {kind}; FIELD x 9 {role}", ending: ""))
   refusal =
     reasons.first_where(reason => reason != "accepted") else panic("no role goes everywhere")
   for at, kind in kinds {
@@ -177,8 +162,9 @@ test "an unknown command's refusal names just the commands that are understood t
     """.split(',')
     .map(command => copy command.trim())
 
-  refusal = reason_so_far("LENGTH 1; {before}; UNKNOWN")
-  understood = commands.filter(command => reason_so_far("LENGTH 1; {before}; {command}") != refusal)
+  refusal = refusal_of("LENGTH 1; {before}; UNKNOWN", ending: "")
+  understood =
+    commands.filter(command => refusal_of("LENGTH 1; {before}; {command}", ending: "") != refusal)
   for word in commands.map(command => copy command.cut(' ').0) {
     is_named = refusal.replace(",", "").words().has(word)
     expect is_named == understood.any(command => command.cut(' ').0 == word)

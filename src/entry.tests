@@ -5,7 +5,7 @@ fn entry_of(text: Str) -> Entry? {
   parse(words)
 }
 
-fn refusal_of(text: Str) -> Text {
+fn entry_refusal(text: Str) -> Text {
   _ = entry_of(text) catch e { return "{e.line else 0} {e.reason}" }
   "accepted"
 }
@@ -50,7 +50,7 @@ expect entry_of("88 A VALUES ARE 'A' THRU \"F\" -1.5 ALL X'00' LOW-VALUES WHEN F
 test "an unknown clause is refused on its own line, wherever it could hide" {
   before = each("05", "05 A PIC 9", "05 A USAGE", "05 A VALUE", "05 A INDEXED BY I", "88 A VALUE 1")
   word = each("SYNC", "sign", "LEADING", "COMP-5", "COMPUTATIONAL-1", "COMP-X", "POINTER", "JUST")
-  expect refusal_of("{before} {word} PIC 9")
+  expect entry_refusal("{before} {word} PIC 9")
     == "{before.words().count() + 1} {word} isn't understood"
 }
 
@@ -93,12 +93,12 @@ test "an item may be named by a word that would begin a statement" {
 }
 
 test "DATE and FORMAT are names for indexes, unless they come together" {
-  expect refusal_of("05 A INDEXED BY {each("DATE", "I DATE J", "FORMAT DATE")}") == "accepted"
+  expect entry_refusal("05 A INDEXED BY {each("DATE", "I DATE J", "FORMAT DATE")}") == "accepted"
 }
 
 test "an entry that lacks its period doesn't swallow the next" {
   first = each("05 A", "05 A PIC X", "05 A VALUE 1", "05 A OCCURS 2 INDEXED BY I", "88 A VALUE 1")
-  expect refusal_of("{first} 05 {each("B", "FILLER", "")} PIC X").ends_with("isn't understood")
+  expect entry_refusal("{first} 05 {each("B", "FILLER", "")} PIC X").ends_with("isn't understood")
 }
 
 test "a malformed entry is refused, with the word at fault" {
@@ -124,5 +124,5 @@ test "a malformed entry is refused, with the word at fault" {
     ("05 A OCCURS 2 ASCENDING KEY B", "5 ASCENDING isn't understood"),
   )
 
-  expect refusal_of(text).starts_with(start)
+  expect entry_refusal(text).starts_with(start)
 }

@@ -3,15 +3,7 @@ import net
 import tasks
 import server/scenarios { checkpoint, send_sigterm, wait, write_bytes }
 import ./ebcdic
-
-fn with_server(scenario: fn()) {
-  scenarios.run(main, settings: ["--listen", "127.0.0.1:8090"], scenario)
-}
-
-// Sends bytes on the named connection, and returns what arrives within a second.
-fn send(connection: Str, bytes: [u8]) -> Text {
-  write_bytes(connection, bytes, 1s).bytes().utf8_lossy()
-}
+import ./helpers { send, with_server }
 
 const opening = "LENGTH 2\nLAYOUT note OTHER\n  CODE N\n  FIELD text X\nEND\nSTART\n"
 

@@ -1,8 +1,8 @@
 // Whole conversations that pin categories, with the real main.
 import codec
-import server/scenarios { write_bytes }
+import server/scenarios
 import ./ebcdic
-import ./main
+import ./helpers { converse, reply_to }
 import ./number
 
 const layouts = """
@@ -20,18 +20,7 @@ const layouts = """
 
   """
 
-fn reply_to(request: Str) -> Text {
-  var reply = ""
-  scenarios.run(main.main, settings: ["--listen", "127.0.0.1:8090"], () => {
-    reply = write_bytes("a", request, 1s).bytes().utf8_lossy()
-  })
-
-  reply
-}
-
-fn report(pins: Str, hex: Str, opening: Str = layouts) -> Text {
-  reply_to("{opening}{pins}\nSTART\nHEX {hex}\nFINISH\n")
-}
+fn report(pins: Str, hex: Str, opening: Str = layouts) -> Text { converse("{opening}{pins}", hex) }
 
 // Returns the hex of a posting for each category and whole amount, and of a trailer that matches.
 fn batch(postings: [(Str, Int)]) -> Text {

@@ -1,15 +1,10 @@
-import ./helpers { define, from_hex, report_on }
+import ./helpers { define, from_hex, refusal_of, report_on }
 import ./record
 
 // The commands for a four-byte layout from the record R, whose entries begin on line 5.
 fn from_copybook(entries: Str, commands: Str, kind: Str = "DETAIL") -> Text {
   lines = "01 R. | 05 T PIC X. | {entries}".split('|').map(line => "       {line.trim()}")
   "LENGTH 4; COPYBOOK;{lines.join(";")}; END-COPYBOOK; LAYOUT a {kind} FROM r; {commands}; END"
-}
-
-fn refusal_of(commands: Str) -> Text {
-  _ = define(commands) catch e { return "{e.line else 0} {e.reason}" }
-  "accepted"
 }
 
 // Returns the fields that are shown for the record A123.
@@ -52,13 +47,13 @@ test "two that compete for the same bytes are refused, in either order" {
   (one, other) = each(("B1", "C"), ("A3", "C"), ("A3", "B3"), ("B2", "B3"))
   (first, second) = each((one, other), (other, one))
   expect refusal_of(from_copybook(redefined, "USE {first}; USE {second}"))
-    == "0 {second} and {first} compete for the same bytes"
+    == "{second} and {first} compete for the same bytes"
 }
 
 test "a USE that would change nothing is refused" {
   name = each("R", "A", "A2", "Z")
   expect refusal_of(from_copybook(redefined, "USE {name}"))
-    == "0 {name} isn't a redefinition, or in one"
+    == "{name} isn't a redefinition, or in one"
 }
 
 const varying = "05 A PIC 9 OCCURS 0 TO 1 DEPENDING ON n."
@@ -69,43 +64,43 @@ expect shown("05 PIC X. | 05 N PIC 9. | {varying}") == "BAD 1 a N: 2 isn't from 
 
 test "a table's counter is a whole number that's read before it" {
   (before, start) = each(
-    ("05 M PIC 99.", "0 the name n is unknown"),
-    ("05 N PIC 99. | 05 G REDEFINES N. | 10 N PIC 9.", "0 the name n is ambiguous"),
-    ("05 N PIC XX.", "0 the counter n must be"),
-    ("05 N PIC 9V9.", "0 the counter n must be"),
-    ("05 N PIC 9 OCCURS 2.", "0 the counter n must be"),
-    ("05 N. | 10 M PIC 99.", "0 the counter n must be"),
-    ("05 M PIC XX. | 05 N REDEFINES M PIC 99.", "0 the counter n must be"),
+    ("05 M PIC 99.", "the name n is unknown"),
+    ("05 N PIC 99. | 05 G REDEFINES N. | 10 N PIC 9.", "the name n is ambiguous"),
+    ("05 N PIC XX.", "the counter n must be"),
+    ("05 N PIC 9V9.", "the counter n must be"),
+    ("05 N PIC 9 OCCURS 2.", "the counter n must be"),
+    ("05 N. | 10 M PIC 99.", "the counter n must be"),
+    ("05 M PIC XX. | 05 N REDEFINES M PIC 99.", "the counter n must be"),
   )
 
   expect refusal_of(from_copybook("{before} | {varying}", "CODE A IN T")).starts_with(start)
 }
 
 expect refusal_of(from_copybook("05 N PIC 9. | {varying}", "CODE 1 IN N"))
-  .starts_with("0 the counter n must be")
+  .starts_with("the counter n must be")
 
 test "a command that can't be carried out is refused, on its own line" {
   entries =
     "05 G. | 10 N PIC 9. | 10 M PIC X OCCURS 2. | 05 H REDEFINES G. | 10 B PIC 9. | 10 H PIC 9."
   (commands, refusal) = each(
-    ("FIELD x X", "0 expected CODE code IN field"),
-    ("CODE A", "0 expected CODE code IN field"),
-    ("MARK N TOTAL", "0 a role is AMOUNT"),
-    ("MARK Z AMOUNT", "0 the name Z is unknown"),
-    ("MARK FILLER AMOUNT", "0 the name FILLER is unknown"),
-    ("MARK h AMOUNT", "0 the name h is ambiguous"),
-    ("MARK N AMOUNT; MARK n CATEGORY", "0 n already has a CODE or a MARK"),
-    ("CODE A IN T; MARK T CATEGORY", "0 T already has a CODE or a MARK"),
-    ("CODE A IN T; MARK B AMOUNT", "14 B isn't a field that a reads"),
-    ("CODE A IN T; MARK G CATEGORY", "14 G isn't a field that a reads"),
-    ("CODE A IN B", "13 B isn't a field that a reads"),
-    ("CODE AA IN T", "13 T has 1 bytes, but the code has 2"),
-    ("CODE A IN M", "13 CODE can't be in a group"),
-    ("CODE A IN T; CODE 1 IN N", "14 a already has a code"),
-    ("MARK N SUM; CODE A IN T", "13 SUM belongs in a TRAILER or FILE-TRAILER layout"),
-    ("MARK M AMOUNT; CODE A IN T", "13 AMOUNT must be a number"),
-    ("MARK N AMOUNT", "0 a has no CODE"),
-    ("CODE A IN T; SKIP 1", "0 a is longer than 4 bytes"),
+    ("FIELD x X", "expected CODE code IN field"),
+    ("CODE A", "expected CODE code IN field"),
+    ("MARK N TOTAL", "a role is AMOUNT"),
+    ("MARK Z AMOUNT", "the name Z is unknown"),
+    ("MARK FILLER AMOUNT", "the name FILLER is unknown"),
+    ("MARK h AMOUNT", "the name h is ambiguous"),
+    ("MARK N AMOUNT; MARK n CATEGORY", "n already has a CODE or a MARK"),
+    ("CODE A IN T; MARK T CATEGORY", "T already has a CODE or a MARK"),
+    ("CODE A IN T; MARK B AMOUNT", "line 14: B isn't a field that a reads"),
+    ("CODE A IN T; MARK G CATEGORY", "line 14: G isn't a field that a reads"),
+    ("CODE A IN B", "line 13: B isn't a field that a reads"),
+    ("CODE AA IN T", "line 13: T has 1 bytes, but the code has 2"),
+    ("CODE A IN M", "line 13: CODE can't be in a group"),
+    ("CODE A IN T; CODE 1 IN N", "line 14: a already has a code"),
+    ("MARK N SUM; CODE A IN T", "line 13: SUM belongs in a TRAILER or FILE-TRAILER layout"),
+    ("MARK M AMOUNT; CODE A IN T", "line 13: AMOUNT must be a number"),
+    ("MARK N AMOUNT", "a has no CODE"),
+    ("CODE A IN T; SKIP 1", "a is longer than 4 bytes"),
   )
 
   expect refusal_of(from_copybook(entries, commands)).starts_with(refusal)
@@ -114,17 +109,17 @@ test "a command that can't be carried out is refused, on its own line" {
 test "no two fields that are read share a name, in any case or group" {
   second = each("05 n PIC 99.", "05 n PIC 9 OCCURS 2.", "05 G OCCURS 2. | 10 n PIC 9.")
   expect refusal_of(from_copybook("05 H OCCURS 1. | 10 N PIC 9. | {second}", "CODE A IN T"))
-    == "0 a would read two fields named n"
+    == "a would read two fields named n"
 }
 
 expect refusal_of(from_copybook("05 N PIC 9. | 05 n OCCURS 2. | 10 M PIC 9.", "CODE A IN T"))
-  == "0 the name N is used twice"
+  == "the name N is used twice"
 
 test "two tables can't share a name, unless another table keeps them apart" {
   occurs = each("", "OCCURS 1")
   entries = "05 G. | 10 E OCCURS 1. | 15 A PIC 9. | 05 H {occurs}. | 10 E OCCURS 2. | 15 B PIC 9."
   expect refusal_of(from_copybook(entries, "CODE A IN T"))
-    == if occurs.is_empty() { "0 the name E is used twice" } else { "accepted" }
+    == if occurs.is_empty() { "the name E is used twice" } else { "accepted" }
 }
 
 test "only a table limits a category's reach" {
@@ -139,13 +134,13 @@ test "tables nest 7 deep, and other groups don't count" {
   depth = each(7, 8)
   groups = List.filled_by(47, at => "{at + 2} G{at} {if at < depth { "OCCURS 1" } else { "" }}.")
   expect refusal_of(from_copybook("{groups.join("|")} | 49 N PIC 999.", "CODE A IN T"))
-    == if depth == 7 { "accepted" } else { "0 groups nest at most 7 deep" }
+    == if depth == 7 { "accepted" } else { "groups nest at most 7 deep" }
 }
 
-expect refusal_of("LENGTH 1; LAYOUT a OTHER FROM R") == "0 the name R is unknown"
+expect refusal_of("LENGTH 1; LAYOUT a OTHER FROM R") == "the name R is unknown"
 
 expect refusal_of(from_copybook("05 N PIC 999.", "CODE A IN T; MARK N SUM", "TRAILER"))
-  == "0 a trailer needs a COUNT field and a SUM field"
+  == "a trailer needs a COUNT field and a SUM field"
 
 expect refusal_of(from_copybook("05 PIC XXX. | 05 N PIC 9.", "CODE A IN N"))
-  == "9 a is longer than 4 bytes"
+  == "line 9: a is longer than 4 bytes"
