@@ -1,7 +1,8 @@
-// Reads a copybook whose lines have a bar between them, and begin at column 8.
+import ./helpers { cobol_lines }
+
 fn add_copybook(edit books: Copybooks, lines: Str) {
   books.begin()
-  for at, line in lines.split('|').list() { books.add_line("       {line.trim()}", at + 1) }
+  for at, line in cobol_lines(lines) { books.add_line(line, at + 1) }
   books.add_line("END-COPYBOOK", 0)
 }
 

@@ -1,6 +1,6 @@
 // Whole conversations about copybooks, mostly a general ledger's, with the real main.
 import server/scenarios
-import ./helpers { converse, reply_to }
+import ./helpers { converse, from_copybook, reply_to }
 
 const general_ledger = """
   LENGTH 16
@@ -174,41 +174,31 @@ test "filler may follow a table that varies, but a field may not" with scenarios
 }
 
 // Returns the reply about one record, whose entries after its type code begin on line 5.
-fn reply_about(entries: [Str], record: Str) -> List<Text> {
-  lines = ["01 R.", "05 T PIC X."] + entries
-  layouts = """
-    LENGTH {record.size / 2}
-    COPYBOOK
-    {lines.map(line => "       {line}").join("\n")}
-    END-COPYBOOK
-    LAYOUT p DETAIL FROM R
-    CODE D IN T
-    END
-    """
-
+fn reply_about(entries: Str, record: Str) -> List<Text> {
+  layouts = from_copybook(entries, "CODE D IN T", length: record.size / 2)
   converse(layouts, record).lines().map(line => copy line)
 }
 
 fn reply_about_tables(first: Str, second: Str, field: Str = "B") -> List<Text> {
   reply_about(
-    ["05 {first} OCCURS 2.", "10 A PIC X.", "05 {second} OCCURS 2.", "10 {field} PIC X."],
+    "05 {first} OCCURS 2. | 10 A PIC X. | 05 {second} OCCURS 2. | 10 {field} PIC X.",
     "C4C1C2C3C4",
   )
 }
 
 test "tables that are FILLER or unnamed are each shown as FILLER" with scenarios {
   expect reply_about_tables(each("FILLER", ""), each("FILLER", "filler", "")).first_items(2)
-    == ["READY", `RECORD 1 p FILLER=[{A="A"} {A="B"}] FILLER=[{B="C"} {B="D"}]`]
+    == ["READY", `RECORD 1 a FILLER=[{A="A"} {A="B"}] FILLER=[{B="C"} {B="D"}]`]
 }
 
 test "a real name can't repeat, for a table or for a field in one" with scenarios {
   expect reply_about_tables("E", "E") == ["ERROR line 12: the name E is used twice"]
   expect reply_about_tables("FILLER", "FILLER", field: "A")
-    == ["ERROR line 12: p would read two fields named A"]
+    == ["ERROR line 12: a would read two fields named A"]
 }
 
 fn reply_about_indexes(first: Str, next_line: Str) -> List<Text> {
-  reply_about(["05 A PIC X OCCURS 2 INDEXED BY {first}", next_line], "C4C1C2")
+  reply_about("05 A PIC X OCCURS 2 INDEXED BY {first} | {next_line}", "C4C1C2")
 }
 
 test "a statement isn't taken for the name of an index" with scenarios {
@@ -219,5 +209,5 @@ test "a statement isn't taken for the name of an index" with scenarios {
 
 test "a table may have several indexes" with scenarios {
   expect reply_about_indexes("I", "J COPY-IX.").first_items(2)
-    == ["READY", `RECORD 1 p A=[{A="A"} {A="B"}]`]
+    == ["READY", `RECORD 1 a A=[{A="A"} {A="B"}]`]
 }

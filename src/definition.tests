@@ -1,4 +1,4 @@
-import ./helpers { refusal_of }
+import ./helpers { cobol_lines, refusal_of }
 
 // Returns why a four-byte layout with this after its code is refused.
 fn refusal_in_layout(body: Str) -> Text {
@@ -154,8 +154,8 @@ test "a role's refusal names just the kinds of layout that take it" {
 }
 
 test "an unknown command's refusal names just the commands that are understood there" {
-  before =
-    each("", "LAYOUT a OTHER", "COPYBOOK;       01 R PIC X.; END-COPYBOOK; LAYOUT a OTHER FROM R")
+  cobol = cobol_lines("01 R PIC X.")[0]
+  before = each<Text>("", "LAYOUT a OTHER", "COPYBOOK;{cobol}; END-COPYBOOK; LAYOUT a OTHER FROM R")
   commands = """
     LENGTH 1, COPYBOOK, LAYOUT b OTHER, PIN 1, START, CODE A, CODE A IN R, FIELD x X, GROUP g 1,
     SKIP 1, MARK R AMOUNT, USE R, END, DATA 1, HEX 00, FINISH

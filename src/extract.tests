@@ -1,4 +1,6 @@
-import ./helpers { define, from_hex, report_on, report_on_pieces }
+import ./helpers {
+  all_figures, define, file_layouts, from_hex, posting_layouts, report_on, report_on_pieces,
+}
 
 const two_layouts = """
   LENGTH 6;
@@ -193,20 +195,10 @@ test "an extract is confirmed even if its first two subtotals together pass 34 d
     == "EXTRACT CONFIRMED records=7 bad_records=0 batches=1 rejected_batches=0"
 }
 
-const all_figures = "FIELD batches 9 BATCHES; FIELD n 9 COUNT; FIELD total 9(5) SUM"
-
 // Each word of `records` is padded to a record, and `last` has the file trailer's fields.
 fn file_report(records: Str, last: Str = all_figures) -> List<Text> {
-  layouts = define("""
-    LENGTH 8;
-    LAYOUT item DETAIL; CODE D; FIELD kind X CATEGORY; FIELD amount 9(4) AMOUNT; SKIP 2; END;
-    LAYOUT foot TRAILER; CODE T; FIELD n 9 COUNT; FIELD total 9(4) SUM; SKIP 2; END;
-    LAYOUT last FILE-TRAILER; CODE Z; {last}; END;
-    LAYOUT pad OTHER; CODE P; SKIP 7; END
-    """)
-
   pieces = records.words().map(word => ebcdic.encode(word.pad_end(8)) else panic("it's EBCDIC"))
-  report_on_pieces(layouts, pieces)
+  report_on_pieces(define(file_layouts(last: last)), pieces)
 }
 
 test "a file trailer, good or bad, rejects a batch that's open, and is in none itself" {
@@ -303,14 +295,8 @@ test "a file gets the first reason that applies" {
 
 // Returns the report on 1000.00 under the first kind, 2000.00 under the second, and their trailer.
 fn report_on_kinds(picture: Str, first: Str, second: Str, count: Str = "F0F0F0F2") -> List<Text> {
-  layouts = """
-    LENGTH 10;
-    LAYOUT posting DETAIL; CODE D;
-    FIELD kind {picture} CATEGORY; FIELD amount S9(7)V99 PACKED AMOUNT; END;
-    LAYOUT control TRAILER; CODE T; FIELD records 9(4) COUNT; FIELD total S9(7)V99 PACKED SUM; END
-    """
-
-  report_on(layouts, "C4 {first} 000100000C C4 {second} 000200000C E3 {count} 000300000C")
+  hex = "C4 {first} 000100000C C4 {second} 000200000C E3 {count} 000300000C"
+  report_on(posting_layouts(picture), hex)
 }
 
 test "a letter at the end of a zoned number without S is a bad sign" {

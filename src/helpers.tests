@@ -69,3 +69,48 @@ pub fn reply_to(request: Str) -> Text {
 pub fn converse(layouts: Str, hex: Str) -> Text {
   reply_to("{layouts}\nSTART\nHEX {hex}\nFINISH\n")
 }
+
+// Lays out COBOL that has a bar between its lines, so that each begins at column 8.
+pub fn cobol_lines(entries: Str) -> List<Text> {
+  entries.split('|').map(line => "       {line.trim()}")
+}
+
+// A layout named a, from the record R. That begins with the field T, and has `entries` from line 5.
+pub fn from_copybook(entries: Str, commands: Str, kind: Str = "DETAIL", length: Int = 4) -> Text {
+  cobol = cobol_lines("01 R. | 05 T PIC X. | {entries}").join(";")
+  as_lines(
+    "LENGTH {length}; COPYBOOK;{cobol}; END-COPYBOOK; LAYOUT a {kind} FROM r; {commands}; END"
+  )
+}
+
+// The 11 lines for postings, each with a kind of this picture, and for their trailer.
+pub fn posting_layouts(picture: Str = "X(4)") -> Text {
+  """
+    LENGTH 10
+    LAYOUT posting DETAIL
+      CODE D
+      FIELD kind {picture} CATEGORY
+      FIELD amount S9(7)V99 PACKED AMOUNT
+    END
+    LAYOUT control TRAILER
+      CODE T
+      FIELD records 9(4) COUNT
+      FIELD total S9(7)V99 PACKED SUM
+    END
+    """
+}
+
+const kind_and_amount = "FIELD kind X CATEGORY; FIELD amount 9(4) AMOUNT; SKIP 2"
+pub const all_figures = "FIELD batches 9 BATCHES; FIELD n 9 COUNT; FIELD total 9(5) SUM"
+
+// The layouts of a whole file. `item` is what its detail has after the code, from line 4 on, and
+// `last` is what its file trailer has.
+pub fn file_layouts(item: Str = kind_and_amount, last: Str = all_figures) -> Text {
+  as_lines("""
+    LENGTH 8
+    LAYOUT item DETAIL; CODE D; {item}; END
+    LAYOUT foot TRAILER; CODE T; FIELD n 9 COUNT; FIELD total 9(4) SUM; SKIP 2; END
+    LAYOUT last FILE-TRAILER; CODE Z; {last}; END
+    LAYOUT pad OTHER; CODE P; SKIP 7; END
+    """)
+}

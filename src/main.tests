@@ -3,7 +3,7 @@ import net
 import tasks
 import server/scenarios { checkpoint, send_sigterm, wait, write_bytes }
 import ./ebcdic
-import ./helpers { send, with_server }
+import ./helpers { file_layouts, send, with_server }
 
 const opening = "LENGTH 2\nLAYOUT note OTHER\n  CODE N\n  FIELD text X\nEND\nSTART\n"
 
@@ -166,19 +166,6 @@ test "a shutdown puts no ERROR into the middle of a line that is waiting to be r
   })
 }
 
-const kind_and_amount = "FIELD kind X CATEGORY\nFIELD amount 9(4) AMOUNT\nSKIP 2"
-
-// The layouts of a whole file. `item` is what its detail has after the code, from line 4 on.
-fn file_opening(item: Str = kind_and_amount) -> Text {
-  "LENGTH 8\n"
-    + "LAYOUT item DETAIL\nCODE D\n{item}\nEND\n"
-    + "LAYOUT foot TRAILER\nCODE T\nFIELD n 9 COUNT\nFIELD total 9(4) SUM\nSKIP 2\nEND\n"
-    + "LAYOUT last FILE-TRAILER\nCODE Z\n"
-    + "FIELD batches 9 BATCHES\nFIELD n 9 COUNT\nFIELD total 9(5) SUM\nEND\n"
-    + "LAYOUT pad OTHER\nCODE P\nSKIP 7\nEND\n"
-    + "START\n"
-}
-
 test "a category that covers no amount is refused at its layout's END" with scenarios {
   item = each(
     "GROUP key 1\nFIELD kind X CATEGORY\nEND\nFIELD amount 9(4) AMOUNT\nSKIP 2",
@@ -186,14 +173,15 @@ test "a category that covers no amount is refused at its layout's END" with scen
   )
 
   with_server(() => {
-    expect send("a", file_opening(item)) == "ERROR line 9: the CATEGORY kind covers no AMOUNT\n"
+    expect send("a", "{file_layouts(item)}\nSTART\n")
+      == "ERROR line 9: the CATEGORY kind covers no AMOUNT\n"
   })
 }
 
 test "hex with dropped digits is refused, and none of its line is read" with scenarios {
   digits = each("D 5C 1", "C4C1F1F4F0F04040 E 3")
   with_server(() => {
-    expect send("a", file_opening()) == "READY\n"
+    expect send("a", "{file_layouts()}\nSTART\n") == "READY\n"
     expect send("a", "HEX {digits}\n") == "ERROR line 25: HEX needs two hex digits for each byte\n"
   })
 }
@@ -229,7 +217,7 @@ test "a byte order mark before the first line leaves the report as it is" with s
   first = each("", "# The daily extract\n")
   records =
     ebcdic.encode("DA1400  T11400  DB2700  T12700  Z2204100P       ") else panic("it's EBCDIC")
-  request = concat([first, file_opening(), "DATA 48\n", records, "FINISH\n"])
+  request = concat([first, file_layouts(), "\nSTART\nDATA 48\n", records, "FINISH\n"])
   with_server(() => {
     report = send("plain", request)
     expect report.contains("\nFILE CONFIRMED batches=2 count=2 sum=4100\n")

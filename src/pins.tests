@@ -2,25 +2,12 @@
 import codec
 import server/scenarios
 import ./ebcdic
-import ./helpers { converse, reply_to }
+import ./helpers { converse, posting_layouts, reply_to }
 import ./number
 
-const layouts = """
-  LENGTH 10
-  LAYOUT posting DETAIL
-    CODE D
-    FIELD kind X(4) CATEGORY
-    FIELD amount S9(7)V99 PACKED AMOUNT
-  END
-  LAYOUT control TRAILER
-    CODE T
-    FIELD records 9(4) COUNT
-    FIELD total S9(7)V99 PACKED SUM
-  END
-
-  """
-
-fn report(pins: Str, hex: Str, opening: Str = layouts) -> Text { converse("{opening}{pins}", hex) }
+fn report(pins: Str, hex: Str, opening: Str = posting_layouts()) -> Text {
+  converse("{opening}\n{pins}", hex)
+}
 
 // Returns the hex of a posting for each category and whole amount, and of a trailer that matches.
 fn batch(postings: [(Str, Int)]) -> Text {
@@ -101,12 +88,12 @@ test "a number is pinned just as it's shown" with scenarios {
   )
 
   hex = batch([("0100", 1450), ("0200", 1400), ("0300", 1300)])
-  expect thousands(report("PIN {pin}", hex, layouts.replace("X(4)", picture))) == expected
+  expect thousands(report("PIN {pin}", hex, posting_layouts(picture))) == expected
 }
 
 test "a negative number can be pinned" with scenarios {
   hex = batch([("010}", 1450), ("0200", 1400), ("0300", 1300)])
-  expect thousands(report("PIN -100", hex, layouts.replace("X(4)", "S9(4)"))) == [1, 2, 1, 4]
+  expect thousands(report("PIN -100", hex, posting_layouts("S9(4)"))) == [1, 2, 1, 4]
 }
 
 test "a category that's blank, or is shown with escapes, can be pinned" with scenarios {
@@ -122,7 +109,7 @@ test "the subtotals add up even if every one is pinned" with scenarios {
 
 test "a pin may come before a layout, or between two" with scenarios {
   next = each("LAYOUT posting", "LAYOUT control")
-  opening = layouts.replace(next, "PIN \"CASH\"\n{next}")
+  opening = posting_layouts().replace(next, "PIN \"CASH\"\n{next}")
   expect thousands(report("", cash_fees_rent, opening)) == [1, 2, 1, 4]
 }
 
@@ -173,7 +160,7 @@ test "a pin that's out of place is refused" with scenarios {
     ("", "ERROR line 1: expected LENGTH first"),
     ("LENGTH 1\nLAYOUT a OTHER\n", "ERROR line 3: expected CODE code"),
     ("LENGTH 1\nCOPYBOOK\n", "ERROR line 3: A in column 7"),
-    ("{layouts}START\n", "READY\nERROR line 13: expected DATA, HEX or FINISH"),
+    ("{posting_layouts()}\nSTART\n", "READY\nERROR line 13: expected DATA, HEX or FINISH"),
   )
 
   expect reply_to("{before}PIN \"CASH\"\n").starts_with(start)
@@ -226,7 +213,7 @@ test "any category, copied from its SUBTOTAL line, is the one that's pinned" (ca
 
   other = [bytes[0], bytes[1], bytes[2], bytes[3] ^ 1]
   hex = "C4 {codec.hex(bytes)} 000145000C C4 {codec.hex(other)} 000140000C E3 F0F0F0F2 000285000C"
-  opening = layouts.replace("X(4)", picture)
+  opening = posting_layouts(picture)
   plain = report("", hex, opening)
   line =
     plain.lines().first_where(each => each.contains(" exact=1450.00 ")) else panic("it's confirmed")

@@ -1,11 +1,5 @@
-import ./helpers { define, from_hex, refusal_of, report_on }
+import ./helpers { define, from_copybook, from_hex, refusal_of, report_on }
 import ./record
-
-// The commands for a four-byte layout from the record R, whose entries begin on line 5.
-fn from_copybook(entries: Str, commands: Str, kind: Str = "DETAIL") -> Text {
-  lines = "01 R. | 05 T PIC X. | {entries}".split('|').map(line => "       {line.trim()}")
-  "LENGTH 4; COPYBOOK;{lines.join(";")}; END-COPYBOOK; LAYOUT a {kind} FROM r; {commands}; END"
-}
 
 // Returns the fields that are shown for the record A123.
 fn shown(entries: Str, commands: Str = "") -> Text {

@@ -48,8 +48,3 @@ def text(value, size):
 
 def packed(value, digits):
     return bytes.fromhex("%0*d%s" % (digits | 1, abs(value), "D" if value < 0 else "C"))
-
-
-def zoned(value, digits):
-    field = text("%0*d" % (digits, abs(value)), digits)
-    return field[:-1] + bytes([field[-1] & (0xDF if value < 0 else 0xCF)])
