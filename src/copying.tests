@@ -1,6 +1,6 @@
 // Whole conversations about copybooks, mostly a general ledger's, with the real main.
 import server/scenarios
-import ./helpers { converse, from_copybook, reply_to }
+import ./helpers { reply_about, reply_to }
 
 const general_ledger = """
   LENGTH 16
@@ -173,12 +173,6 @@ test "filler may follow a table that varies, but a field may not" with scenarios
     }
 }
 
-// Returns the reply about one record, whose entries after its type code begin on line 5.
-fn reply_about(entries: Str, record: Str) -> List<Text> {
-  layouts = from_copybook(entries, "CODE D IN T", length: record.size / 2)
-  converse(layouts, record).lines().map(line => copy line)
-}
-
 fn reply_about_tables(first: Str, second: Str, field: Str = "B") -> List<Text> {
   reply_about(
     "05 {first} OCCURS 2. | 10 A PIC X. | 05 {second} OCCURS 2. | 10 {field} PIC X.",
@@ -197,17 +191,22 @@ test "a real name can't repeat, for a table or for a field in one" with scenario
     == ["ERROR line 12: a would read two fields named A"]
 }
 
-fn reply_about_indexes(first: Str, next_line: Str) -> List<Text> {
-  reply_about("05 A PIC X OCCURS 2 INDEXED BY {first} | {next_line}", "C4C1C2")
-}
+test "in a copybook, a line that begins with # is COBOL" with scenarios {
+  expect reply_to("""
+    LENGTH 3
+    COPYBOOK
+    #00100 01 R.\r
 
-test "a statement isn't taken for the name of an index" with scenarios {
-  line = each("COPY MORE.", "EJECT.")
-  expect reply_about_indexes(each("I", ""), line)
-    == ["ERROR line 6: {line.trim_suffix(".").cut(' ').0} isn't understood"]
-}
+    #00200    05 T PIC X. 05 A PIC 9.
+      END-COPYBOOK\r
+    LAYOUT a OTHER FROM R
+      # a comment
+      CODE A IN T
+      SKIP 1
+    END
+    START
+    HEX C1F7F8
 
-test "a table may have several indexes" with scenarios {
-  expect reply_about_indexes("I", "J COPY-IX.").first_items(2)
-    == ["READY", `RECORD 1 a A=[{A="A"} {A="B"}]`]
+    """)
+    == "READY\nRECORD 1 a A=7\n"
 }

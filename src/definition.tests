@@ -1,4 +1,5 @@
-import ./helpers { cobol_lines, refusal_of }
+import server/scenarios
+import ./helpers { cobol_lines, converse, file_layouts, refusal_of }
 
 // Returns why a four-byte layout with this after its code is refused.
 fn refusal_in_layout(body: Str) -> Text {
@@ -83,6 +84,15 @@ test "a file trailer states at least one figure, and each at most once" {
 
 expect refusal_in_layout("FIELD x X CATEGORY; FIELD y X CATEGORY") == "x is already the CATEGORY"
 expect refusal_in_layout("FIELD x X(65) CATEGORY") == "a CATEGORY has at most 64 bytes"
+
+test "a category that covers no amount is refused at its layout's END" with scenarios {
+  item = each(
+    "GROUP key 1; FIELD kind X CATEGORY; END; FIELD amount 9(4) AMOUNT; SKIP 2",
+    "FIELD kind X CATEGORY; GROUP entry 1; FIELD sub XX CATEGORY; FIELD amount 9(4) AMOUNT; END",
+  )
+
+  expect converse(file_layouts(item), "") == "ERROR line 9: the CATEGORY kind covers no AMOUNT\n"
+}
 
 test "the first category that covers no amount is named, however deep it is" {
   (body, name) = each(

@@ -1,3 +1,6 @@
+import server/scenarios
+import ./helpers { reply_about }
+
 // Reads words that have spaces between them, as if each were on a line of its own.
 fn entry_of(text: Str) -> Entry? {
   var words = List<Word>()
@@ -85,6 +88,21 @@ test "whatever follows INDEXED BY is read or refused just as it is without it" {
 
   rest = each("{unknown} {clause}", "{clause} {unknown}")
   expect outcome_of("05 A OCCURS 2 {indexes} {rest}") == outcome_of("05 A OCCURS 2 {rest}")
+}
+
+fn reply_about_indexes(first: Str, next_line: Str) -> List<Text> {
+  reply_about("05 A PIC X OCCURS 2 INDEXED BY {first} | {next_line}", "C4C1C2")
+}
+
+test "a statement isn't taken for the name of an index" with scenarios {
+  line = each("COPY MORE.", "EJECT.")
+  expect reply_about_indexes(each("I", ""), line)
+    == ["ERROR line 6: {line.trim_suffix(".").cut(' ').0} isn't understood"]
+}
+
+test "a table may have several indexes" with scenarios {
+  expect reply_about_indexes("I", "J COPY-IX.").first_items(2)
+    == ["READY", `RECORD 1 a A=[{A="A"} {A="B"}]`]
 }
 
 test "an item may be named by a word that would begin a statement" {

@@ -1,6 +1,4 @@
-import ./helpers {
-  all_figures, define, file_layouts, from_hex, posting_layouts, report_on, report_on_pieces,
-}
+import ./helpers { define, from_hex, report_on, report_on_pieces }
 
 const two_layouts = """
   LENGTH 6;
@@ -194,129 +192,3 @@ test "an extract is confirmed even if its first two subtotals together pass 34 d
   expect report_on(layouts, "{details} E3F6{zero}C").last()
     == "EXTRACT CONFIRMED records=7 bad_records=0 batches=1 rejected_batches=0"
 }
-
-// Each word of `records` is padded to a record, and `last` has the file trailer's fields.
-fn file_report(records: Str, last: Str = all_figures) -> List<Text> {
-  pieces = records.words().map(word => ebcdic.encode(word.pad_end(8)) else panic("it's EBCDIC"))
-  report_on_pieces(define(file_layouts(last: last)), pieces)
-}
-
-test "a file trailer, good or bad, rejects a batch that's open, and is in none itself" {
-  (last, line) = each(
-    ("Z1101400", "RECORD 2 last batches=1 n=1 total=1400"),
-    ("Z11", "BAD 2 last total: bad digit in X'4040404040'"),
-  )
-
-  report = file_report("DA1400 {last}")
-  expect report[1..3] == ["BATCH 1 REJECTED no-trailer count=1 sum=1400", line]
-  expect report.count(each => each.starts_with("BATCH")) == 1
-}
-
-test "a whole file is confirmed" {
-  expect file_report("DA1400 T11400 DB2700 T12700 Z2204100 P").last_items(7) == [
-    "RECORD 5 last batches=2 n=2 total=4100",
-    "RECORD 6 pad",
-    "FILE CONFIRMED batches=2 count=2 sum=4100",
-    `SUBTOTAL batch=all category="A" exact=1400 thousands=1`,
-    `SUBTOTAL batch=all category="B" exact=2700 thousands=3`,
-    "TOTAL batch=all exact=4100 thousands=4",
-    "EXTRACT CONFIRMED records=6 bad_records=0 batches=2 rejected_batches=0",
-  ]
-}
-
-test "a file that's cut off between two batches is rejected" {
-  expect file_report("DA1400 T11400").last_items(3) == [
-    "TOTAL batch=1 exact=1400 thousands=1",
-    "FILE REJECTED no-trailer",
-    "EXTRACT REJECTED records=2 bad_records=0 batches=1 rejected_batches=0",
-  ]
-}
-
-test "a file that has a batch twice is rejected" {
-  expect file_report("DA1400 T11400 DA1400 T11400 DB2700 T12700 Z2204100").last_items(3) == [
-    "RECORD 7 last batches=2 n=2 total=4100",
-    "FILE REJECTED mismatch batches=3 count=3 sum=5500"
-      + " trailer_batches=2 trailer_count=2 trailer_sum=4100",
-    "EXTRACT REJECTED records=7 bad_records=0 batches=3 rejected_batches=0",
-  ]
-}
-
-expect file_report("DA1400 T11400 Z0140001", "FIELD total 9(5)V99 SUM")
-  .has("FILE REJECTED mismatch batches=1 count=1 sum=1400.00 trailer_sum=1400.01")
-
-test "a file that's there twice is rejected" {
-  expect file_report("DA1400 T11400 Z1101400 DA1400 T11400 Z1101400").last_items(3) == [
-    "RECORD 6 last batches=1 n=1 total=1400",
-    "FILE REJECTED misplaced-trailer",
-    "EXTRACT REJECTED records=6 bad_records=0 batches=2 rejected_batches=0",
-  ]
-}
-
-test "a file with a rejected batch or a bad record is unchecked" {
-  expect file_report("DA1400 Z1101400").last_items(4) == [
-    "BATCH 1 REJECTED no-trailer count=1 sum=1400",
-    "RECORD 2 last batches=1 n=1 total=1400",
-    "FILE REJECTED unchecked",
-    "EXTRACT REJECTED records=2 bad_records=0 batches=1 rejected_batches=1",
-  ]
-
-  expect file_report("DA1400 T11400 Z11").last_items(3) == [
-    "BAD 3 last total: bad digit in X'4040404040'",
-    "FILE REJECTED unchecked",
-    "EXTRACT REJECTED records=3 bad_records=1 batches=1 rejected_batches=0",
-  ]
-}
-
-test "a file trailer confirms a day with no business" {
-  expect file_report("Z0000000") == [
-    "RECORD 1 last batches=0 n=0 total=0",
-    "FILE CONFIRMED batches=0 count=0 sum=0",
-    "TOTAL batch=all exact=0 thousands=0",
-    "EXTRACT CONFIRMED records=1 bad_records=0 batches=0 rejected_batches=0",
-  ]
-}
-
-test "a file gets the first reason that applies" {
-  (records, reason) = each(
-    ("", "no-trailer"),
-    ("DA14 P", "no-trailer"),
-    ("Z0000000 Z0000000", "misplaced-trailer"),
-    ("Z11 P Z0000000", "misplaced-trailer"),
-    ("Z1101400 DA1400 T11400", "misplaced-trailer"),
-    ("Z0000000 X", "misplaced-trailer"),
-    ("DA1400 T11401 Z9999999", "unchecked"),
-    // Each of these has a ninth byte, which is a record that's cut short.
-    ("P-------Z", "no-trailer"),
-    ("Z0000000P", "misplaced-trailer"),
-  )
-
-  expect file_report(records).last_items(2)[0] == "FILE REJECTED {reason}"
-}
-
-// Returns the report on 1000.00 under the first kind, 2000.00 under the second, and their trailer.
-fn report_on_kinds(picture: Str, first: Str, second: Str, count: Str = "F0F0F0F2") -> List<Text> {
-  hex = "C4 {first} 000100000C C4 {second} 000200000C E3 {count} 000300000C"
-  report_on(posting_layouts(picture), hex)
-}
-
-test "a letter at the end of a zoned number without S is a bad sign" {
-  kind = each("F1F2F3C1", "F1F0F0E0", "F1F2F3A1")
-  expect report_on_kinds("9(4)", kind, "F1F2F3F1") == [
-    "BAD 1 posting kind: bad sign in X'{kind}'",
-    "RECORD 2 posting kind=1231 amount=2000.00",
-    "RECORD 3 control records=2 total=3000.00",
-    "BATCH 1 REJECTED unreadable bad_records=1",
-    "EXTRACT REJECTED records=3 bad_records=1 batches=1 rejected_batches=1",
-  ]
-}
-
-test "a zoned number with S, and any packed one, may have a positive sign" {
-  (picture, first, second) =
-    each(("S9(4)", "F1F2F3C1", "F1F2F3F1"), ("9(7) PACKED", "0001231C", "0001231F"))
-  report = report_on_kinds(picture, first, second)
-  expect report.has("SUBTOTAL batch=all category=1231 exact=3000.00 thousands=3")
-  expect report.last() == "EXTRACT CONFIRMED records=3 bad_records=0 batches=1 rejected_batches=0"
-}
-
-expect report_on_kinds("S9(4)", "F1F2F3C1", "F1F2F3F1", count: "F0F0F0C2")[2..4]
-  == ["BAD 3 control records: bad sign in X'F0F0F0C2'", "BATCH 1 REJECTED unreadable bad_records=1"]

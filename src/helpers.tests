@@ -83,6 +83,12 @@ pub fn from_copybook(entries: Str, commands: Str, kind: Str = "DETAIL", length: 
   )
 }
 
+// Returns the reply about one record of such a layout, whose code is D.
+pub fn reply_about(entries: Str, record: Str) -> List<Text> {
+  layouts = from_copybook(entries, "CODE D IN T", length: record.size / 2)
+  converse(layouts, record).lines().map(line => copy line)
+}
+
 // The 11 lines for postings, each with a kind of this picture, and for their trailer.
 pub fn posting_layouts(picture: Str = "X(4)") -> Text {
   """

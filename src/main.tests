@@ -166,18 +166,6 @@ test "a shutdown puts no ERROR into the middle of a line that is waiting to be r
   })
 }
 
-test "a category that covers no amount is refused at its layout's END" with scenarios {
-  item = each(
-    "GROUP key 1\nFIELD kind X CATEGORY\nEND\nFIELD amount 9(4) AMOUNT\nSKIP 2",
-    "FIELD kind X CATEGORY\nGROUP entry 1\nFIELD sub XX CATEGORY\nFIELD amount 9(4) AMOUNT\nEND",
-  )
-
-  with_server(() => {
-    expect send("a", "{file_layouts(item)}\nSTART\n")
-      == "ERROR line 9: the CATEGORY kind covers no AMOUNT\n"
-  })
-}
-
 test "hex with dropped digits is refused, and none of its line is read" with scenarios {
   digits = each("D 5C 1", "C4C1F1F4F0F04040 E 3")
   with_server(() => {
@@ -257,29 +245,5 @@ test "a client that has sent at most a mark is told of a shutdown" with scenario
     expect send("a", request) == ""
     send_sigterm()
     expect send("a", "") == "ERROR the server is shutting down\n"
-  })
-}
-
-test "in a copybook, a line that begins with # is COBOL" with scenarios {
-  with_server(() => {
-    expect send(
-      "a",
-      """
-        LENGTH 3
-        COPYBOOK
-        #00100 01 R.\r
-
-        #00200    05 T PIC X. 05 A PIC 9.
-          END-COPYBOOK\r
-        LAYOUT a OTHER FROM R
-          # a comment
-          CODE A IN T
-          SKIP 1
-        END
-        START
-        HEX C1F7F8
-
-        """,
-    ) == "READY\nRECORD 1 a A=7\n"
   })
 }

@@ -1,3 +1,5 @@
+import ./helpers { posting_layouts, report_on }
+
 fn packed(digits: Digits, is_signed: Bool = true) -> Format {
   Format { usage: :packed, digits, places: 0, is_signed }
 }
@@ -54,3 +56,31 @@ test "what is shown reads back as the same number" (units: Int, places: Places) 
   expect (fraction else "").size == places
   expect i128.parse("{whole}{fraction else ""}") == units
 }
+
+// Returns the report on 1000.00 under the first kind, 2000.00 under the second, and their trailer.
+fn report_on_kinds(picture: Str, first: Str, second: Str, count: Str = "F0F0F0F2") -> List<Text> {
+  hex = "C4 {first} 000100000C C4 {second} 000200000C E3 {count} 000300000C"
+  report_on(posting_layouts(picture), hex)
+}
+
+test "a letter at the end of a zoned number without S is a bad sign" {
+  kind = each("F1F2F3C1", "F1F0F0E0", "F1F2F3A1")
+  expect report_on_kinds("9(4)", kind, "F1F2F3F1") == [
+    "BAD 1 posting kind: bad sign in X'{kind}'",
+    "RECORD 2 posting kind=1231 amount=2000.00",
+    "RECORD 3 control records=2 total=3000.00",
+    "BATCH 1 REJECTED unreadable bad_records=1",
+    "EXTRACT REJECTED records=3 bad_records=1 batches=1 rejected_batches=1",
+  ]
+}
+
+test "a zoned number with S, and any packed one, may have a positive sign" {
+  (picture, first, second) =
+    each(("S9(4)", "F1F2F3C1", "F1F2F3F1"), ("9(7) PACKED", "0001231C", "0001231F"))
+  report = report_on_kinds(picture, first, second)
+  expect report.has("SUBTOTAL batch=all category=1231 exact=3000.00 thousands=3")
+  expect report.last() == "EXTRACT CONFIRMED records=3 bad_records=0 batches=1 rejected_batches=0"
+}
+
+expect report_on_kinds("S9(4)", "F1F2F3C1", "F1F2F3F1", count: "F0F0F0C2")[2..4]
+  == ["BAD 3 control records: bad sign in X'F0F0F0C2'", "BATCH 1 REJECTED unreadable bad_records=1"]
