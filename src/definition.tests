@@ -180,3 +180,50 @@ test "an unknown command's refusal names just the commands that are understood t
     expect is_named == understood.any(command => command.cut(' ').0 == word)
   }
 }
+
+const both_forms = """
+  LENGTH 4
+  COPYBOOK
+         01 R.
+            05 T PIC X.
+            05 G OCCURS 1.
+               10 E OCCURS 1.
+                  15 A PIC 9.
+            05 H OCCURS 1.
+               10 E OCCURS 2.
+                  15 B PIC 9.
+  END-COPYBOOK
+  LAYOUT p OTHER FROM R
+    CODE A IN T
+  END
+  LAYOUT q OTHER
+    CODE B
+    FIELD a 9
+    FIELD A 9
+    FIELD FILLER 9
+  END
+  """
+
+test "a name may repeat in another table, or in another case if it's typed" with scenarios {
+  expect converse(both_forms, "C1F1F2F3 C2F1F2F3").lines()[..3]
+    == ["READY", `RECORD 1 p G=[{E=[{A=1}]}] H=[{E=[{B=2} {B=3}]}]`, "RECORD 2 q a=1 A=2 FILLER=3"]
+}
+
+test "each form of layout keeps to its own rule for names, and its own commands" with scenarios {
+  (part, by, error) = each(
+    ("15 B", "15 a", "14: p would read two fields named a"),
+    ("FIELD A 9", "FIELD FILLER 9", "19: the name FILLER is used twice"),
+    (
+      "FIELD a 9",
+      "MARK A AMOUNT",
+      "17: expected CODE code, FIELD name picture, GROUP name times, SKIP size or END",
+    ),
+    (
+      "CODE A IN T",
+      "FIELD a 9",
+      "13: expected CODE code IN field, MARK field role, USE item, SKIP size or END",
+    ),
+  )
+
+  expect converse(both_forms.replace(part, by), "C1F1F2F3 C2F1F2F3") == "ERROR line {error}\n"
+}

@@ -1,4 +1,5 @@
-import ./helpers { define, from_hex, report_on, report_on_pieces }
+import server/scenarios
+import ./helpers { converse, define, from_hex, mixed_layouts, report_on, report_on_pieces }
 
 const two_layouts = """
   LENGTH 6;
@@ -90,6 +91,20 @@ expect verdicts([head, plus_2, head, plus_2, "E31C200C", minus_3]) == [
 expect verdicts(["E9000000", head, plus_2, "E31C200C"])
   == ["BATCH 1 REJECTED unreadable bad_records=1", "BATCH 2 CONFIRMED count=1 sum=2.00"]
 
+test "a bad header ends one batch and spoils the next" with scenarios {
+  expect converse(mixed_layouts, "C4C140F1 C8404040 C4C140F2 E3F1F0F2") == """
+    READY
+    RECORD 1 named kind="A" n=1
+    BATCH 1 REJECTED no-trailer count=1 sum=1
+    BAD 2 head day: bad digit in X'404040'
+    RECORD 3 named kind="A" n=2
+    RECORD 4 foot count=1 sum=2
+    BATCH 2 REJECTED unreadable bad_records=1
+    EXTRACT REJECTED records=4 bad_records=1 batches=2 rejected_batches=2
+
+    """
+}
+
 fn is_confirmed(records: [Str]) -> Bool { lines_of("EXTRACT CONFIRMED", records).size == 1 }
 
 test "an extract is confirmed only if it has batches and nothing is wrong" {
@@ -177,6 +192,19 @@ test "each of a record's amounts reaches its own category, in its batch and in t
     `SUBTOTAL batch=all category="B" exact=5 thousands=0`,
     `SUBTOTAL batch=all category="C" exact=6 thousands=0`,
   ]
+}
+
+test "text and numbers are different categories, but blank and none are the same" {
+  expect report_on(mixed_layouts, "C4F1F2F1 D5F1F2F2 C44040F3 D74040F4 D74040D0 E3F5F1F0")[4..11]
+    == [
+      "RECORD 5 plain n=0",
+      "RECORD 6 foot count=5 sum=10",
+      "BATCH 1 CONFIRMED count=5 sum=10",
+      `SUBTOTAL batch=1 category="" exact=7 thousands=0`,
+      `SUBTOTAL batch=1 category="12" exact=1 thousands=0`,
+      `SUBTOTAL batch=1 category=12 exact=2 thousands=0`,
+      "TOTAL batch=1 exact=10 thousands=0",
+    ]
 }
 
 // One amount has 34 digits at these decimal places, and no running sum ever has more.

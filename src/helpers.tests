@@ -120,3 +120,32 @@ pub fn file_layouts(item: Str = kind_and_amount, last: Str = all_figures) -> Tex
     LAYOUT pad OTHER; CODE P; SKIP 7; END
     """)
 }
+
+// A header, a trailer, and details whose categories are text, a number and none.
+pub const mixed_layouts = """
+  LENGTH 4
+  LAYOUT head HEADER
+    CODE H
+    FIELD day 999
+  END
+  LAYOUT named DETAIL
+    CODE D
+    FIELD kind XX CATEGORY
+    FIELD n S9 AMOUNT
+  END
+  LAYOUT numbered DETAIL
+    CODE N
+    FIELD kind 99 CATEGORY
+    FIELD n S9 AMOUNT
+  END
+  LAYOUT plain DETAIL
+    CODE P
+    SKIP 2
+    FIELD n S9 AMOUNT
+  END
+  LAYOUT foot TRAILER
+    CODE T
+    FIELD count 9 COUNT
+    FIELD sum S99 SUM
+  END
+  """

@@ -3,7 +3,7 @@ import net
 import tasks
 import server/scenarios { checkpoint, send_sigterm, wait, write_bytes }
 import ./ebcdic
-import ./helpers { file_layouts, send, with_server }
+import ./helpers { file_layouts, mixed_layouts, send, with_server }
 
 const opening = "LENGTH 2\nLAYOUT note OTHER\n  CODE N\n  FIELD text X\nEND\nSTART\n"
 
@@ -21,6 +21,26 @@ test "records may be split across commands, and a last piece is reported" with s
 
       """
     expect reply.is_closed()
+  })
+}
+
+const in_pieces = "START\nDATA 0\nHEX C4C1\nHEX\nDATA 0\nHEX 40F1 E3F1F0F1\nFINISH\n"
+
+test "an empty piece changes nothing" with scenarios {
+  with_server(() => {
+    report = send("a", "{mixed_layouts}\nSTART\nHEX C4C140F1 E3F1F0F1\nFINISH\n")
+    expect report.ends_with(
+      "EXTRACT CONFIRMED records=2 bad_records=0 batches=1 rejected_batches=0\n"
+    )
+    expect send("b", "{mixed_layouts}\n{in_pieces}") == report
+  })
+}
+
+test "a line that looks like an HTTP request is turned away only if it's the first" with scenarios {
+  request = "{mixed_layouts}\n{in_pieces}"
+  with_server(() => {
+    expect send("a", "# GL HTTP/1.1\n{request}") == "ERROR the input ended before FINISH\n"
+    expect send("b", "# GL\n# GL HTTP/1.1\n{request}") == send("c", request)
   })
 }
 

@@ -1,5 +1,5 @@
 import ./ebcdic
-import ./helpers { all_figures, define, file_layouts, report_on_pieces }
+import ./helpers { all_figures, define, file_layouts, mixed_layouts, report_on, report_on_pieces }
 
 // Each word of `records` is padded to a record, and `last` has the file trailer's fields.
 fn file_report(records: Str, last: Str = all_figures) -> List<Text> {
@@ -97,4 +97,20 @@ test "a file gets the first reason that applies" {
   )
 
   expect file_report(records).last_items(2)[0] == "FILE REJECTED {reason}"
+}
+
+test "a file ends in just one record, of any of its file trailer layouts" {
+  layouts = """
+    {mixed_layouts}
+    LAYOUT short FILE-TRAILER; CODE Y; FIELD batches 999 BATCHES; END
+    LAYOUT long FILE-TRAILER; CODE Z; FIELD count 9 COUNT; FIELD sum S99 SUM; END
+    """
+
+  (last, line) = each(
+    ("E8F0F0F1", "FILE CONFIRMED batches=1 count=1 sum=1"),
+    ("E9F1F0F1", "FILE CONFIRMED batches=1 count=1 sum=1"),
+    ("E8F0F0F1 E9F1F0F1", "FILE REJECTED misplaced-trailer"),
+  )
+
+  expect report_on(layouts, "C4C140F1 E3F1F0F1 {last}").has(line)
 }
