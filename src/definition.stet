@@ -113,10 +113,8 @@ pub fn is_command(line: Str) -> Bool {
 
 fn Definition.begin_layout(edit self, name: Str, kind_word: Str) fails Refusal {
   check_name(name)
-  kind = Kind.all.first_where(each => each.word == kind_word) else fail Refusal {
-    reason: "a layout's kind is HEADER, DETAIL, TRAILER, FILE-TRAILER or OTHER",
-  }
-
+  kind = Kind.for_word(kind_word)
+    else fail Refusal { reason: "a layout's kind is {Kind.choices()}" }
   if @by_code.any((_, layout) => layout.name == name) {
     fail Refusal { reason: "there is already a layout named {name}" }
   }
@@ -260,9 +258,8 @@ fn Draft.check_length(self, length: Size) fails Refusal {
 }
 
 fn Draft.check_role(self, role: Role, given: Picture) fails Refusal {
-  if not role.is_allowed_in(@kind) {
-    kinds = Kind.all.filter(kind => role.is_allowed_in(kind)).map(kind => kind.word)
-    fail Refusal { reason: "{role.word} belongs in a {kinds.join(" or ")} layout" }
+  if not role.belongs_in.has(@kind) {
+    fail Refusal { reason: "{role.word} belongs in a {Kind.choices(role.belongs_in)} layout" }
   }
 
   if role is :category { return @scope.check_category(given) }
@@ -350,9 +347,7 @@ fn parse_field_options(options: [Str]) -> (Usage, Role?) fails Refusal {
   if rest.is_empty() { return (usage, none) }
   if rest is [word] and Role.for_word(word) is some(role) { return (usage, role) }
 
-  fail Refusal {
-    reason: "expected [PACKED or BINARY] [AMOUNT, CATEGORY, COUNT, SUM or BATCHES] after the picture",
-  }
+  fail Refusal { reason: "expected [PACKED or BINARY] [{Role.choices()}] after the picture" }
 }
 
 // What holds between commands, until one is refused.

@@ -18,7 +18,10 @@ expect refusal_in_layout("FIELD x 9(5)") == "a is longer than 4 bytes"
 expect refusal_in_layout("FIELD x 99") == "a covers 3 of the record's 4 bytes"
 expect refusal_in_layout("FIELD x 9; FIELD x 99") == "the name x is used twice"
 expect refusal_in_layout("FIELD x=1 999") == "a name has at most 30 letters, digits, - and _"
-expect refusal_in_layout("FIELD x 999 COMP").starts_with("expected [PACKED or BINARY]")
+
+expect refusal_in_layout("FIELD x 999 COMP")
+  == "expected [PACKED or BINARY] [AMOUNT, CATEGORY, COUNT, SUM or BATCHES] after the picture"
+
 expect refusal_in_layout("FIELD x 9 PACKED BINARY").starts_with("expected [PACKED or BINARY]")
 expect refusal_in_layout("FIELD n 9 BINARY; GROUP g 1 USING n; SKIP 1; END") == "accepted"
 expect refusal_in_layout("CODE B") == "a already has a code"
@@ -117,7 +120,7 @@ test "a category may follow amounts that are deeper, and an amount may have none
 test "a command that isn't understood is refused, and never passed over" {
   (commands, start) = each(
     ("FIELD x X", "expected LAYOUT name kind [FROM record], COPYBOOK, PIN category or START"),
-    ("LAYOUT a FOOTER", "a layout's kind is HEADER"),
+    ("LAYOUT a FOOTER", "a layout's kind is HEADER, DETAIL, TRAILER, FILE-TRAILER or OTHER"),
     ("LAYOUT a DETAIL; FEILD x 9 AMOUNT", "expected CODE code"),
     ("LAYOUT a DETAIL; CODE A; FIELD n 9; GROUP g 2 USES n", "expected USING field"),
   )

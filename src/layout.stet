@@ -4,7 +4,7 @@ import ./ebcdic
 import ./money
 import ./number { Format, Places }
 import ./picture { Picture }
-import ./refusal { Refusal }
+import ./refusal { Refusal, one_of }
 
 const max_code_size = 32
 
@@ -17,20 +17,17 @@ pub data Field { name: Text, span: Span, picture: Picture, role: Role? }
 
 // What a field means to the extract: an amount to add up, the category to put amounts in, or a
 // figure that a trailer states.
-pub table Role | word: Str  | belongs_in: Kind {
-  amount       | "AMOUNT"   | :detail
-  category     | "CATEGORY" | :detail
-  count        | "COUNT"    | :trailer
-  sum          | "SUM"      | :trailer
-  batches      | "BATCHES"  | :file_trailer
+pub table Role | word: Str  | belongs_in: [Kind] {
+  amount       | "AMOUNT"   | [:detail]
+  category     | "CATEGORY" | [:detail]
+  count        | "COUNT"    | [:trailer, :file_trailer]
+  sum          | "SUM"      | [:trailer, :file_trailer]
+  batches      | "BATCHES"  | [:file_trailer]
 }
 
 pub fn Role.for_word(word: Str) -> Role? { Role.all.first_where(each => each.word == word) }
 
-// A file trailer may state whatever a batch's trailer does.
-pub fn Role.is_allowed_in(self, kind: Kind) -> Bool {
-  kind == @belongs_in or (kind is :file_trailer and @belongs_in is :trailer)
-}
+pub fn Role.choices() -> Text { one_of(Role.all.map(role => role.word)) }
 
 // Where a record stands in a batch. A file trailer is in none, and nor is an `other` record, such
 // as a file's own header.
@@ -41,6 +38,10 @@ pub table Kind | word: Str {
   file_trailer | "FILE-TRAILER"
   other        | "OTHER"
 }
+
+pub fn Kind.for_word(word: Str) -> Kind? { Kind.all.first_where(each => each.word == word) }
+
+pub fn Kind.choices(kinds: [Kind] = Kind.all) -> Text { one_of(kinds.map(kind => kind.word)) }
 
 // A whole record, or one item of a repeated group. Its `category` field, if it has one, covers the
 // amounts in it and in any of its groups that have none of their own.

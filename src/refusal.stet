@@ -2,6 +2,14 @@
 // `line` is the one at fault, if that isn't the last that was read.
 pub data Refusal { reason: Text, line: Int? = none }
 
+// Lists what would have been accepted, as in "A, B or C".
+pub fn one_of(words: [Str]) -> Text {
+  require not words.is_empty()
+
+  last = words.size - 1
+  if last == 0 { words[0] } else { "{words[..last].join(", ")} or {words[last]}" }
+}
+
 const max_name_size = 30  // as in COBOL
 
 // Reads a whole number from 1 to `most`. `what` names it in the refusal.

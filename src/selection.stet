@@ -25,8 +25,7 @@ pub fn Selection.apply(edit self, words: [Str], line: Int) fails Refusal {
     ["CODE", word, "IN", name] =>
       @add_mark(Mark { name, line, purpose: :code(layout.parse_code(word)) })
     ["MARK", name, word] => {
-      role = Role.for_word(word)
-        else fail Refusal { reason: "a role is AMOUNT, CATEGORY, COUNT, SUM or BATCHES" }
+      role = Role.for_word(word) else fail Refusal { reason: "a role is {Role.choices()}" }
       @add_mark(Mark { name, line, purpose: :role(role) })
     }
     ["USE", name] => @add_use(name)

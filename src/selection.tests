@@ -79,7 +79,7 @@ test "a command that can't be carried out is refused, on its own line" {
   (commands, refusal) = each(
     ("FIELD x X", "expected CODE code IN field"),
     ("CODE A", "expected CODE code IN field"),
-    ("MARK N TOTAL", "a role is AMOUNT"),
+    ("MARK N TOTAL", "a role is AMOUNT, CATEGORY, COUNT, SUM or BATCHES"),
     ("MARK Z AMOUNT", "the name Z is unknown"),
     ("MARK FILLER AMOUNT", "the name FILLER is unknown"),
     ("MARK h AMOUNT", "the name h is ambiguous"),
