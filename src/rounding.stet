@@ -6,6 +6,14 @@ pub data Subtotal { category: Text, exact: Money }
 // `rounded` is a count of units, such as thousands.
 pub data Share { subtotal: Subtotal, rounded: i128 }
 
+// The order in which subtotals are rounded up. One that's pinned to the unit above it is the first,
+// and one that's pinned to the unit below is the last.
+table Turn    | rank: Int {
+  pinned_up   | 1
+  unpinned    | 2
+  pinned_down | 3
+}
+
 // Returns the nearest count of units. A half goes away from zero.
 pub fn nearest(exact: i128, unit: i128) -> i128 {
   require unit >= 1
@@ -32,10 +40,12 @@ pub fn share_out(
   claim is_permutation(result.map(share => share.subtotal), old subtotals)
   claim keeps_pins(result, unit, pins)
 
-  subtotals.sort_by(each => (each.turn(unit, pins), -each.exact.floor_mod(unit), each.category[..]))
+  subtotals.sort_by(
+    each => (each.turn(unit, pins).rank, -each.exact.floor_mod(unit), each.category[..])
+  )
   prove every later in 0..subtotals.size {
     every earlier in 0..later {
-      turn_of(subtotals[earlier], unit, pins) <= turn_of(subtotals[later], unit, pins)
+      turn_of(subtotals[earlier], unit, pins).rank <= turn_of(subtotals[later], unit, pins).rank
     }
   }
 
@@ -81,14 +91,12 @@ pub fn share_out(
   shares
 }
 
-// A subtotal that's pinned to the unit above it is the first to be rounded up, and one that's
-// pinned to the unit below is the last.
-fn Subtotal.turn(self, unit: i128, pins: Set<Text>) -> Int {
+fn Subtotal.turn(self, unit: i128, pins: Set<Text>) -> Turn {
   require unit >= 1
   claim result == turn_of(self, unit, pins)
 
-  if not pins.has(@category) { return 2 }
-  if nearest(@exact, unit) > @exact.floor_div(unit) { 1 } else { 3 }
+  if not pins.has(@category) { return :unpinned }
+  if nearest(@exact, unit) > @exact.floor_div(unit) { :pinned_up } else { :pinned_down }
 }
 
 // No count of units is nearer to `exact`, and if one is as near, this is the further from zero.
@@ -152,17 +160,22 @@ spec fn Share.moved(self, unit: Int) -> Int { @rounded * unit - @subtotal.exact 
 
 spec fn Share.is_at_nearest(self, unit: Int) -> Bool { is_nearest(@rounded, @subtotal.exact, unit) }
 
-spec fn turn_of(subtotal: Subtotal, unit: Int, pins: Set<Text>) -> Int {
+spec fn turn_of(subtotal: Subtotal, unit: i128, pins: Set<Text>) -> Turn {
   opaque
-  if unit < 1 or not pins.has(subtotal.category) { return 2 }
-  if is_nearest(subtotal.exact.floor_div(unit), subtotal.exact, unit) { 3 } else { 1 }
+  if unit < 1 or not pins.has(subtotal.category) { return :unpinned }
+  if is_nearest(subtotal.exact.floor_div(unit), subtotal.exact, unit) {
+    :pinned_down
+  } else {
+    :pinned_up
+  }
 }
 
-proof fn turns_keep_pins(shares: [Share], unit: Int, pins: Set<Text>) {
+proof fn turns_keep_pins(shares: [Share], unit: i128, pins: Set<Text>) {
   require every share in shares { -unit < share.moved(unit) < unit }
   require every later in 0..shares.size {
     every earlier in 0..later {
-      turn_of(shares[earlier].subtotal, unit, pins) <= turn_of(shares[later].subtotal, unit, pins)
+      turn_of(shares[earlier].subtotal, unit, pins).rank
+          <= turn_of(shares[later].subtotal, unit, pins).rank
         and (shares[earlier].moved(unit) >= 0 or shares[later].moved(unit) <= 0)
     }
   }
@@ -172,11 +185,11 @@ proof fn turns_keep_pins(shares: [Share], unit: Int, pins: Set<Text>) {
   prove every share in shares {
     turn_of(share.subtotal, unit, pins)
       == if not pins.has(share.subtotal.category) {
-        2
+        Turn.unpinned
       } else if share.is_at_nearest(unit) == (share.moved(unit) > 0) {
-        1
+        Turn.pinned_up
       } else {
-        3
+        Turn.pinned_down
       }
   } by {
     unfold turn_of(share.subtotal, unit, pins)
