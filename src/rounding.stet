@@ -17,7 +17,6 @@ table Turn    | rank: Int {
 // Returns the nearest count of units. A half goes away from zero.
 pub fn nearest(exact: i128, unit: i128) -> i128 {
   require unit >= 1
-  claim -unit <= 2 * (result * unit - exact) <= unit
   claim is_nearest(result, exact, unit)
 
   exact.div_round(unit, :half_up) else panic("the unit is positive")

@@ -118,8 +118,8 @@ pub data Summary { shares: List<Share>, rounded_total: i128 }
 pub fn Subtotals.in_thousands(self, places: Places, pins: Set<Text>) -> Summary {
   spec thousand = 1000 * pow10(places)
 
-  // The rounded total is the nearest thousand, and the rounded subtotals add up to it.
-  claim -thousand <= 2 * (result.rounded_total * thousand - @total) <= thousand
+  // The rounded total is the nearest thousand, whatever is pinned, and the subtotals add up to it.
+  claim rounding.is_nearest(result.rounded_total, @total, thousand)
   claim result.shares.sum(share => share.rounded) == result.rounded_total
 
   // Each subtotal moves by less than a thousand.
@@ -127,8 +127,7 @@ pub fn Subtotals.in_thousands(self, places: Places, pins: Set<Text>) -> Summary 
     -thousand < share.rounded * thousand - share.subtotal.exact < thousand
   }
 
-  // The total's half goes away from zero whatever is pinned, and so does a pin's that can be kept.
-  claim rounding.is_nearest(result.rounded_total, @total, thousand)
+  // A pin that can be kept is at its own nearest thousand.
   claim rounding.keeps_pins(result.shares, thousand, pins)
 
   // Each category is there once, with its own subtotal.
