@@ -15,11 +15,11 @@ pub type Copybooks {
   records: List<Frozen<Record>> = [],
   names: Names = Names {},  // of the records
   entries: Size = 0,
-  open: Draft? = none,
+  open: OpenCopybook? = none,
 }
 
 // A copybook that hasn't reached its END-COPYBOOK.
-type Draft {
+type OpenCopybook {
   scanner: Scanner = Scanner {},
   items: List<OpenItem> = [],  // the latest entry and the groups around it, outermost first
   names: Names = Names {},  // in the latest record
@@ -44,30 +44,30 @@ pub type Names { numbers: Map<Text, Size?> = Map() }
 
 pub fn Copybooks.new() -> Copybooks { Copybooks {} }
 
-pub fn Copybooks.begin(edit self) { @open = Draft {} }
+pub fn Copybooks.begin(edit self) { @open = OpenCopybook {} }
 
 // True between COPYBOOK and END-COPYBOOK.
 pub fn Copybooks.is_open(self) -> Bool { @open is not none }
 
 pub fn Copybooks.add_line(edit self, text: Str, line: Int) fails Refusal {
-  var draft = @open.take() else panic("a copybook is open")
+  var book = @open.take() else panic("a copybook is open")
   if text.trim() == "END-COPYBOOK" {
-    if draft.scanner.pending.last() is some(word) { fail word.refusal("the entry has no period") }
-    return @close_items(edit draft, record_level)
+    if book.scanner.pending.last() is some(word) { fail word.refusal("the entry has no period") }
+    return @close_items(edit book, record_level)
   }
 
-  for words in draft.scanner.add_line(text, line) {
+  for words in book.scanner.add_line(text, line) {
     if @entries >= max_entries { fail Refusal { reason: "more than {max_entries} entries" } }
     @entries += 1
     if entry.parse(words) is some(next) {
-      @close_items(edit draft, next.level)
-      draft.open_item(@entries, next)
+      @close_items(edit book, next.level)
+      book.open_item(@entries, next)
     }
   }
 
   // Commands after a forgotten END-COPYBOOK have no period to wait for.
-  if draft.scanner.pending.first() is some(word) { _ = entry.parse_level(word) }
-  @open = draft
+  if book.scanner.pending.first() is some(word) { _ = entry.parse_level(word) }
+  @open = book
 }
 
 pub fn Copybooks.find(self, name: Str) -> Frozen<Record> fails Refusal {
@@ -75,22 +75,22 @@ pub fn Copybooks.find(self, name: Str) -> Frozen<Record> fails Refusal {
 }
 
 // Closes the items that an entry at `level` can't be under.
-fn Copybooks.close_items(edit self, edit draft: Draft, level: Int) fails Refusal {
-  while draft.items.last() is some(last) and last.entry.level >= level {
-    open = draft.items.pop() else panic("an item is open")
+fn Copybooks.close_items(edit self, edit book: OpenCopybook, level: Int) fails Refusal {
+  while book.items.last() is some(last) and last.entry.level >= level {
+    open = book.items.pop() else panic("an item is open")
     described = copy open.entry
     closed = open.close()
-    if edit draft.items.last() is some(group) {
+    if edit book.items.last() is some(group) {
       group.add(described, closed)
     } else {
-      draft.redefinable.add(described, closed.size)
+      book.redefinable.add(described, closed.size)
       if closed.name is some(name) { @names.add(name, @records.size) }
-      @records.push(Frozen.of(Record { root: closed, names: replace(edit draft.names, Names {}) }))
+      @records.push(Frozen.of(Record { root: closed, names: replace(edit book.names, Names {}) }))
     }
   }
 }
 
-fn Draft.open_item(edit self, number: Size, take next: Entry) fails Refusal {
+fn OpenCopybook.open_item(edit self, number: Size, take next: Entry) fails Refusal {
   var usage = next.usage
   if @items.last() is some(group) {
     if group.picture is not none {

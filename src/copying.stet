@@ -6,26 +6,30 @@ type FieldNames = Map<Text, Text>
 
 fn Definition.continue_copied_layout(
   edit self,
-  take draft: Draft,
+  take open: OpenLayout,
   take selection: Selection,
   words: [Str],
   line: Int,
   length: Size,
 ) fails Refusal {
-  proved require @is_sound() and draft.is_sound(@room()) and @length == length and @open is none
-  proved require draft.is_blank()
+  proved require @is_sound() and open.is_sound(@room()) and @length == length and @open is none
+  proved require open.is_blank()
   claim if succeeds { @is_sound() }
 
-  if words is ["END"] { return @end_copied_layout(draft, selection, length) }
+  if words is ["END"] { return @end_copied_layout(open, selection, length) }
   selection.apply(words, line)
   @selection = selection
-  @open = draft
+  @open = open
 }
 
-fn Definition.end_copied_layout(edit self, take draft: Draft, selection: Selection, length: Size)
-    fails Refusal {
-  proved require @is_sound() and draft.is_sound(@room()) and @length == length and @open is none
-  proved require draft.is_blank()
+fn Definition.end_copied_layout(
+  edit self,
+  take open: OpenLayout,
+  selection: Selection,
+  length: Size,
+) fails Refusal {
+  proved require @is_sound() and open.is_sound(@room()) and @length == length and @open is none
+  proved require open.is_blank()
   claim if succeeds { @is_sound() }
 
   // The layout that this adds reads each of its fields from just the bytes that COBOL gives it.
@@ -36,73 +40,71 @@ fn Definition.end_copied_layout(edit self, take draft: Draft, selection: Selecti
   }
 
   var fields = FieldNames()
-  @copy_item(edit draft, selection.record.root, selection, edit fields)
+  @copy_item(edit open, selection.record.root, selection, edit fields)
   for _, mark in selection.marks {
     if not fields.has(mark.name.upper_ascii()) {
-      fail Refusal { reason: "{mark.name} isn't a field that {draft.name} reads", line: mark.line }
+      fail Refusal { reason: "{mark.name} isn't a field that {open.name} reads", line: mark.line }
     }
   }
 
-  _ = draft.scope.allot(selection.skipped)
-  draft.check_length(length)
-  @end_layout(draft, length)
+  _ = open.scope.allot(selection.skipped)
+  open.check_length(length)
+  @end_layout(open, length)
 }
 
 fn Definition.copy_item(
   edit self,
-  edit draft: Draft,
+  edit open: OpenLayout,
   item: Item,
   selection: Selection,
   edit fields: FieldNames,
 ) fails Refusal {
-  proved require @is_sound() and draft.is_sound(@room()) and @open is none
-  claim if succeeds { @is_sound() and draft.is_sound(@room()) }
+  proved require @is_sound() and open.is_sound(@room()) and @open is none
+  claim if succeeds { @is_sound() and open.is_sound(@room()) }
   claim identical(@by_code, old @by_code)
-  claim if succeeds { draft.has_grown_from(old draft, item.size) }
-  claim if item.is_filler { draft.scope.block.members == (old draft).scope.block.members }
+  claim if succeeds { open.has_grown_from(old open, item.size) }
+  claim if item.is_filler { open.scope.block.members == (old open).scope.block.members }
   claim if succeeds {
-    every member in draft.scope.block.members[(old draft).scope.block.members.size..] {
-      storage.gives(item, (old draft).scope.block.size, member)
+    every member in open.scope.block.members[(old open).scope.block.members.size..] {
+      storage.gives(item, (old open).scope.block.size, member)
     }
   }
 
   if item.is_filler {
-    _ = draft.scope.allot(item.size)
+    _ = open.scope.allot(item.size)
     return
   }
 
-  occurs = item.occurs else return @copy_content(edit draft, item, selection, edit fields)
+  occurs = item.occurs else return @copy_content(edit open, item, selection, edit fields)
   var counter: Counter? = none
   if occurs.depending is some(depending) {
     _ = selection.record.names.find(depending.counter.text)  // It mustn't be unknown or ambiguous.
-    counter = draft.counter_for(depending, fields)
+    counter = open.counter_for(depending, fields)
   }
 
   // FILLER isn't a name, so any number of tables may be shown that way.
-  if item.name is some(name) { @add_name(edit draft, name.upper_ascii()) } else { @count_member() }
-  draft.begin_group(item.name else "FILLER", occurs.times, counter)
-  @copy_content(edit draft, item, selection, edit fields)
-  draft.end_group()
+  if item.name is some(name) { @add_name(edit open, name.upper_ascii()) } else { @count_member() }
+  open.begin_group(item.name else "FILLER", occurs.times, counter)
+  @copy_content(edit open, item, selection, edit fields)
+  open.end_group()
 }
 
 // Lays out the item once, even if it repeats.
 fn Definition.copy_content(
   edit self,
-  edit draft: Draft,
+  edit open: OpenLayout,
   item: Item,
   selection: Selection,
   edit fields: FieldNames,
 ) fails Refusal {
-  proved require @is_sound() and draft.is_sound(@room()) and @open is none
-  claim if succeeds { @is_sound() and draft.is_sound(@room()) }
+  proved require @is_sound() and open.is_sound(@room()) and @open is none
+  claim if succeeds { @is_sound() and open.is_sound(@room()) }
   claim identical(@by_code, old @by_code)
-  claim if succeeds {
-    draft.has_grown_from(old draft, storage.size_of(item.content))
-  }
+  claim if succeeds { open.has_grown_from(old open, storage.size_of(item.content)) }
 
   claim if succeeds {
-    every member in draft.scope.block.members[(old draft).scope.block.members.size..] {
-      storage.holds(item, (old draft).scope.block.size, member)
+    every member in open.scope.block.members[(old open).scope.block.members.size..] {
+      storage.holds(item, (old open).scope.block.size, member)
     }
   }
 
@@ -110,42 +112,47 @@ fn Definition.copy_content(
     :field(given) => {
       name = item.name else panic("an unnamed field is filler")
       if fields.has(name.upper_ascii()) {
-        fail Refusal { reason: "{draft.name} would read two fields named {name}" }
+        fail Refusal { reason: "{open.name} would read two fields named {name}" }
       }
 
       fields[name.upper_ascii()] = name
       mark = selection.marks.get(item.number)
-      @copy_field(edit draft, name, given, mark?.purpose) catch e {
+      @copy_field(edit open, name, given, mark?.purpose) catch e {
         fail Refusal { ..e, line: mark?.line }
       }
     }
     :group(areas) => for area in areas {
       version = selection.version_of(area)
-      @copy_item(edit draft, version, selection, edit fields)
-      _ = draft.scope.allot(area.size() - version.size)
+      @copy_item(edit open, version, selection, edit fields)
+      _ = open.scope.allot(area.size() - version.size)
     }
   }
 }
 
-fn Definition.copy_field(edit self, edit draft: Draft, name: Str, given: Picture, purpose: Purpose?)
-    fails Refusal {
-  proved require @is_sound() and draft.is_sound(@room()) and @open is none
-  claim if succeeds { @is_sound() and draft.is_sound(@room()) }
+fn Definition.copy_field(
+  edit self,
+  edit open: OpenLayout,
+  name: Str,
+  given: Picture,
+  purpose: Purpose?,
+) fails Refusal {
+  proved require @is_sound() and open.is_sound(@room()) and @open is none
+  claim if succeeds { @is_sound() and open.is_sound(@room()) }
 
   if purpose is some(:code(code)) {
     if code.size != given.size() {
       fail Refusal { reason: "{name} has {given.size()} bytes, but the code has {code.size}" }
     }
 
-    @add_code(edit draft, code)
-    return draft.check_length(@length else panic("LENGTH comes first"))
+    @add_code(edit open, code)
+    return open.check_length(@length else panic("LENGTH comes first"))
   }
 
-  @add_name(edit draft, name.upper_ascii())
-  @add_field(edit draft, name, given, if purpose is some(:role(role)) { role } else { none })
+  @add_name(edit open, name.upper_ascii())
+  @add_field(edit open, name, given, if purpose is some(:role(role)) { role } else { none })
 }
 
-fn Draft.counter_for(self, depending: Depending, fields: FieldNames) -> Counter fails Refusal {
+fn OpenLayout.counter_for(self, depending: Depending, fields: FieldNames) -> Counter fails Refusal {
   if fields.get(depending.counter.key()) is some(name)
       and @scope.find_counter(name, depending.least) is some(counter) {
     return counter
@@ -157,10 +164,12 @@ fn Draft.counter_for(self, depending: Depending, fields: FieldNames) -> Counter 
   }
 }
 
-spec fn Draft.is_blank(self) -> Bool { @scope.block.size == 0 and @scope.block.members.is_empty() }
+spec fn OpenLayout.is_blank(self) -> Bool {
+  @scope.block.size == 0 and @scope.block.members.is_empty()
+}
 
 // True if the same block is open, and has gained this many bytes and maybe some members.
-spec fn Draft.has_grown_from(self, before: Draft, size: Int) -> Bool {
+spec fn OpenLayout.has_grown_from(self, before: OpenLayout, size: Int) -> Bool {
   identical(@groups, before.groups)
     and @scope.block.size == before.scope.block.size + size
     and before.scope.block.members.is_prefix_of(@scope.block.members)

@@ -22,7 +22,7 @@ pub type Definition {
   length: Size? = none,
   code: Span? = none,  // where the layouts so far have their type code
   by_code: Map<List<u8>, Layout> = Map(),
-  open: Draft? = none,
+  open: OpenLayout? = none,
   selection: Selection? = none,  // if the open layout's parts come from a copybook
   members: Size = 0,
   copybooks: Copybooks = Copybooks.new(),
@@ -34,7 +34,7 @@ pub type Definition {
 }
 
 // A layout that hasn't reached its END.
-type Draft {
+type OpenLayout {
   name: Text,
   kind: Kind,
   code: List<u8>? = none,
@@ -76,11 +76,11 @@ pub fn Definition.apply(edit self, text: Str, line: Int) -> Layouts? fails Refus
     return none
   }
 
-  if @open.take() is some(draft) {
+  if @open.take() is some(open) {
     if @selection.take() is some(selection) {
-      @continue_copied_layout(draft, selection, words, line, length)
+      @continue_copied_layout(open, selection, words, line, length)
     } else {
-      @continue_layout(draft, words, length)
+      @continue_layout(open, words, length)
     }
 
     return none
@@ -120,65 +120,65 @@ fn Definition.begin_layout(edit self, name: Str, kind_word: Str) fails Refusal {
   }
 
   if @by_code.size >= max_layouts { fail Refusal { reason: "more than {max_layouts} layouts" } }
-  @open = Draft { name, kind }
+  @open = OpenLayout { name, kind }
 }
 
-fn Definition.continue_layout(edit self, take draft: Draft, words: [Str], length: Size)
+fn Definition.continue_layout(edit self, take open: OpenLayout, words: [Str], length: Size)
     fails Refusal {
-  proved require @is_sound() and draft.is_sound(@room()) and @length == length and @open is none
+  proved require @is_sound() and open.is_sound(@room()) and @length == length and @open is none
   claim if succeeds { @is_sound() }
 
   match words {
-    ["CODE", word] => @add_code(edit draft, layout.parse_code(word))
+    ["CODE", word] => @add_code(edit open, layout.parse_code(word))
     ["FIELD", name, _, ..] => {
-      @add_name(edit draft, name)
+      @add_name(edit open, name)
       (usage, role) = parse_field_options(words[3..])
-      @add_field(edit draft, name, picture.parse(words[2], usage), role)
+      @add_field(edit open, name, picture.parse(words[2], usage), role)
     }
     ["GROUP", name, _, ..] => {
-      @add_name(edit draft, name)
+      @add_name(edit open, name)
       times = parse_size(words[2], max_record_length, "a group's repeat")
-      draft.begin_group(name, times, draft.scope.parse_counter(words[3..]))
+      open.begin_group(name, times, open.scope.parse_counter(words[3..]))
     }
-    ["SKIP", size] => _ = draft.scope.allot(parse_size(size, max_record_length, "a skip"))
-    ["END"] if not draft.groups.is_empty() => draft.end_group()
-    ["END"] => return @end_layout(draft, length)
+    ["SKIP", size] => _ = open.scope.allot(parse_size(size, max_record_length, "a skip"))
+    ["END"] if not open.groups.is_empty() => open.end_group()
+    ["END"] => return @end_layout(open, length)
     else => fail Refusal {
       reason: "expected CODE code, FIELD name picture, GROUP name times, SKIP size or END",
     }
   }
 
-  draft.check_length(length)
-  @open = draft
+  open.check_length(length)
+  @open = open
 }
 
-fn Definition.add_code(edit self, edit draft: Draft, take code: List<u8>) fails Refusal {
-  if draft.code is not none { fail Refusal { reason: "{draft.name} already has a code" } }
-  if not draft.groups.is_empty() { fail Refusal { reason: "CODE can't be in a group" } }
-  span = draft.scope.allot(code.size)
+fn Definition.add_code(edit self, edit open: OpenLayout, take code: List<u8>) fails Refusal {
+  if open.code is not none { fail Refusal { reason: "{open.name} already has a code" } }
+  if not open.groups.is_empty() { fail Refusal { reason: "CODE can't be in a group" } }
+  span = open.scope.allot(code.size)
   if @code is some(earlier) and earlier != span {
     fail Refusal { reason: "every layout's code must have the same place and size" }
   }
 
   if @by_code.get(code) is some(other) { fail Refusal { reason: "{other.name} has that code" } }
   @code = span
-  draft.code = code
+  open.code = code
 }
 
-fn Definition.add_field(edit self, edit draft: Draft, name: Str, parsed: Picture, role: Role?)
+fn Definition.add_field(edit self, edit open: OpenLayout, name: Str, parsed: Picture, role: Role?)
     fails Refusal {
-  proved require @is_sound() and draft.is_sound(@room()) and @open is none
-  claim if succeeds { @is_sound() and draft.is_sound(@room()) }
+  proved require @is_sound() and open.is_sound(@room()) and @open is none
+  claim if succeeds { @is_sound() and open.is_sound(@room()) }
 
   if role is some(given) {
-    draft.check_role(given, parsed)
+    open.check_role(given, parsed)
     if given is :amount | :sum and parsed is :number(format) { @make_room_for(format) }
   }
 
-  span = draft.scope.allot(parsed.size())
+  span = open.scope.allot(parsed.size())
   field = Field { name, span, picture: parsed, role }
-  if role == :category { draft.scope.block.category = field }
-  draft.scope.block.members.push(:field(field))
+  if role == :category { open.scope.block.category = field }
+  open.scope.block.members.push(:field(field))
 }
 
 // Amounts and sums are compared at the finest of their places, where each still has to fit.
@@ -190,9 +190,9 @@ fn Definition.make_room_for(edit self, format: Format) fails Refusal {
   }
 }
 
-fn Definition.add_name(edit self, edit draft: Draft, name: Str) fails Refusal {
+fn Definition.add_name(edit self, edit open: OpenLayout, name: Str) fails Refusal {
   check_name(name)
-  if not draft.scope.names.add(name) { fail Refusal { reason: "the name {name} is used twice" } }
+  if not open.scope.names.add(name) { fail Refusal { reason: "the name {name} is used twice" } }
   @count_member()
 }
 
@@ -205,24 +205,24 @@ fn Definition.count_member(edit self) fails Refusal {
 }
 
 // A layout has to account for every byte, since a field left out would shift all that follow it.
-fn Definition.end_layout(edit self, take draft: Draft, length: Size) fails Refusal {
-  code = draft.code else fail Refusal { reason: "{draft.name} has no CODE" }
-  body = draft.scope.block
+fn Definition.end_layout(edit self, take open: OpenLayout, length: Size) fails Refusal {
+  code = open.code else fail Refusal { reason: "{open.name} has no CODE" }
+  body = open.scope.block
   if body.size != length {
-    fail Refusal { reason: "{draft.name} covers {body.size} of the record's {length} bytes" }
+    fail Refusal { reason: "{open.name} covers {body.size} of the record's {length} bytes" }
   }
 
-  if draft.kind is :trailer and not (body.has_role(:count) and body.has_role(:sum)) {
+  if open.kind is :trailer and not (body.has_role(:count) and body.has_role(:sum)) {
     fail Refusal { reason: "a trailer needs a COUNT field and a SUM field" }
   }
 
-  if draft.kind is :file_trailer
+  if open.kind is :file_trailer
       and not (body.has_role(:batches) or body.has_role(:count) or body.has_role(:sum)) {
     fail Refusal { reason: "a file trailer needs a BATCHES, COUNT or SUM field" }
   }
 
   check_categories(body)
-  @by_code[code] = Layout { name: draft.name, kind: draft.kind, body }
+  @by_code[code] = Layout { name: open.name, kind: open.kind, body }
 }
 
 // Refuses the first CATEGORY that no amount would go under, in the order that they were given.
@@ -251,13 +251,13 @@ fn has_own_amount(block: Block) -> Bool {
   block.has_role(:amount)
 }
 
-fn Draft.check_length(self, length: Size) fails Refusal {
+fn OpenLayout.check_length(self, length: Size) fails Refusal {
   if @scope.block.size > length {
     fail Refusal { reason: "{@name} is longer than {length} bytes" }
   }
 }
 
-fn Draft.check_role(self, role: Role, given: Picture) fails Refusal {
+fn OpenLayout.check_role(self, role: Role, given: Picture) fails Refusal {
   if not role.belongs_in.has(@kind) {
     fail Refusal { reason: "{role.word} belongs in a {Kind.choices(role.belongs_in)} layout" }
   }
@@ -274,7 +274,7 @@ fn Draft.check_role(self, role: Role, given: Picture) fails Refusal {
   }
 }
 
-fn Draft.begin_group(edit self, name: Str, times: Size, take counter: Counter?) fails Refusal {
+fn OpenLayout.begin_group(edit self, name: Str, times: Size, take counter: Counter?) fails Refusal {
   proved require counter is not some(given) or given.ends_by(@scope.block.size)
   claim every room: Room {
     if succeeds and (old self).is_sound(room) { @is_sound(room) }
@@ -288,7 +288,7 @@ fn Draft.begin_group(edit self, name: Str, times: Size, take counter: Counter?) 
   @groups.push(OpenGroup { name, times, counter, outer })
 }
 
-fn Draft.end_group(edit self) fails Refusal {
+fn OpenLayout.end_group(edit self) fails Refusal {
   claim every room: Room {
     if succeeds and (old self).is_sound(room) { @is_sound(room) }
   }
@@ -362,8 +362,8 @@ pub spec fn Definition.is_sound(self) -> Bool {
             and layout.body.is_sound(@room())
             and layout.body.uses_every_category()
         })
-        and (@open is not some(draft) or draft.is_sound(@room()))
-        and (@selection is none or (@open is some(draft) and draft.is_blank()))
+        and (@open is not some(open) or open.is_sound(@room()))
+        and (@selection is none or (@open is some(open) and open.is_blank()))
     } else {
       @code is none and @by_code.is_empty() and @open is none and @selection is none
     }
@@ -371,7 +371,7 @@ pub spec fn Definition.is_sound(self) -> Bool {
 
 spec fn Definition.room(self) -> Room { Room { whole_digits: @whole_digits, places: @places } }
 
-spec fn Draft.is_sound(self, room: Room) -> Bool {
+spec fn OpenLayout.is_sound(self, room: Room) -> Bool {
   @scope.block.is_sound(room) and every group in @groups {
     group.outer.block.is_sound(room)
       and (group.counter is not some(counter) or counter.ends_by(group.outer.block.size))

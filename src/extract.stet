@@ -5,7 +5,7 @@ import ./contents
 import ./ebcdic
 import ./whole_file { Ending, Totals }
 import ./layout { Kind, Layouts }
-import ./ledger { Batches, Entry }
+import ./ledger { Batches, DataRecord }
 import ./number { Places, show }
 import ./record
 import ./rounding { Share }
@@ -27,7 +27,7 @@ pub spec fn Extract.is_up_to_date(self) -> Bool {
     and @partial.size < @layouts.length
     and done % @layouts.length == 0
     and @received[done..] == @partial
-    and @tally.entries == ledger.entries(@layouts, @received[..done])
+    and @tally.history == ledger.records(@layouts, @received[..done])
     and @tally.is_right()
 }
 
@@ -51,7 +51,7 @@ pub fn Extract.feed(edit self, bytes: [u8], edit report: Text) -> Size {
   // No line is taken back, and a record that these bytes complete gets its own.
   claim if succeeds { (old report).is_prefix_of(report) }
   claim if succeeds and result > 0 and @received.size % @layouts.length == 0 {
-    has_added(report, old report, ledger.record_line_start(ledger.entries(@layouts, @received)))
+    has_added(report, old report, ledger.record_line_start(ledger.records(@layouts, @received)))
   }
 
   // A batch that ends gets its verdict.
@@ -73,17 +73,17 @@ pub fn Extract.feed(edit self, bytes: [u8], edit report: Text) -> Size {
 pub fn Extract.finish(edit self, edit report: Text) {
   proved require @is_up_to_date()
   claim if succeeds {
-    report.ends_with(ledger.verdict_line(@layouts, ledger.entries(@layouts, @received)))
+    report.ends_with(ledger.verdict_line(@layouts, ledger.records(@layouts, @received)))
   }
 
   claim if succeeds and ledger.needs_file_trailer(@layouts) {
-    has_added(report, old report, ledger.file_line_start(ledger.entries(@layouts, @received)))
+    has_added(report, old report, ledger.file_line_start(ledger.records(@layouts, @received)))
   }
 
   // No line is taken back, and a record that's cut short gets its own.
   claim if succeeds { (old report).is_prefix_of(report) }
   claim if succeeds and @received.size % @layouts.length != 0 {
-    has_added(report, old report, ledger.record_line_start(ledger.entries(@layouts, @received)))
+    has_added(report, old report, ledger.record_line_start(ledger.records(@layouts, @received)))
   }
 
   // A batch that ends gets its verdict.
@@ -94,11 +94,11 @@ pub fn Extract.finish(edit self, edit report: Text) {
   spec done = @received[..@received.size - @partial.size]
   prove @received == done + @partial  // The whole records, and then any that is cut short.
   if not @partial.is_empty() {
-    proof ledger.one_more_entry(@layouts, done, @partial)
+    proof ledger.one_more_record(@layouts, done, @partial)
     @tally.add_unknown("cut short at {@partial.size} of {@layouts.length} bytes", edit report)
   }
 
-  prove @tally.entries == ledger.entries(@layouts, @received)
+  prove @tally.history == ledger.records(@layouts, @received)
   @tally.finish(@layouts, edit report)
 }
 
@@ -116,7 +116,7 @@ type Tally {
   ending: Ending = :no_trailer,
 
   // For claims: the records so far, and the batches that they fall into.
-  entries: ProofOnly<List<Entry>> = proof_only([]),
+  history: ProofOnly<List<DataRecord>> = proof_only([]),
   split: ProofOnly<Batches> = proof_only(Batches { ended: [], open: [] }),
 }
 
@@ -124,15 +124,15 @@ type Tally {
 spec fn Tally.is_right(self) -> Bool {
   @has_right_counts()
     and @has_right_batches()
-    and @split == ledger.batches(@entries)
+    and @split == ledger.batches(@history)
     and @awaits_trailer()
-    and is_ending_of(@ending, ledger.ending(@entries))
+    and is_ending_of(@ending, ledger.ending(@history))
 }
 
 spec fn Tally.has_right_counts(self) -> Bool {
-  @records == @entries.size
-    and @bad_records == ledger.bad_count(@entries)
-    and @details == ledger.detail_count(@entries)
+  @records == @history.size
+    and @bad_records == ledger.bad_count(@history)
+    and @details == ledger.detail_count(@history)
 }
 
 spec fn Tally.has_right_batches(self) -> Bool {
@@ -154,12 +154,12 @@ spec fn Tally.awaits_trailer(self) -> Bool { @split.open.last()?.kind != :traile
 fn Tally.add_record(edit self, layouts: Layouts, bytes: [u8], edit report: Text) {
   proved require layouts.are_sound() and @places == layouts.places and bytes.size == layouts.length
   proved require @is_right()
-  spec entry = ledger.entry_of(layouts, bytes)
-  claim if succeeds { @is_right() and @entries == old @entries + [entry] }
+  spec added = ledger.record_of(layouts, bytes)
+  claim if succeeds { @is_right() and @history == old @history + [added] }
 
   // The record gets a line with its number, which says BAD exactly when it is.
-  claim if succeeds and entry.is_good { has_added(report, old report, "RECORD {@records} ") }
-  claim if succeeds and not entry.is_good { has_added(report, old report, "BAD {@records} ") }
+  claim if succeeds and added.is_good { has_added(report, old report, "RECORD {@records} ") }
+  claim if succeeds and not added.is_good { has_added(report, old report, "BAD {@records} ") }
   claim if succeeds { gives_verdict(report, old report, old @split, @split) }
 
   code = layouts.code.within(bytes)
@@ -171,9 +171,9 @@ fn Tally.add_record(edit self, layouts: Layouts, bytes: [u8], edit report: Text)
     return @add_bad(found.kind, "{found.name} {bad.path}: {bad.problem}", edit report)
   }
 
-  prove entry.is_good
+  prove added.is_good
   @records += 1
-  @entries = proof_only(@entries + [entry])
+  @history = proof_only(@history + [added])
   @ending = @ending.after(found.kind, reading.file_trailer())
   spec before = report
   gap = if reading.shown.is_empty() { "" } else { " " }
@@ -182,17 +182,17 @@ fn Tally.add_record(edit self, layouts: Layouts, bytes: [u8], edit report: Text)
   if found.kind is :file_trailer | :other { return }
 
   spec earlier = @split.open
-  @split = proof_only(@split.adding(entry))
+  @split = proof_only(@split.adding(added))
   edit current = @current_batch()
   spec sums = current.sums
   prove ledger.add_up_to(earlier, sums)
   if found.kind is :detail {
     @details += 1
     current.add_detail(reading.postings)
-    proof ledger.one_more_detail(earlier, entry, reading.postings, sums, current.sums)
+    proof ledger.one_more_detail(earlier, added, reading.postings, sums, current.sums)
   }
 
-  prove ledger.add_up_to(earlier + [entry], current.sums)
+  prove ledger.add_up_to(earlier + [added], current.sums)
   prove @has_right_batches()
   spec written = report
   if found.kind is :trailer { @close_batch(reading.trailer(), edit report) }
@@ -223,13 +223,13 @@ fn Tally.add_bad(edit self, kind: Kind, problem: Str, edit report: Text) {
   }
 
   @records += 1
-  @entries = proof_only(@entries + [ledger.bad_entry(kind)])
+  @history = proof_only(@history + [ledger.bad_record(kind)])
   @bad_records += 1
   @ending = @ending.after(kind, none)
   report.add("BAD {@records} {problem}\n")
   if kind is :file_trailer | :other { return }
 
-  @split = proof_only(@split.adding(ledger.bad_entry(kind)))
+  @split = proof_only(@split.adding(ledger.bad_record(kind)))
   @current_batch().add_bad_record()
   if kind is :trailer { @close_batch(none, edit report) }
 }
@@ -296,30 +296,30 @@ fn Tally.close_batch(edit self, trailer: Trailer?, edit report: Text) {
 
 fn Tally.finish(edit self, layouts: Layouts, edit report: Text) {
   proved require @is_right()
-  claim if succeeds { report.ends_with(ledger.verdict_line(layouts, old @entries)) }
+  claim if succeeds { report.ends_with(ledger.verdict_line(layouts, old @history)) }
   claim (old report).is_prefix_of(report)
   claim if succeeds { gives_verdict(report, old report, old @split, @split) }
   claim if succeeds and ledger.needs_file_trailer(layouts) {
-    has_added(report, old report, ledger.file_line_start(old @entries))
+    has_added(report, old report, ledger.file_line_start(old @history))
   }
 
   // Only a confirmed extract gets subtotals, and they're those of all of its records.
   claim before add_summary(_, sums, places, pins, _) {
-    ledger.is_confirmed(layouts, old @entries)
-      and ledger.add_up_to(old @entries, sums)
+    ledger.is_confirmed(layouts, old @history)
+      and ledger.add_up_to(old @history, sums)
       and places == old @places
       and pins == old @pins
   }
 
-  claim if succeeds and ledger.is_confirmed(layouts, old @entries) { add_summary called }
+  claim if succeeds and ledger.is_confirmed(layouts, old @history) { add_summary called }
 
   @close_batch(none, edit report)
 
   spec closed = report
-  proof ledger.batches_add_up(@entries, @confirmed)
+  proof ledger.batches_add_up(@history, @confirmed)
 
   // Both verdicts rest on this, and their proofs are slow without it.
-  prove @is_clean() == ledger.is_clean(@entries)
+  prove @is_clean() == ledger.is_clean(@history)
   is_confirmed = if layouts.have_file_trailer() {
     @check_file(edit report)
   } else {
@@ -327,7 +327,7 @@ fn Tally.finish(edit self, layouts: Layouts, edit report: Text) {
     @batches > 0 and @is_clean()
   }
 
-  prove is_confirmed == ledger.is_confirmed(layouts, @entries)
+  prove is_confirmed == ledger.is_confirmed(layouts, @history)
   if is_confirmed {
     add_summary("batch=all", @confirmed, @places, @pins, edit report)
   }
@@ -336,13 +336,13 @@ fn Tally.finish(edit self, layouts: Layouts, edit report: Text) {
   outcome = if is_confirmed { "CONFIRMED" } else { "REJECTED" }
   report.add("EXTRACT {outcome} records={@records} bad_records={@bad_records}")
   report.add(" batches={@batches} rejected_batches={@rejected_batches}\n")
-  prove report == before + ledger.verdict_line(layouts, @entries)
+  prove report == before + ledger.verdict_line(layouts, @history)
   prove if @split.ended.size > old @split.ended.size {
     appears_at(report, ledger.batch_line_start(@split.ended), old report.size)
   }
 
   prove if ledger.needs_file_trailer(layouts) {
-    appears_at(report, ledger.file_line_start(@entries), closed.size)
+    appears_at(report, ledger.file_line_start(@history), closed.size)
   }
 }
 
@@ -350,12 +350,12 @@ fn Tally.is_clean(self) -> Bool { @rejected_batches == 0 and @bad_records == 0 }
 
 // Writes the FILE line, and returns true if it confirms the file.
 fn Tally.check_file(self, edit report: Text) -> Bool {
-  proved require @has_right_counts() and is_ending_of(@ending, ledger.ending(@entries))
-  proved require @batches == ledger.batch_count(@entries)
-    and @is_clean() == ledger.is_clean(@entries)
-  proved require not @is_clean() or @confirmed.total == ledger.total(@entries)
-  claim result == ledger.is_whole(@entries)
-  claim (old report + ledger.file_line_start(@entries)).is_prefix_of(report)
+  proved require @has_right_counts() and is_ending_of(@ending, ledger.ending(@history))
+  proved require @batches == ledger.batch_count(@history)
+    and @is_clean() == ledger.is_clean(@history)
+  proved require not @is_clean() or @confirmed.total == ledger.total(@history)
+  claim result == ledger.is_whole(@history)
+  claim (old report + ledger.file_line_start(@history)).is_prefix_of(report)
 
   found = Totals { batches: @batches, count: @details, sum: @confirmed.total }
   verdict = @ending.verdict(@is_clean(), found)
@@ -410,7 +410,7 @@ spec fn gives_verdict(report: [u8], before: [u8], earlier: Batches, now: Batches
 }
 
 // True if `trailer` is what the batch's last record states, or is none if that states nothing.
-spec fn is_trailer_of(trailer: Trailer?, batch: [Entry]) -> Bool {
+spec fn is_trailer_of(trailer: Trailer?, batch: [DataRecord]) -> Bool {
   last = batch.last() else return trailer is none
   count = contents.stated(:count, last.figures)
   sum = contents.stated(:sum, last.figures)
@@ -422,7 +422,7 @@ spec fn is_trailer_of(trailer: Trailer?, batch: [Entry]) -> Bool {
 }
 
 // True if `ending` sums up these records, which are the first file trailer and what followed it.
-spec fn is_ending_of(ending: Ending, records: [Entry]) -> Bool {
+spec fn is_ending_of(ending: Ending, records: [DataRecord]) -> Bool {
   match ending {
     :no_trailer => records.is_empty()
     :bad_trailer => records is [only] and not only.is_good

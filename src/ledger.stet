@@ -4,18 +4,21 @@ import ./contents { Figure }
 import ./layout { Kind, Layouts, Role }
 import ./subtotals { Posting, Subtotals }
 
-// A record that isn't good has no figures.
-pub spec data Entry { kind: Kind, is_good: Bool, figures: List<Figure> }
+// One record of the extract. If it isn't good, it has no figures.
+pub spec data DataRecord { kind: Kind, is_good: Bool, figures: List<Figure> }
 
-pub spec fn bad_entry(kind: Kind) -> Entry { Entry { kind, is_good: false, figures: [] } }
+pub spec fn bad_record(kind: Kind) -> DataRecord {
+  DataRecord { kind, is_good: false, figures: [] }
+}
 
 // A record that's cut short or has an unknown code may have been a detail.
-pub spec fn entry_of(layouts: Layouts, bytes: [u8]) -> Entry {
+pub spec fn record_of(layouts: Layouts, bytes: [u8]) -> DataRecord {
   opaque
-  if bytes.size != layouts.length { return bad_entry(:detail) }
-  found = layouts.by_code.get(contents.bytes_at(layouts.code, bytes)) else return bad_entry(:detail)
-  if not contents.is_readable(found.body, bytes) { return bad_entry(found.kind) }
-  Entry {
+  if bytes.size != layouts.length { return bad_record(:detail) }
+  found =
+    layouts.by_code.get(contents.bytes_at(layouts.code, bytes)) else return bad_record(:detail)
+  if not contents.is_readable(found.body, bytes) { return bad_record(found.kind) }
+  DataRecord {
     kind: found.kind,
     is_good: true,
     figures: contents.figures(found.body, bytes, `""`, layouts.places),
@@ -23,22 +26,22 @@ pub spec fn entry_of(layouts: Layouts, bytes: [u8]) -> Entry {
 }
 
 // All of the records in these bytes. The last may be cut short.
-pub spec fn entries(layouts: Layouts, bytes: [u8]) -> [Entry] {
+pub spec fn records(layouts: Layouts, bytes: [u8]) -> [DataRecord] {
   if bytes.is_empty() or layouts.length == 0 { return [] }
   last = (bytes.size - 1) / layouts.length * layouts.length
-  entries(layouts, bytes[..last]) + [entry_of(layouts, bytes[last..])]
+  records(layouts, bytes[..last]) + [record_of(layouts, bytes[last..])]
 }
 
-pub proof fn one_more_entry(layouts: Layouts, before: [u8], next: [u8]) {
+pub proof fn one_more_record(layouts: Layouts, before: [u8], next: [u8]) {
   require 1 <= next.size <= layouts.length and before.size % layouts.length == 0
-  claim entries(layouts, before + next) == entries(layouts, before) + [entry_of(layouts, next)]
+  claim records(layouts, before + next) == records(layouts, before) + [record_of(layouts, next)]
 }
 
-// The batches that have ended, and the entries of the one that hasn't.
-pub spec data Batches { ended: List<List<Entry>>, open: List<Entry> }
+// The batches that have ended, and the records of the one that hasn't.
+pub spec data Batches { ended: List<List<DataRecord>>, open: List<DataRecord> }
 
 // A batch ends with its trailer, or just before a header or a file trailer.
-pub spec fn batches(all: [Entry]) -> Batches {
+pub spec fn batches(all: [DataRecord]) -> Batches {
   last = all.last() else return Batches { ended: [], open: [] }
   before = batches(all[..all.size - 1])
   match last.kind {
@@ -50,8 +53,8 @@ pub spec fn batches(all: [Entry]) -> Batches {
   }
 }
 
-pub spec fn Batches.adding(self, entry: Entry) -> Batches {
-  Batches { ..self, open: @open + [entry] }
+pub spec fn Batches.adding(self, record: DataRecord) -> Batches {
+  Batches { ..self, open: @open + [record] }
 }
 
 pub spec fn Batches.closed(self) -> Batches {
@@ -59,7 +62,7 @@ pub spec fn Batches.closed(self) -> Batches {
 }
 
 // True if every record was read, and the last is a trailer that states the others' count and sum.
-pub spec fn balances(batch: [Entry]) -> Bool {
+pub spec fn balances(batch: [DataRecord]) -> Bool {
   bad_count(batch) == 0
     and batch.last() is some(last)
     and last.kind is :trailer
@@ -67,40 +70,42 @@ pub spec fn balances(batch: [Entry]) -> Bool {
     and contents.stated(:sum, last.figures) == total(batch)
 }
 
-pub spec fn bad_count(all: [Entry]) -> Int { all.count(entry => not entry.is_good) }
+pub spec fn bad_count(all: [DataRecord]) -> Int { all.count(record => not record.is_good) }
 
-pub spec fn detail_count(all: [Entry]) -> Int {
-  all.count(entry => entry.is_good and entry.kind is :detail)
+pub spec fn detail_count(all: [DataRecord]) -> Int {
+  all.count(record => record.is_good and record.kind is :detail)
 }
 
-pub spec fn total(all: [Entry]) -> Int { all.sum(entry => entry.amounts().sum(each => each.value)) }
+pub spec fn total(all: [DataRecord]) -> Int {
+  all.sum(record => record.amounts().sum(each => each.value))
+}
 
-pub spec fn subtotal(all: [Entry], category: [u8]) -> Int {
-  all.sum(entry => entry.amounts()
+pub spec fn subtotal(all: [DataRecord], category: [u8]) -> Int {
+  all.sum(record => record.amounts()
     .sum(each => if each.category == category { each.value } else { 0 }))
 }
 
-pub spec fn has_category(all: [Entry], category: [u8]) -> Bool {
-  all.any(entry => entry.amounts().any(each => each.category == category))
+pub spec fn has_category(all: [DataRecord], category: [u8]) -> Bool {
+  all.any(record => record.amounts().any(each => each.category == category))
 }
 
-// True if `sums` has just the categories of these entries' amounts, each with its exact subtotal.
-pub spec fn add_up_to(all: [Entry], sums: Subtotals) -> Bool {
+// True if `sums` has just the categories of these records' amounts, each with its exact subtotal.
+pub spec fn add_up_to(all: [DataRecord], sums: Subtotals) -> Bool {
   sums.total == total(all) and every category: Text {
     sums.under(category) == subtotal(all, category)
       and sums.by_category.has(category) == has_category(all, category)
   }
 }
 
-pub spec fn Entry.amounts(self) -> [Figure] {
+pub spec fn DataRecord.amounts(self) -> [Figure] {
   if @kind is :detail { contents.amounts(@figures) } else { [] }
 }
 
-pub spec fn batch_count(all: [Entry]) -> Int { batches(all).closed().ended.size }
+pub spec fn batch_count(all: [DataRecord]) -> Int { batches(all).closed().ended.size }
 
 // True if every batch balances, and no record is bad.
-pub spec fn is_clean(all: [Entry]) -> Bool {
-  batches(all).closed().ended.all(batch => balances(batch)) and all.all(entry => entry.is_good)
+pub spec fn is_clean(all: [DataRecord]) -> Bool {
+  batches(all).closed().ended.all(batch => balances(batch)) and all.all(record => record.is_good)
 }
 
 pub spec fn needs_file_trailer(layouts: Layouts) -> Bool {
@@ -108,7 +113,7 @@ pub spec fn needs_file_trailer(layouts: Layouts) -> Bool {
 }
 
 // The first file trailer, and all that follows it apart from `other` records.
-pub spec fn ending(all: [Entry]) -> [Entry] {
+pub spec fn ending(all: [DataRecord]) -> [DataRecord] {
   last = all.last() else return []
   before = ending(all[..all.size - 1])
   is_part = if before.is_empty() { last.kind is :file_trailer } else { last.kind is not :other }
@@ -116,12 +121,12 @@ pub spec fn ending(all: [Entry]) -> [Entry] {
 }
 
 // True if the record states this value, or has no field for it.
-pub spec fn Entry.agrees(self, role: Role, value: Int) -> Bool {
+pub spec fn DataRecord.agrees(self, role: Role, value: Int) -> Bool {
   contents.stated(role, @figures) is not some(given) or given == value
 }
 
 // True if the file is clean, and ends in one file trailer whose figures are all right.
-pub spec fn is_whole(all: [Entry]) -> Bool {
+pub spec fn is_whole(all: [DataRecord]) -> Bool {
   is_clean(all)
     and ending(all) is [trailer]
     and trailer.agrees(:batches, batch_count(all))
@@ -129,17 +134,17 @@ pub spec fn is_whole(all: [Entry]) -> Bool {
     and trailer.agrees(:sum, total(all))
 }
 
-pub spec fn is_confirmed(layouts: Layouts, all: [Entry]) -> Bool {
+pub spec fn is_confirmed(layouts: Layouts, all: [DataRecord]) -> Bool {
   if needs_file_trailer(layouts) { is_whole(all) } else { is_clean(all) and batch_count(all) > 0 }
 }
 
 // How the line for the last of these records begins.
-pub spec fn record_line_start(all: [Entry]) -> [u8] {
+pub spec fn record_line_start(all: [DataRecord]) -> [u8] {
   if all.last()?.is_good == true { "RECORD {all.size} " } else { "BAD {all.size} " }
 }
 
 // How the line for the last of these batches begins.
-pub spec fn batch_line_start(ended: [List<Entry>]) -> [u8] {
+pub spec fn batch_line_start(ended: [List<DataRecord>]) -> [u8] {
   opaque
 
   claim not result.is_empty()
@@ -149,7 +154,7 @@ pub spec fn batch_line_start(ended: [List<Entry>]) -> [u8] {
 }
 
 // How the line for the file begins.
-pub spec fn file_line_start(all: [Entry]) -> [u8] {
+pub spec fn file_line_start(all: [DataRecord]) -> [u8] {
   opaque
 
   claim not result.is_empty()
@@ -161,7 +166,7 @@ pub spec fn file_line_start(all: [Entry]) -> [u8] {
 }
 
 // The report's last line.
-pub spec fn verdict_line(layouts: Layouts, all: [Entry]) -> [u8] {
+pub spec fn verdict_line(layouts: Layouts, all: [DataRecord]) -> [u8] {
   ended = batches(all).closed().ended
   word = if is_confirmed(layouts, all) { "CONFIRMED" } else { "REJECTED" }
   rejected = ended.count(batch => not balances(batch))
@@ -171,10 +176,10 @@ pub spec fn verdict_line(layouts: Layouts, all: [Entry]) -> [u8] {
 
 // A wrong extract is never confirmed. This is put without the rules for where batches begin and
 // end: the trailers account for every detail and every amount.
-pub proof fn trailers_account_for_everything(layouts: Layouts, all: [Entry]) {
+pub proof fn trailers_account_for_everything(layouts: Layouts, all: [DataRecord]) {
   claim if is_confirmed(layouts, all) {
     bad_count(all) == 0
-      and stated_total(:count, all) == all.count(entry => entry.kind is :detail)
+      and stated_total(:count, all) == all.count(record => record.kind is :detail)
       and stated_total(:sum, all) == total(all)
   }
 
@@ -183,15 +188,15 @@ pub proof fn trailers_account_for_everything(layouts: Layouts, all: [Entry]) {
 
 // Nor is a file with more or less in it than its file trailer says. This is put without the rules
 // for where batches and files end.
-pub proof fn only_a_whole_file_is_confirmed(layouts: Layouts, all: [Entry]) {
+pub proof fn only_a_whole_file_is_confirmed(layouts: Layouts, all: [DataRecord]) {
   require needs_file_trailer(layouts) and is_confirmed(layouts, all)
-  claim all.count(entry => entry.kind is :file_trailer) == 1
+  claim all.count(record => record.kind is :file_trailer) == 1
   claim every at, last in all {
     if last.kind is :file_trailer {
       (every later in at + 1..all.size { all[later].kind is :other })
         and last.is_good
-        and last.agrees(:batches, all.count(entry => entry.kind is :trailer))
-        and last.agrees(:count, all.count(entry => entry.kind is :detail))
+        and last.agrees(:batches, all.count(record => record.kind is :trailer))
+        and last.agrees(:count, all.count(record => record.kind is :detail))
         and last.agrees(:sum, total(all))
     }
   }
@@ -200,9 +205,9 @@ pub proof fn only_a_whole_file_is_confirmed(layouts: Layouts, all: [Entry]) {
   each_batch_has_one_trailer(all)
 }
 
-proof fn every_file_trailer_is_in_the_ending(all: [Entry]) {
+proof fn every_file_trailer_is_in_the_ending(all: [DataRecord]) {
   claim if ending(all).size <= 1 {
-    all.count(entry => entry.kind is :file_trailer) == ending(all).size
+    all.count(record => record.kind is :file_trailer) == ending(all).size
   }
 
   claim every at, last in all {
@@ -214,25 +219,25 @@ proof fn every_file_trailer_is_in_the_ending(all: [Entry]) {
   if not all.is_empty() { every_file_trailer_is_in_the_ending(all[..all.size - 1]) }
 }
 
-proof fn each_batch_has_one_trailer(all: [Entry]) {
+proof fn each_batch_has_one_trailer(all: [DataRecord]) {
   spec split = batches(all)
   claim split.open.last()?.kind != :trailer
   claim if split.ended.all(batch => balances(batch)) {
-    split.ended.size == all.count(entry => entry.kind is :trailer)
+    split.ended.size == all.count(record => record.kind is :trailer)
   }
 
   if not all.is_empty() { each_batch_has_one_trailer(all[..all.size - 1]) }
 }
 
-spec fn stated_total(role: Role, all: [Entry]) -> Int {
-  all.sum(entry => if entry.kind is :trailer {
-    contents.stated(role, entry.figures) else 0
+spec fn stated_total(role: Role, all: [DataRecord]) -> Int {
+  all.sum(record => if record.kind is :trailer {
+    contents.stated(role, record.figures) else 0
   } else {
     0
   })
 }
 
-proof fn only_the_open_batch_is_unstated(all: [Entry]) {
+proof fn only_the_open_batch_is_unstated(all: [DataRecord]) {
   spec split = batches(all)
   claim split.open.last()?.kind != :trailer
   claim if split.ended.all(batch => balances(batch)) {
@@ -243,34 +248,34 @@ proof fn only_the_open_batch_is_unstated(all: [Entry]) {
   if not all.is_empty() { only_the_open_batch_is_unstated(all[..all.size - 1]) }
 }
 
-spec fn Entry.is_in_a_batch(self) -> Bool { @kind is :header | :detail | :trailer }
+spec fn DataRecord.is_in_a_batch(self) -> Bool { @kind is :header | :detail | :trailer }
 
-// The entries of the batches that have ended.
-pub spec fn Batches.done(self) -> [Entry] { @ended.flat_map(batch => batch) }
+// The records of the batches that have ended.
+pub spec fn Batches.done(self) -> [DataRecord] { @ended.flat_map(batch => batch) }
 
 // No amount falls between two batches, or is in both.
-pub proof fn batches_cover(all: [Entry]) {
-  claim batches(all).done() + batches(all).open == all.filter(entry => entry.is_in_a_batch())
+pub proof fn batches_cover(all: [DataRecord]) {
+  claim batches(all).done() + batches(all).open == all.filter(record => record.is_in_a_batch())
 
   if not all.is_empty() { batches_cover(all[..all.size - 1]) }
 }
 
-pub proof fn batches_add_up(all: [Entry], sums: Subtotals) {
+pub proof fn batches_add_up(all: [DataRecord], sums: Subtotals) {
   claim if add_up_to(batches(all).closed().done(), sums) { add_up_to(all, sums) }
 
   batches_cover(all)
-  prove batches(all).closed().done() == all.filter(entry => entry.is_in_a_batch())
+  prove batches(all).closed().done() == all.filter(record => record.is_in_a_batch())
 }
 
 pub proof fn one_more_detail(
-  all: [Entry],
-  entry: Entry,
+  all: [DataRecord],
+  record: DataRecord,
   postings: [Posting],
   before: Subtotals,
   after: Subtotals,
 ) {
-  require contents.as_figures(postings) == entry.amounts()
+  require contents.as_figures(postings) == record.amounts()
     and add_up_to(all, before)
     and after.is_sum_of(before, postings)
-  claim add_up_to(all + [entry], after)
+  claim add_up_to(all + [record], after)
 }

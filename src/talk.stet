@@ -82,10 +82,10 @@ pub fn parse_hex(words: [Str]) -> List<u8> fails Refusal {
 fn Session.read_layouts(edit self, edit connection: listener.Connection) -> Layouts {
   claim if succeeds { result.are_sound() }
 
-  var draft = Definition.new()
+  var definition = Definition.new()
   loop {
     line = @read_line(edit connection)
-    if draft.apply(line, @line_number) is some(layouts) { return layouts }
+    if definition.apply(line, @line_number) is some(layouts) { return layouts }
   }
 }
 
