@@ -2,9 +2,11 @@
 import ./cobol { Scanner }
 import ./entry { Entry, record_level }
 import ./item { Area, Content, Item }
+import ./names { check_name }
 import ./number { Usage }
-import ./picture { Picture, max_record_length }
-import ./refusal { Refusal, check_name }
+import ./picture { Picture }
+import ./refusal { Refusal }
+import ./sizes { max_record_length }
 
 const max_entries = 50_000  // over all of the copybooks
 

@@ -6,11 +6,13 @@ import ./entry { Depending }
 import ./item { Item }
 import ./layout { Block, Counter, Field, Group, Kind, Layout, Layouts, Role, Room, Span }
 import ./money
+import ./names { check_name }
 import ./number { Format, Places, Usage }
-import ./picture { Picture, max_record_length }
+import ./picture { Picture }
 import ./pins { Pins }
-import ./refusal { Refusal, check_name, parse_size }
+import ./refusal { Refusal }
 import ./selection { Purpose, Selection }
+import ./sizes { parse_size }
 import ./storage
 
 const max_layouts = 1_000
@@ -72,7 +74,7 @@ pub fn Definition.apply(edit self, text: Str, line: Int) -> Layouts? fails Refus
   words = text.words().list()
   length = @length else {
     ["LENGTH", word] = words else fail Refusal { reason: "expected LENGTH first" }
-    @length = parse_size(word, max_record_length, "the length")
+    @length = parse_size(word, "the length")
     return none
   }
 
@@ -137,10 +139,10 @@ fn Definition.continue_layout(edit self, take open: OpenLayout, words: [Str], le
     }
     ["GROUP", name, _, ..] => {
       @add_name(edit open, name)
-      times = parse_size(words[2], max_record_length, "a group's repeat")
+      times = parse_size(words[2], "a group's repeat")
       open.begin_group(name, times, open.scope.parse_counter(words[3..]))
     }
-    ["SKIP", size] => _ = open.scope.allot(parse_size(size, max_record_length, "a skip"))
+    ["SKIP", size] => _ = open.scope.allot(parse_size(size, "a skip"))
     ["END"] if not open.groups.is_empty() => open.end_group()
     ["END"] => return @end_layout(open, length)
     else => fail Refusal {

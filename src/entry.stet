@@ -1,9 +1,10 @@
 // Reads the clauses of one COBOL entry. Every word has to be understood, even in what's ignored, or
 // a missing period or an unknown clause could move the fields that follow.
 import ./cobol { Word }
+import ./names { check_name }
 import ./number { Usage }
-import ./picture { max_record_length }
-import ./refusal { Refusal, check_name, parse_size }
+import ./refusal { Refusal }
+import ./sizes { parse_size }
 
 pub const record_level = 1
 const deepest_level = 49
@@ -110,9 +111,7 @@ fn Clauses.occurs(edit self) -> Occurs fails Refusal {
   first = @next()
   has_range = @skip(["TO"])
   last = if has_range { @next() } else { copy first }
-  times = parse_size(last.text, max_record_length, "a group's repeat") catch e {
-    fail last.refusal(e.reason)
-  }
+  times = parse_size(last.text, "a group's repeat") catch e { fail last.refusal(e.reason) }
 
   _ = @skip(["TIMES"])
   if @skip(["DEPENDING"]) != has_range {

@@ -1,8 +1,7 @@
 // A COBOL picture, such as X(8) or S9(7)V99, which says what a field holds.
 import ./number { Digits, Format, Places, Usage, max_binary_digits, max_digits }
 import ./refusal { Refusal }
-
-pub const max_record_length = 32_760  // the longest fixed-width record on z/OS
+import ./sizes { parse_size }
 
 pub type Picture = text(size: Size) | number(Format)
 
@@ -40,7 +39,7 @@ fn count_run(text: Str, symbol: Str) -> (Size, Str) fails Refusal {
     if after.strip_prefix("(") is some(inside) {
       (word, after_times) = inside.cut(')')
       rest = after_times else fail malformed()
-      count += refusal.parse_size(word, max_record_length, "a picture's repeat")
+      count += parse_size(word, "a picture's repeat")
     } else {
       rest = after
       count += 1

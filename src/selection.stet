@@ -2,8 +2,8 @@
 import ./copybook { Record }
 import ./item { Area, Item }
 import ./layout { Role }
-import ./picture { max_record_length }
-import ./refusal { Refusal, parse_size }
+import ./refusal { Refusal }
+import ./sizes { parse_size }
 
 pub data Selection {
   record: Frozen<Record>,
@@ -29,7 +29,7 @@ pub fn Selection.apply(edit self, words: [Str], line: Int) fails Refusal {
       @add_mark(Mark { name, line, purpose: :role(role) })
     }
     ["USE", name] => @add_use(name)
-    ["SKIP", size] => @skipped += parse_size(size, max_record_length, "a skip")
+    ["SKIP", size] => @skipped += parse_size(size, "a skip")
     else => fail Refusal {
       reason: "expected CODE code IN field, MARK field role, USE item, SKIP size or END",
     }
