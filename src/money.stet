@@ -1,5 +1,5 @@
 // Amounts of money. Within an extract, they're all counted in the same smallest decimal place.
-import ./number { Places }
+import ./number { Places, power_of_ten }
 import ./refusal { Refusal }
 
 // This is three more digits than any field has, and leaves an i128 room for the rounding.
@@ -17,21 +17,6 @@ pub fn scale(value: i128, from: Places, to: Places) -> Money {
 
   proof pow10_of_sum(max_digits - (to - from), to - from)
   value * power_of_ten(to - from)
-}
-
-pub fn power_of_ten(exponent: Int) -> i128 {
-  require 0 <= exponent <= max_digits
-  claim result == pow10(exponent)
-  claim never panics
-
-  var power: i128 = 1
-  for done in 0..exponent {
-    invariant power == pow10(done)
-
-    power *= 10
-  }
-
-  power
 }
 
 pub fn add(a: Money, b: Money) -> Money fails Refusal {

@@ -1,8 +1,8 @@
 // Reads the mainframe's numbers exactly, and writes them for people.
-import ./money
 
 pub const max_digits = 31         // the most that a mainframe's decimal instructions handle
 pub const max_binary_digits = 18  // the most that always fit in 8 bytes
+const max_exponent = 38           // of the largest power of ten that fits in an i128
 
 pub type Digits = Int where 1 <= it <= max_digits
 pub type Places = Int where 0 <= it <= max_digits
@@ -53,7 +53,7 @@ pub fn Format.decode(self, bytes: [u8]) -> i128 fails Flaw {
     :zoned => (zoned_magnitude(bytes), last >> 4)
     :binary => {
       value = binary_value(bytes, @is_signed)
-      if value.abs() >= money.power_of_ten(@digits) { fail Flaw.too_many_digits }
+      if value.abs() >= power_of_ten(@digits) { fail Flaw.too_many_digits }
       return value
     }
   }
@@ -114,6 +114,21 @@ fn binary_value(bytes: [u8], is_signed: Bool) -> i128 {
   var value: i128 = if is_signed and bytes[0] >= 0x80 { -1 } else { 0 }
   for byte in bytes { value = value * 256 + byte }
   value
+}
+
+pub fn power_of_ten(exponent: Int) -> i128 {
+  require 0 <= exponent <= max_exponent
+  claim result == pow10(exponent)
+  claim never panics
+
+  var power: i128 = 1
+  for done in 0..exponent {
+    invariant power == pow10(done)
+
+    power *= 10
+  }
+
+  power
 }
 
 // Writes a count of the last decimal place with its point, so 5 with two places is "0.05".

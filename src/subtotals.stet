@@ -133,7 +133,7 @@ pub fn Subtotals.in_thousands(self, places: Places, pins: Set<Text>) -> Summary 
   // Each category is there once, with its own subtotal.
   claim is_permutation(result.shares.map(share => share.subtotal), @listed())
 
-  unit = 1000 * money.power_of_ten(places)
+  unit = 1000 * number.power_of_ten(places)
   rounded_total = rounding.nearest(@total, unit)
   Summary { shares: rounding.share_out(@listed(), unit, rounded_total, pins), rounded_total }
 }

@@ -27,7 +27,7 @@ test "the limit on categories holds across batches" {
 }
 
 test "the limit on a subtotal, and on the total, holds across batches" {
-  half = Money(5 * money.power_of_ten(33))
+  half = Money(5 * number.power_of_ten(33))
   (first, second) = each((half, -half), (half / 2, half / 2))
   var all = Subtotals.new(), batch = Subtotals.new()
   batch.add("a", first)
