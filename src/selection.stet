@@ -1,11 +1,13 @@
 // What a LAYOUT … FROM asks for of a copybook's record.
 import ./copybook { Record }
 import ./item { Area, Item }
-import ./layout { Role }
+import ./layout { Kind, Role }
 import ./refusal { Refusal }
 import ./sizes { parse_size }
 
 pub data Selection {
+  name: Text,  // of the layout
+  kind: Kind,
   record: Frozen<Record>,
   marks: Map<Size, Mark> = Map(),      // by the number of the item
   choices: Map<Size, Choice> = Map(),  // by the number of the area's original
