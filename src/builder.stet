@@ -2,7 +2,7 @@
 // that could misread a record.
 import ./layout { Block, Counter, Field, Group, Kind, Layout, Layouts, Role, Room, Span }
 import ./money
-import ./names { check_name }
+import ./names { UsedNames }
 import ./number { Format, Places }
 import ./picture { Picture }
 import ./refusal { Refusal }
@@ -62,29 +62,22 @@ pub type Builder {
   pub readonly name: Text,
   kind: Kind,
   code: List<u8>? = none,
-  pub readonly scope: Scope = Scope {},  // the innermost block that is open
+  pub readonly block: Block = Block {},  // the innermost block that is open
   groups: List<OpenGroup> = [],
+  pub names: UsedNames = UsedNames.new(),
 }
 
-pub data Scope { block: Block = Block {}, names: Set<Text> = Set() }
-
-// A group that hasn't reached its END, and the scope to go back to when it does.
-type OpenGroup { name: Text, times: Size, counter: Counter?, outer: Scope }
+// A group that hasn't reached its END, and the block to go back to when it does.
+type OpenGroup { name: Text, times: Size, counter: Counter?, outer: Block }
 
 pub fn Builder.new(name: Str, kind: Kind) -> Builder { Builder { name, kind } }
 
 pub fn Builder.is_in_group(self) -> Bool { not @groups.is_empty() }
 
-pub fn Builder.add_name(edit self, edit catalog: Catalog, name: Str) fails Refusal {
-  check_name(name)
-  if not @scope.names.add(name) { fail Refusal { reason: "the name {name} is used twice" } }
-  catalog.count_member()
-}
-
 pub fn Builder.add_code(edit self, edit catalog: Catalog, take code: List<u8>) fails Refusal {
   if @code is not none { fail Refusal { reason: "{@name} already has a code" } }
   if @is_in_group() { fail Refusal { reason: "CODE can't be in a group" } }
-  span = @scope.allot(code.size)
+  span = @allot(code.size)
   if catalog.code is some(earlier) and earlier != span {
     fail Refusal { reason: "every layout's code must have the same place and size" }
   }
@@ -107,19 +100,19 @@ pub fn Builder.add_field(edit self, edit catalog: Catalog, name: Str, parsed: Pi
     if given is :amount | :sum and parsed is :number(format) { catalog.make_room_for(format) }
   }
 
-  span = @scope.allot(parsed.size())
+  span = @allot(parsed.size())
   field = Field { name, span, picture: parsed, role }
-  if role == :category { @scope.block.category = field }
-  @scope.block.members.push(:field(field))
+  if role == :category { @block.category = field }
+  @block.members.push(:field(field))
 }
 
-pub fn Builder.skip(edit self, size: Size) { _ = @scope.allot(size) }
+pub fn Builder.skip(edit self, size: Size) { _ = @allot(size) }
 
 // Adds the layout to the catalog. It has to account for every byte, since a field left out would
 // shift all that follow it.
 pub fn Builder.finish(take self, edit catalog: Catalog) fails Refusal {
   code = @code else fail Refusal { reason: "{@name} has no CODE" }
-  body = @scope.block
+  body = @block
   if body.size != catalog.length {
     fail Refusal { reason: "{@name} covers {body.size} of the record's {catalog.length} bytes" }
   }
@@ -164,7 +157,7 @@ fn has_own_amount(block: Block) -> Bool {
 }
 
 pub fn Builder.check_length(self, length: Size) fails Refusal {
-  if @scope.block.size > length {
+  if @block.size > length {
     fail Refusal { reason: "{@name} is longer than {length} bytes" }
   }
 }
@@ -174,21 +167,21 @@ fn Builder.check_role(self, role: Role, given: Picture) fails Refusal {
     fail Refusal { reason: "{role.word} belongs in a {Kind.choices(role.belongs_in)} layout" }
   }
 
-  if role is :category { return @scope.check_category(given) }
+  if role is :category { return @check_category(given) }
   :number(format) = given else fail Refusal { reason: "{role.word} must be a number" }
   if role is :amount { return }
   if role is :count | :batches and format.places > 0 {
     fail Refusal { reason: "{role.word} must be a whole number" }
   }
 
-  if @is_in_group() or @scope.block.has_role(role) {
+  if @is_in_group() or @block.has_role(role) {
     fail Refusal { reason: "a trailer has one {role.word}, outside any group" }
   }
 }
 
 pub fn Builder.begin_group(edit self, name: Str, times: Size, take counter: Counter?)
     fails Refusal {
-  proved require counter is not some(given) or given.ends_by(@scope.block.size)
+  proved require counter is not some(given) or given.ends_by(@block.size)
   claim every room: Room {
     if succeeds and (old self).is_sound(room) { @is_sound(room) }
   }
@@ -197,7 +190,8 @@ pub fn Builder.begin_group(edit self, name: Str, times: Size, take counter: Coun
     fail Refusal { reason: "groups nest at most {max_nesting} deep" }
   }
 
-  outer = replace(edit @scope, Scope {})
+  outer = replace(edit @block, Block {})
+  @names.begin_group()
   @groups.push(OpenGroup { name, times, counter, outer })
 }
 
@@ -207,13 +201,14 @@ pub fn Builder.end_group(edit self) fails Refusal {
   }
 
   OpenGroup { name, times, counter, outer } = @groups.pop() else panic("a group is open")
-  item = replace(edit @scope, outer).block
+  item = replace(edit @block, outer)
+  @names.end_group()
   if item.size == 0 { fail Refusal { reason: "the group {name} is empty" } }
-  span = @scope.allot(times * item.size)
-  @scope.block.members.push(:group(Group { name, span, times, counter, item }))
+  span = @allot(times * item.size)
+  @block.members.push(:group(Group { name, span, times, counter, item }))
 }
 
-fn Scope.check_category(self, given: Picture) fails Refusal {
+fn Builder.check_category(self, given: Picture) fails Refusal {
   if @block.category is some(other) {
     fail Refusal { reason: "{other.name} is already the CATEGORY" }
   }
@@ -223,11 +218,12 @@ fn Scope.check_category(self, given: Picture) fails Refusal {
   }
 }
 
-pub fn Builder.find_counter(self, name: Str, least: Size) -> Counter? {
-  for member in @scope.block.members {
+// Finds a whole number in the open block, by a test of its name.
+pub fn Builder.find_counter(self, least: Size, is_wanted: fn(Str) -> Bool) -> Counter? {
+  for member in @block.members {
     :field(field) = member else continue
-    if field.name == name and field.picture is :number(format) and format.places == 0 {
-      return Counter { name, span: field.span, format, least }
+    if is_wanted(field.name) and field.picture is :number(format) and format.places == 0 {
+      return Counter { name: field.name, span: field.span, format, least }
     }
   }
 
@@ -235,7 +231,7 @@ pub fn Builder.find_counter(self, name: Str, least: Size) -> Counter? {
 }
 
 // Returns the span of the next `size` bytes.
-fn Scope.allot(edit self, size: Size) -> Span {
+fn Builder.allot(edit self, size: Size) -> Span {
   span = Span { offset: @block.size, size }
   @block.size += size
   span
@@ -257,15 +253,15 @@ pub spec fn Catalog.is_sound(self) -> Bool {
 pub spec fn Catalog.room(self) -> Room { Room { whole_digits: @whole_digits, places: @places } }
 
 pub spec fn Builder.is_sound(self, room: Room) -> Bool {
-  @scope.block.is_sound(room) and every group in @groups {
-    group.outer.block.is_sound(room)
-      and (group.counter is not some(counter) or counter.ends_by(group.outer.block.size))
+  @block.is_sound(room) and every group in @groups {
+    group.outer.is_sound(room)
+      and (group.counter is not some(counter) or counter.ends_by(group.outer.size))
   }
 }
 
 // True if the same block is open, and has gained this many bytes and maybe some members.
 pub spec fn Builder.has_grown_from(self, before: Builder, size: Int) -> Bool {
   identical(@groups, before.groups)
-    and @scope.block.size == before.scope.block.size + size
-    and before.scope.block.members.is_prefix_of(@scope.block.members)
+    and @block.size == before.block.size + size
+    and before.block.members.is_prefix_of(@block.members)
 }

@@ -1,4 +1,5 @@
 // Cuts COBOL's fixed-format lines into words, and gathers those into entries.
+import ./names { cobol_key }
 import ./refusal { Refusal }
 
 // Columns 1 to 6 are for sequence numbers, and those past 72 are for a label.
@@ -8,8 +9,8 @@ const last_column = 72
 // A quoted literal is one word, with its quotes.
 pub data Word { text: Text, line: Int }
 
-// What a word is compared by, since case doesn't matter.
-pub fn Word.key(self) -> Text { @text.upper_ascii() }
+// What a word is compared by.
+pub fn Word.key(self) -> Text { cobol_key(@text) }
 
 pub fn Word.refusal(self, problem: Str) -> Refusal {
   Refusal { reason: "{@shown()}: {problem}", line: @line }

@@ -2,7 +2,7 @@
 import ./cobol { Scanner }
 import ./entry { Entry, record_level }
 import ./item { Area, Content, Item }
-import ./names { check_name }
+import ./names { check_name, cobol_key }
 import ./number { Usage }
 import ./picture { Picture }
 import ./refusal { Refusal }
@@ -149,17 +149,16 @@ fn Redefinable.add(edit self, described: Entry, size: Size) fails Refusal {
     @sizes = Map()
   }
 
-  if described.name is some(name) { @sizes[name.upper_ascii()] = size }
+  if described.name is some(name) { @sizes[cobol_key(name)] = size }
 }
 
 fn Names.add(edit self, name: Str, number: Size) {
-  key = name.upper_ascii()
+  key = cobol_key(name)
   @numbers[key] = if @numbers.has(key) { none } else { some(number) }
 }
 
 pub fn Names.find(self, name: Str) -> Size fails Refusal {
   check_name(name)
-  found = @numbers.get(name.upper_ascii())
-    else fail Refusal { reason: "the name {name} is unknown" }
+  found = @numbers.get(cobol_key(name)) else fail Refusal { reason: "the name {name} is unknown" }
   found else fail Refusal { reason: "the name {name} is ambiguous" }
 }

@@ -3,13 +3,11 @@ import ./builder { Builder, Catalog }
 import ./entry { Depending }
 import ./item { Item }
 import ./layout { Counter }
+import ./names { cobol_key }
 import ./picture { Picture }
 import ./refusal { Refusal }
 import ./selection { Purpose, Selection }
 import ./storage
-
-// The name of each field that a layout reads, as it's written, by its name in capitals.
-type FieldNames = Map<Text, Text>
 
 pub fn add_layout(edit catalog: Catalog, selection: Selection) fails Refusal {
   proved require catalog.is_sound()
@@ -22,10 +20,10 @@ pub fn add_layout(edit catalog: Catalog, selection: Selection) fails Refusal {
     }
   }
 
-  var builder = Builder.new(selection.name, selection.kind), fields = FieldNames()
-  copy_item(edit builder, edit catalog, selection.record.root, selection, edit fields)
+  var builder = Builder.new(selection.name, selection.kind)
+  copy_item(edit builder, edit catalog, selection.record.root, selection)
   for _, mark in selection.marks {
-    if not fields.has(mark.name.upper_ascii()) {
+    if not builder.names.has_cobol_field(mark.name) {
       fail Refusal {
         reason: "{mark.name} isn't a field that {builder.name} reads",
         line: mark.line,
@@ -38,24 +36,17 @@ pub fn add_layout(edit catalog: Catalog, selection: Selection) fails Refusal {
   builder.finish(edit catalog)
 }
 
-fn copy_item(
-  edit builder: Builder,
-  edit catalog: Catalog,
-  item: Item,
-  selection: Selection,
-  edit fields: FieldNames,
-) fails Refusal {
+fn copy_item(edit builder: Builder, edit catalog: Catalog, item: Item, selection: Selection)
+    fails Refusal {
   proved require catalog.is_sound() and builder.is_sound(catalog.room())
   claim if succeeds { catalog.is_sound() and builder.is_sound(catalog.room()) }
   claim identical(catalog.by_code, (old catalog).by_code)
   claim if succeeds { builder.has_grown_from(old builder, item.size) }
-  claim if item.is_filler {
-    builder.scope.block.members == (old builder).scope.block.members
-  }
+  claim if item.is_filler { builder.block.members == (old builder).block.members }
 
   claim if succeeds {
-    every member in builder.scope.block.members[(old builder).scope.block.members.size..] {
-      storage.gives(item, (old builder).scope.block.size, member)
+    every member in builder.block.members[(old builder).block.members.size..] {
+      storage.gives(item, (old builder).block.size, member)
     }
   }
 
@@ -64,34 +55,24 @@ fn copy_item(
     return
   }
 
-  occurs =
-    item.occurs else return copy_content(edit builder, edit catalog, item, selection, edit fields)
+  occurs = item.occurs else return copy_content(edit builder, edit catalog, item, selection)
   var counter: Counter? = none
   if occurs.depending is some(depending) {
     _ = selection.record.names.find(depending.counter.text)  // It mustn't be unknown or ambiguous.
-    counter = counter_for(builder, depending, fields)
+    counter = counter_for(builder, depending)
   }
 
   // FILLER isn't a name, so any number of tables may be shown that way.
-  if item.name is some(name) {
-    builder.add_name(edit catalog, name.upper_ascii())
-  } else {
-    catalog.count_member()
-  }
-
+  if item.name is some(name) { builder.names.add_cobol_table(name) }
+  catalog.count_member()
   builder.begin_group(item.name else "FILLER", occurs.times, counter)
-  copy_content(edit builder, edit catalog, item, selection, edit fields)
+  copy_content(edit builder, edit catalog, item, selection)
   builder.end_group()
 }
 
 // Lays out the item once, even if it repeats.
-fn copy_content(
-  edit builder: Builder,
-  edit catalog: Catalog,
-  item: Item,
-  selection: Selection,
-  edit fields: FieldNames,
-) fails Refusal {
+fn copy_content(edit builder: Builder, edit catalog: Catalog, item: Item, selection: Selection)
+    fails Refusal {
   proved require catalog.is_sound() and builder.is_sound(catalog.room())
   claim if succeeds { catalog.is_sound() and builder.is_sound(catalog.room()) }
   claim identical(catalog.by_code, (old catalog).by_code)
@@ -100,19 +81,15 @@ fn copy_content(
   }
 
   claim if succeeds {
-    every member in builder.scope.block.members[(old builder).scope.block.members.size..] {
-      storage.holds(item, (old builder).scope.block.size, member)
+    every member in builder.block.members[(old builder).block.members.size..] {
+      storage.holds(item, (old builder).block.size, member)
     }
   }
 
   match item.content {
     :field(given) => {
       name = item.name else panic("an unnamed field is filler")
-      if fields.has(name.upper_ascii()) {
-        fail Refusal { reason: "{builder.name} would read two fields named {name}" }
-      }
-
-      fields[name.upper_ascii()] = name
+      builder.names.add_cobol_field(name, builder.name)
       mark = selection.marks.get(item.number)
       copy_field(edit builder, edit catalog, name, given, mark?.purpose) catch e {
         fail Refusal { ..e, line: mark?.line }
@@ -120,7 +97,7 @@ fn copy_content(
     }
     :group(areas) => for area in areas {
       version = selection.version_of(area)
-      copy_item(edit builder, edit catalog, version, selection, edit fields)
+      copy_item(edit builder, edit catalog, version, selection)
       builder.skip(area.size() - version.size)
     }
   }
@@ -145,7 +122,7 @@ fn copy_field(
     return builder.check_length(catalog.length)
   }
 
-  builder.add_name(edit catalog, name.upper_ascii())
+  catalog.count_member()
   builder.add_field(
     edit catalog,
     name,
@@ -154,10 +131,9 @@ fn copy_field(
   )
 }
 
-fn counter_for(builder: Builder, depending: Depending, fields: FieldNames) -> Counter
-    fails Refusal {
-  if fields.get(depending.counter.key()) is some(name)
-      and builder.find_counter(name, depending.least) is some(counter) {
+fn counter_for(builder: Builder, depending: Depending) -> Counter fails Refusal {
+  key = depending.counter.key()
+  if builder.find_counter(depending.least, name => cobol_key(name) == key) is some(counter) {
     return counter
   }
 

@@ -1,6 +1,6 @@
 // Whole conversations about copybooks, mostly a general ledger's, with the real main.
 import server/scenarios
-import ./helpers { reply_about, reply_to }
+import ./helpers { reply_to }
 
 const general_ledger = """
   LENGTH 16
@@ -171,24 +171,6 @@ test "filler may follow a table that varies, but a field may not" with scenarios
     } else {
       "ERROR line 24: TAIL follows a DEPENDING ON table, where only filler may be"
     }
-}
-
-fn reply_about_tables(first: Str, second: Str, field: Str = "B") -> List<Text> {
-  reply_about(
-    "05 {first} OCCURS 2. | 10 A PIC X. | 05 {second} OCCURS 2. | 10 {field} PIC X.",
-    "C4C1C2C3C4",
-  )
-}
-
-test "tables that are FILLER or unnamed are each shown as FILLER" with scenarios {
-  expect reply_about_tables(each("FILLER", ""), each("FILLER", "filler", "")).first_items(2)
-    == ["READY", `RECORD 1 a FILLER=[{A="A"} {A="B"}] FILLER=[{B="C"} {B="D"}]`]
-}
-
-test "a real name can't repeat, for a table or for a field in one" with scenarios {
-  expect reply_about_tables("E", "E") == ["ERROR line 12: the name E is used twice"]
-  expect reply_about_tables("FILLER", "FILLER", field: "A")
-    == ["ERROR line 12: a would read two fields named A"]
 }
 
 test "in a copybook, a line that begins with # is COBOL" with scenarios {

@@ -115,12 +115,14 @@ fn apply_typed(edit builder: Builder, edit catalog: Catalog, words: [Str]) fails
   match words {
     ["CODE", word] => builder.add_code(edit catalog, layout.parse_code(word))
     ["FIELD", name, _, ..] => {
-      builder.add_name(edit catalog, name)
+      builder.names.add_typed(name)
+      catalog.count_member()
       (usage, role) = parse_field_options(words[3..])
       builder.add_field(edit catalog, name, picture.parse(words[2], usage), role)
     }
     ["GROUP", name, _, ..] => {
-      builder.add_name(edit catalog, name)
+      builder.names.add_typed(name)
+      catalog.count_member()
       times = parse_size(words[2], "a group's repeat")
       builder.begin_group(name, times, parse_counter(builder, words[3..]))
     }
@@ -138,7 +140,7 @@ fn parse_counter(builder: Builder, options: [Str]) -> Counter? fails Refusal {
   if options.is_empty() { return none }
   ["USING", name] = options
     else fail Refusal { reason: "expected USING field or nothing after the repeat" }
-  builder.find_counter(name, least: 0)
+  builder.find_counter(least: 0, is_wanted: each => each == name)
     else fail Refusal { reason: "USING must name an earlier whole number at the group's own level" }
 }
 

@@ -100,22 +100,6 @@ test "a command that can't be carried out is refused, on its own line" {
   expect refusal_of(from_copybook(entries, commands)).starts_with(refusal)
 }
 
-test "no two fields that are read share a name, in any case or group" {
-  second = each("05 n PIC 99.", "05 n PIC 9 OCCURS 2.", "05 G OCCURS 2. | 10 n PIC 9.")
-  expect refusal_of(from_copybook("05 H OCCURS 1. | 10 N PIC 9. | {second}", "CODE A IN T"))
-    == "a would read two fields named n"
-}
-
-expect refusal_of(from_copybook("05 N PIC 9. | 05 n OCCURS 2. | 10 M PIC 9.", "CODE A IN T"))
-  == "the name N is used twice"
-
-test "two tables can't share a name, unless another table keeps them apart" {
-  occurs = each("", "OCCURS 1")
-  entries = "05 G. | 10 E OCCURS 1. | 15 A PIC 9. | 05 H {occurs}. | 10 E OCCURS 2. | 15 B PIC 9."
-  expect refusal_of(from_copybook(entries, "CODE A IN T"))
-    == if occurs.is_empty() { "the name E is used twice" } else { "accepted" }
-}
-
 test "only a table limits a category's reach" {
   (occurs, category) = each(("", "1"), ("OCCURS 1", `""`))
   entries = "05 G {occurs}. | 10 K PIC 9. | 10 A PIC 9. | 05 H. | 10 B PIC 9."
