@@ -86,6 +86,9 @@ pub fn Builder.add_code(edit self, edit catalog: Catalog, take code: List<u8>) f
     fail Refusal { reason: "{other.name} has that code" }
   }
 
+  // Every layout shares the code's place, so it has to be inside the record before it's kept. Other
+  // parts can wait for the caller's check.
+  @check_length(catalog.length)
   catalog.code = span
   @code = code
 }

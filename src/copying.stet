@@ -2,7 +2,7 @@
 import ./builder { Builder, Catalog }
 import ./entry { Depending }
 import ./item { Item }
-import ./layout { Counter }
+import ./layout { Counter, Role }
 import ./names { cobol_key }
 import ./picture { Picture }
 import ./refusal { Refusal }
@@ -43,7 +43,6 @@ fn copy_item(edit builder: Builder, edit catalog: Catalog, item: Item, selection
   claim identical(catalog.by_code, (old catalog).by_code)
   claim if succeeds { builder.has_grown_from(old builder, item.size) }
   claim if item.is_filler { builder.block.members == (old builder).block.members }
-
   claim if succeeds {
     every member in builder.block.members[(old builder).block.members.size..] {
       storage.gives(item, (old builder).block.size, member)
@@ -118,17 +117,12 @@ fn copy_field(
       fail Refusal { reason: "{name} has {given.size()} bytes, but the code has {code.size}" }
     }
 
-    builder.add_code(edit catalog, code)
-    return builder.check_length(catalog.length)
+    return builder.add_code(edit catalog, code)
   }
 
   catalog.count_member()
-  builder.add_field(
-    edit catalog,
-    name,
-    given,
-    if purpose is some(:role(role)) { role } else { none },
-  )
+  role: Role? = if purpose is some(:role(marked)) { marked } else { none }
+  builder.add_field(edit catalog, name, given, role)
 }
 
 fn counter_for(builder: Builder, depending: Depending) -> Counter fails Refusal {
@@ -138,7 +132,7 @@ fn counter_for(builder: Builder, depending: Depending) -> Counter fails Refusal 
   }
 
   fail Refusal {
-    reason: "the counter {depending.counter.text} must be an earlier whole number that {builder.name} shows,"
-      + " outside any table",
+    reason: "the counter {depending.counter.text} must be an earlier whole number"
+      + " that {builder.name} shows, outside any table",
   }
 }
