@@ -2,7 +2,7 @@
 import ./builder { Builder, Catalog }
 import ./copybook { Copybooks }
 import ./copying
-import ./layout { Counter, Kind, Layouts, Role }
+import ./layout { Counter, Kind, Layouts, Role, Room }
 import ./names { check_name }
 import ./number { Usage }
 import ./picture
@@ -95,6 +95,9 @@ fn OpenLayout.is_in_group(self) -> Bool { self is :typed(builder) and builder.is
 
 // Applies any command but the layout's own END.
 fn OpenLayout.apply(edit self, edit catalog: Catalog, words: [Str], line: Int) fails Refusal {
+  proved require catalog.is_sound() and @is_sound(catalog.room())
+  claim if succeeds { catalog.is_sound() and @is_sound(catalog.room()) }
+
   match edit self {
     :typed(builder) => apply_typed(edit builder, edit catalog, words)
     :copied(selection) => selection.apply(words, line)
@@ -102,6 +105,9 @@ fn OpenLayout.apply(edit self, edit catalog: Catalog, words: [Str], line: Int) f
 }
 
 fn OpenLayout.finish(take self, edit catalog: Catalog) fails Refusal {
+  proved require catalog.is_sound() and @is_sound(catalog.room())
+  claim if succeeds { catalog.is_sound() }
+
   match take self {
     :typed(builder) => builder.finish(edit catalog)
     :copied(selection) => copying.add_layout(edit catalog, selection)
@@ -161,5 +167,9 @@ fn parse_field_options(options: [Str]) -> (Usage, Role?) fails Refusal {
 // This holds between commands, until one is refused.
 pub spec fn Definition.is_sound(self) -> Bool {
   catalog = @catalog else return @open is none
-  catalog.is_sound() and (@open is not some(:typed(builder)) or builder.is_sound(catalog.room()))
+  catalog.is_sound() and (@open is not some(open) or open.is_sound(catalog.room()))
+}
+
+spec fn OpenLayout.is_sound(self, room: Room) -> Bool {
+  self is not :typed(builder) or builder.is_sound(room)
 }
