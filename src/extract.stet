@@ -3,13 +3,13 @@
 import ./batch { Batch, Trailer }
 import ./contents
 import ./ebcdic
-import ./whole_file { Ending, Totals }
 import ./layout { Kind, Layouts }
 import ./ledger { Batches, DataRecord }
-import ./number { Places, show }
+import ./number { Places }
 import ./record
-import ./rounding { Share }
 import ./subtotals { Subtotals }
+import ./whole_file { Ending, Totals }
+import ./wording { Counts }
 
 pub type Extract {
   layouts: Layouts,
@@ -176,8 +176,7 @@ fn Tally.add_record(edit self, layouts: Layouts, bytes: [u8], edit report: Text)
   @history = proof_only(@history + [added])
   @ending = @ending.after(found.kind, reading.file_trailer())
   spec before = report
-  gap = if reading.shown.is_empty() { "" } else { " " }
-  report.add("RECORD {@records} {found.name}{gap}{reading.shown}\n")
+  wording.add_record(@records, found.name, reading.shown, edit report)
   prove appears_at(report, "RECORD {@records} ", before.size)
   if found.kind is :file_trailer | :other { return }
 
@@ -226,7 +225,7 @@ fn Tally.add_bad(edit self, kind: Kind, problem: Str, edit report: Text) {
   @history = proof_only(@history + [ledger.bad_record(kind)])
   @bad_records += 1
   @ending = @ending.after(kind, none)
-  report.add("BAD {@records} {problem}\n")
+  wording.add_bad_record(@records, problem, edit report)
   if kind is :file_trailer | :other { return }
 
   @split = proof_only(@split.adding(ledger.bad_record(kind)))
@@ -258,7 +257,7 @@ fn Tally.close_batch(edit self, trailer: Trailer?, edit report: Text) {
   }
 
   // Only a batch that balances gets subtotals, and they're those of its own records.
-  claim before add_summary(_, sums, places, pins, _) {
+  claim before wording.add_summary(_, sums, places, pins, _) {
     ledger.balances(batch)
       and ledger.add_up_to(batch, sums)
       and places == old @places
@@ -266,7 +265,7 @@ fn Tally.close_batch(edit self, trailer: Trailer?, edit report: Text) {
   }
 
   claim if succeeds {
-    add_summary.calls.size == if ledger.balances(batch) { 1 } else { 0 }
+    wording.add_summary.calls.size == if ledger.balances(batch) { 1 } else { 0 }
   }
 
   closed = @open.take() else return
@@ -276,20 +275,9 @@ fn Tally.close_batch(edit self, trailer: Trailer?, edit report: Text) {
   @batches += 1
   if verdict is not :confirmed { @rejected_batches += 1 }
 
-  figures = "count={closed.count} sum={show(closed.sums.total, @places)}"
-  outcome = match verdict {
-    :confirmed => "CONFIRMED {figures}"
-    :has_bad_records => "REJECTED unreadable bad_records={closed.bad_records}"
-    :has_no_trailer => "REJECTED no-trailer {figures}"
-    :differs_from(stated) => {
-      stated_sum = show(stated.sum, @places)
-      "REJECTED mismatch {figures} trailer_count={stated.count} trailer_sum={stated_sum}"
-    }
-  }
-
-  report.add("BATCH {@batches} {outcome}\n")
+  wording.add_batch(@batches, closed, verdict, @places, edit report)
   if verdict is :confirmed {
-    add_summary("batch={@batches}", closed.sums, @places, @pins, edit report)
+    wording.add_summary("batch={@batches}", closed.sums, @places, @pins, edit report)
     @confirmed.add_all(closed.sums)
   }
 }
@@ -304,14 +292,14 @@ fn Tally.finish(edit self, layouts: Layouts, edit report: Text) {
   }
 
   // Only a confirmed extract gets subtotals, and they're those of all of its records.
-  claim before add_summary(_, sums, places, pins, _) {
+  claim before wording.add_summary(_, sums, places, pins, _) {
     ledger.is_confirmed(layouts, old @history)
       and ledger.add_up_to(old @history, sums)
       and places == old @places
       and pins == old @pins
   }
 
-  claim if succeeds and ledger.is_confirmed(layouts, old @history) { add_summary called }
+  claim if succeeds and ledger.is_confirmed(layouts, old @history) { wording.add_summary called }
 
   @close_batch(none, edit report)
 
@@ -329,13 +317,18 @@ fn Tally.finish(edit self, layouts: Layouts, edit report: Text) {
 
   prove is_confirmed == ledger.is_confirmed(layouts, @history)
   if is_confirmed {
-    add_summary("batch=all", @confirmed, @places, @pins, edit report)
+    wording.add_summary("batch=all", @confirmed, @places, @pins, edit report)
   }
 
   spec before = report
-  outcome = if is_confirmed { "CONFIRMED" } else { "REJECTED" }
-  report.add("EXTRACT {outcome} records={@records} bad_records={@bad_records}")
-  report.add(" batches={@batches} rejected_batches={@rejected_batches}\n")
+  counts = Counts {
+    records: @records,
+    bad_records: @bad_records,
+    batches: @batches,
+    rejected_batches: @rejected_batches,
+  }
+
+  wording.add_extract(is_confirmed, counts, edit report)
   prove report == before + ledger.verdict_line(layouts, @history)
   prove if @split.ended.size > old @split.ended.size {
     appears_at(report, ledger.batch_line_start(@split.ended), old report.size)
@@ -359,41 +352,8 @@ fn Tally.check_file(self, edit report: Text) -> Bool {
 
   found = Totals { batches: @batches, count: @details, sum: @confirmed.total }
   verdict = @ending.verdict(@is_clean(), found)
-  report.add(verdict.line(found, @places))
+  wording.add_file(found, verdict, @places, edit report)
   verdict is :confirmed
-}
-
-fn add_summary(scope: Str, sums: Subtotals, places: Places, pins: Set<Text>, edit report: Text) {
-  claim (old report).is_prefix_of(report)
-
-  // The figures that are printed are the ones that were proved to add up.
-  claim if sums.in_thousands(places, pins) returns rounded {
-    report
-      == old report
-        + rounded.shares.flat_map(share => subtotal_line(scope, share, places))
-        + "TOTAL {scope}"
-        + figures_text(sums.total, rounded.rounded_total, places)
-  }
-
-  summary = sums.in_thousands(places, pins)
-  for at, share in summary.shares {
-    invariant report
-      == old report + summary.shares[..at].flat_map(each => subtotal_line(scope, each, places))
-
-    report.add("SUBTOTAL {scope} category={share.subtotal.category}")
-    report.add(" exact={show(share.subtotal.exact, places)} thousands={share.rounded}\n")
-  }
-
-  report.add("TOTAL {scope} exact={show(sums.total, places)} thousands={summary.rounded_total}\n")
-}
-
-spec fn subtotal_line(scope: Str, share: Share, places: Int) -> [u8] {
-  "SUBTOTAL {scope} category={share.subtotal.category}"
-    + figures_text(share.subtotal.exact, share.rounded, places)
-}
-
-spec fn figures_text(exact: Int, thousands: Int, places: Int) -> [u8] {
-  " exact=" + number.written(exact, places) + " thousands={thousands}\n"
 }
 
 // True if `report` carries on from `before`, and what was added has these words in it.

@@ -1,7 +1,6 @@
 // Checks a whole file against its file trailer.
 import ./layout { Kind }
 import ./money { Money }
-import ./number { Places, show }
 
 // A figure is none if the layout has no field for it.
 pub data FileTrailer { batches: i128?, count: i128?, sum: Money? }
@@ -45,32 +44,4 @@ fn FileTrailer.matches(self, found: Totals) -> Bool {
   (@batches is not some(batches) or batches == found.batches)
     and (@count is not some(count) or count == found.count)
     and (@sum is not some(sum) or sum == found.sum)
-}
-
-// Returns the report's FILE line.
-pub fn Verdict.line(self, found: Totals, places: Places) -> Text {
-  claim result.starts_with(match self {
-    :confirmed => "FILE CONFIRMED "
-    :has_no_trailer => "FILE REJECTED no-trailer"
-    :has_misplaced_trailer => "FILE REJECTED misplaced-trailer"
-    :unchecked => "FILE REJECTED unchecked"
-    :differs_from(_) => "FILE REJECTED mismatch "
-  })
-
-  figures = "batches={found.batches} count={found.count} sum={show(found.sum, places)}"
-  match self {
-    :confirmed => "FILE CONFIRMED {figures}\n"
-    :has_no_trailer => "FILE REJECTED no-trailer\n"
-    :has_misplaced_trailer => "FILE REJECTED misplaced-trailer\n"
-    :unchecked => "FILE REJECTED unchecked\n"
-    :differs_from(stated) => "FILE REJECTED mismatch {figures}{stated.shown(places)}\n"
-  }
-}
-
-fn FileTrailer.shown(self, places: Places) -> Text {
-  var text = ""
-  if @batches is some(batches) { text.add(" trailer_batches={batches}") }
-  if @count is some(count) { text.add(" trailer_count={count}") }
-  if @sum is some(sum) { text.add(" trailer_sum={show(sum, places)}") }
-  text
 }
