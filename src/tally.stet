@@ -5,7 +5,7 @@ import ./ebcdic
 import ./layout { Kind, Layouts }
 import ./ledger { Batches, DataRecord }
 import ./number { Places }
-import ./record
+import ./record { Reading }
 import ./subtotals { Subtotals }
 import ./whole_file { Ending, Totals }
 import ./wording { Counts }
@@ -76,41 +76,11 @@ pub fn Tally.add_record(edit self, layouts: Layouts, bytes: [u8], edit report: T
   found = layouts.by_code.get(code)
     else return @add_unknown("unknown type code X'{ebcdic.hex(code)}'", edit report)
 
-  if found.kind is :header | :file_trailer { @close_batch(none, edit report) }
   reading = record.read(found, @places, bytes) catch bad {
-    return @add_bad(found.kind, "{found.name} {bad.path}: {bad.problem}", edit report)
+    return @add(found.kind, :bad("{found.name} {bad.path}: {bad.problem}"), edit report)
   }
 
-  prove added.is_good
-  @records += 1
-  @history = proof_only(@history + [added])
-  @ending = @ending.after(found.kind, reading.file_trailer())
-  spec before = report
-  wording.add_record(@records, found.name, reading.shown, edit report)
-  prove appears_at(report, "RECORD {@records} ", before.size)
-  if found.kind is :file_trailer | :other { return }
-
-  spec earlier = @split.open
-  @split = proof_only(@split.adding(added))
-  edit current = @current_batch()
-  spec sums = current.sums
-  prove ledger.add_up_to(earlier, sums)
-  if found.kind is :detail {
-    @details += 1
-    current.add_detail(reading.postings)
-    proof ledger.one_more_detail(earlier, added, reading.postings, sums, current.sums)
-  }
-
-  prove ledger.add_up_to(earlier + [added], current.sums)
-  prove @has_right_batches()
-  spec written = report
-  if found.kind is :trailer { @close_batch(reading.trailer(), edit report) }
-  prove if @split.ended.size > old @split.ended.size {
-    at = if found.kind is :header { old report.size } else { written.size }
-    appears_at(report, ledger.batch_line_start(@split.ended), at)
-  }
-
-  prove appears_at(report, "RECORD {@records} ", before.size)
+  @add(found.kind, :good(found.name, reading), edit report)
 }
 
 // A record whose kind can't be told may have been a detail, so it counts against a batch.
@@ -120,27 +90,86 @@ pub fn Tally.add_unknown(edit self, problem: Str, edit report: Text) {
   claim has_added(report, old report, "BAD {@records} ")
   claim @split.ended == old @split.ended
 
-  @add_bad(:detail, problem, edit report)
+  @add(:detail, :bad(problem), edit report)
 }
 
-fn Tally.add_bad(edit self, kind: Kind, problem: Str, edit report: Text) {
-  proved require @has_right_batches()
-  claim if succeeds { @has_right_batches() }
-  claim if succeeds { gives_verdict(report, old report, old @split, @split) }
-  claim has_added(report, old report, "BAD {@records} ") by {
-    prove appears_at(report, "BAD {@records} ", old report.size)
+// What came of reading one record.
+type Outcome = good(layout_name: Str, reading: Reading) | bad(problem: Str)
+
+// Every record takes these steps, whether it's good or bad.
+fn Tally.add(edit self, kind: Kind, outcome: Outcome, edit report: Text) {
+  proved require @is_right()
+  spec added = outcome.as_record(kind)
+  claim if succeeds { @is_right() and @history == old @history + [added] }
+  claim if succeeds {
+    has_added(report, old report, ledger.record_line_start(@history))
   }
 
-  @records += 1
-  @history = proof_only(@history + [ledger.bad_record(kind)])
-  @bad_records += 1
-  @ending = @ending.after(kind, none)
-  wording.add_bad_record(@records, problem, edit report)
-  if kind is :file_trailer | :other { return }
+  claim if succeeds { gives_verdict(report, old report, old @split, @split) }
 
-  @split = proof_only(@split.adding(ledger.bad_record(kind)))
-  @current_batch().add_bad_record()
-  if kind is :trailer { @close_batch(none, edit report) }
+  if kind is :header | :file_trailer { @close_batch(none, edit report) }
+  spec before = report
+  @count(kind, outcome, edit report)
+  spec counted = report
+  if kind is :header | :detail | :trailer { @place_in_batch(kind, outcome) }
+  if kind is :trailer { @close_batch(outcome.trailer(), edit report) }
+
+  // These say where in the report the record's line is, and the line of any batch that it ended.
+  prove appears_at(report, ledger.record_line_start(@history), before.size)
+  prove if @split.ended.size > old @split.ended.size {
+    at = if kind is :trailer { counted.size } else { old report.size }
+    appears_at(report, ledger.batch_line_start(@split.ended), at)
+  }
+}
+
+// Counts the record, and gives it its line.
+fn Tally.count(edit self, kind: Kind, outcome: Outcome, edit report: Text) {
+  @records += 1
+  @history = proof_only(@history + [outcome.as_record(kind)])
+  match outcome {
+    :good(layout_name, reading) => {
+      if kind is :detail { @details += 1 }
+      @ending = @ending.after(kind, reading.file_trailer())
+      wording.add_record(@records, layout_name, reading.shown, edit report)
+    }
+    :bad(problem) => {
+      @bad_records += 1
+      @ending = @ending.after(kind, none)
+      wording.add_bad_record(@records, problem, edit report)
+    }
+  }
+}
+
+fn Tally.place_in_batch(edit self, kind: Kind, outcome: Outcome) {
+  proved require @has_right_batches()
+  spec added = outcome.as_record(kind)
+  claim if succeeds {
+    @has_right_batches() and @split == (old @split).adding(added)
+  }
+
+  spec earlier = @split.open
+  @split = proof_only(@split.adding(added))
+  edit current = @current_batch()
+  spec sums = current.sums
+  prove ledger.add_up_to(earlier, sums)
+  match outcome {
+    :good(_, reading) => if kind is :detail {
+      current.add_detail(reading.postings)
+      proof ledger.one_more_detail(earlier, added, reading.postings, sums, current.sums)
+    }
+    :bad(_) => current.add_bad_record()
+  }
+
+  prove ledger.add_up_to(earlier + [added], current.sums)
+}
+
+fn Outcome.trailer(self) -> Trailer? {
+  if self is :good(_, reading) { reading.trailer() } else { none }
+}
+
+spec fn Outcome.as_record(self, kind: Kind) -> DataRecord {
+  :good(_, reading) = self else return ledger.bad_record(kind)
+  DataRecord { kind, is_good: true, figures: reading.figures }
 }
 
 // A batch needs no header. It begins with the first record that belongs in one.
