@@ -190,8 +190,6 @@ proof fn turns_keep_pins(shares: [Share], unit: i128, pins: Set<Text>) {
       } else {
         Turn.pinned_down
       }
-  } by {
-    unfold turn_of(share.subtotal, unit, pins)
   }
 }
 
