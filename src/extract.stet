@@ -83,13 +83,17 @@ pub fn Extract.finish(edit self, edit report: Text) {
     gives_verdict(report, old report, (old @tally).split, @tally.split)
   }
 
+  // The ledger cuts all of the bytes at once, so it has to be shown where the whole records end,
+  // and that what's left is one more record.
   spec done = @received[..@received.size - @partial.size]
-  prove @received == done + @partial  // The whole records, and then any that is cut short.
+  prove @received == done + @partial
   if not @partial.is_empty() {
     proof ledger.one_more_record(@layouts, done, @partial)
     @tally.add_unknown("cut short at {@partial.size} of {@layouts.length} bytes", edit report)
   }
 
+  // The tally's claims are about its history, and the proof is slow unless that's tied to the
+  // bytes.
   prove @tally.history == ledger.records(@layouts, @received)
   @tally.finish(@layouts, edit report)
 }

@@ -114,7 +114,7 @@ fn Tally.add(edit self, kind: Kind, outcome: Outcome, edit report: Text) {
   if kind is :header | :detail | :trailer { @place_in_batch(kind, outcome) }
   if kind is :trailer { @close_batch(outcome.trailer(), edit report) }
 
-  // These say where in the report the record's line is, and the line of any batch that it ended.
+  // The claims say only that each line is somewhere in the report, so the prover needs its place.
   prove appears_at(report, ledger.record_line_start(@history), before.size)
   prove if @split.ended.size > old @split.ended.size {
     at = if kind is :trailer { counted.size } else { old report.size }
@@ -151,15 +151,20 @@ fn Tally.place_in_batch(edit self, kind: Kind, outcome: Outcome) {
   @split = proof_only(@split.adding(added))
   edit current = @current_batch()
   spec sums = current.sums
+
+  // The lemma below starts from this, which holds for a new batch as well as an open one.
   prove ledger.add_up_to(earlier, sums)
   match outcome {
     :good(_, reading) => if kind is :detail {
       current.add_detail(reading.postings)
+
+      // The batch adds up postings, but the ledger adds up records. This joins the two.
       proof ledger.one_more_detail(earlier, added, reading.postings, sums, current.sums)
     }
     :bad(_) => current.add_bad_record()
   }
 
+  // Any other record has no amounts, so the sums are still right without the lemma.
   prove ledger.add_up_to(earlier + [added], current.sums)
 }
 
@@ -210,6 +215,8 @@ fn Tally.close_batch(edit self, trailer: Trailer?, edit report: Text) {
   closed = @open.take() else return
   @split = proof_only(@split.closed())
   verdict = closed.verdict(trailer)
+
+  // The code below goes by the verdict, while the claims go by the ledger.
   prove (verdict is :confirmed) == ledger.balances(batch)
   @batches += 1
   if verdict is not :confirmed { @rejected_batches += 1 }
@@ -241,8 +248,9 @@ pub fn Tally.finish(edit self, layouts: Layouts, edit report: Text) {
   claim if succeeds and ledger.is_confirmed(layouts, old @history) { wording.add_summary called }
 
   @close_batch(none, edit report)
-
   spec closed = report
+
+  // The confirmed sums were added a batch at a time, but the claims are about all of the records.
   proof ledger.batches_add_up(@history, @confirmed)
 
   // Both verdicts rest on this, and their proofs are slow without it.
@@ -254,6 +262,7 @@ pub fn Tally.finish(edit self, layouts: Layouts, edit report: Text) {
     @batches > 0 and @is_clean()
   }
 
+  // Both ways to a verdict agree with the ledger, so what follows needn't tell them apart.
   prove is_confirmed == ledger.is_confirmed(layouts, @history)
   if is_confirmed {
     wording.add_summary("batch=all", @confirmed, @places, @pins, edit report)
@@ -268,6 +277,9 @@ pub fn Tally.finish(edit self, layouts: Layouts, edit report: Text) {
   }
 
   wording.add_extract(is_confirmed, counts, edit report)
+
+  // As in `add`, the prover needs the place of each line: the EXTRACT line is last, any BATCH line
+  // is first, and the FILE line follows that.
   prove report == before + ledger.verdict_line(layouts, @history)
   prove if @split.ended.size > old @split.ended.size {
     appears_at(report, ledger.batch_line_start(@split.ended), old report.size)
