@@ -107,6 +107,9 @@ fn Tally.add(edit self, kind: Kind, outcome: Outcome, edit report: Text) {
 
   claim if succeeds { gives_verdict(report, old report, old @split, @split) }
 
+  // A bad record adds to no sum, so it can't pass a limit, and always gets its line.
+  claim if outcome is :bad(_) { succeeds }
+
   if kind is :header | :file_trailer { @close_batch(none, edit report) }
   spec before = report
   @count(kind, outcome, edit report)
