@@ -94,7 +94,7 @@ pub fn Tally.add_unknown(edit self, problem: Str, edit report: Text) {
 }
 
 // What came of reading one record.
-type Outcome = good(layout_name: Str, reading: Reading) | bad(problem: Str)
+type Outcome = good(layout_name: Str, reading: read Reading) | bad(problem: Str)
 
 // Every record takes these steps, whether it's good or bad.
 fn Tally.add(edit self, kind: Kind, outcome: Outcome, edit report: Text) {

@@ -10,8 +10,9 @@ import ./whole_file { FileTrailer, Totals }
 pub fn add_record(number: Int, layout_name: Str, fields: Str, edit report: Text) {
   claim (old report + "RECORD {number} ").is_prefix_of(report)
 
-  gap = if fields.is_empty() { "" } else { " " }
-  report.add("RECORD {number} {layout_name}{gap}{fields}\n")
+  report.add("RECORD {number} {layout_name}")
+  if not fields.is_empty() { report.add(" {fields}") }
+  report.push('\n')
 }
 
 pub fn add_bad_record(number: Int, problem: Str, edit report: Text) {
