@@ -43,9 +43,11 @@ pub fn Catalog.count_member(edit self) fails Refusal {
   @members += 1
 }
 
-pub fn Catalog.layouts(self, pins: Set<Text>) -> Layouts fails Refusal {
+// Hands over the layouts without copying them, which leaves the catalog with none.
+pub fn Catalog.take_layouts(edit self, pins: Set<Text>) -> Layouts fails Refusal {
   code = @code else fail Refusal { reason: "there are no layouts" }
-  Layouts { length: @length, code, by_code: @by_code, places: @places, pins }
+  by_code = replace(edit @by_code, Map())
+  Layouts { length: @length, code, by_code, places: @places, pins }
 }
 
 // Amounts and sums are compared at the finest of their places, where each still has to fit.

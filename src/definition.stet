@@ -69,7 +69,7 @@ pub fn Definition.apply(edit self, text: Str, line: Int) -> Layouts? fails Refus
       @open = :copied(Selection { name, kind, record: @copybooks.find(record) })
     }
     ["PIN", ..] => @pins.add(text.trim().trim_prefix("PIN").trim())
-    ["START"] => return catalog.layouts(@pins.categories)
+    ["START"] => return catalog.take_layouts(@pins.categories)
     else => fail Refusal {
       reason: "expected LAYOUT name kind [FROM record], COPYBOOK, PIN category or START",
     }
