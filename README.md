@@ -1,17 +1,100 @@
 # Mainframe extract converter
 
-A TCP server that unpacks fixed-width mainframe records into readable report lines. Send it the layouts, then pour in the bytes. It decodes each record, checks each batch against the count and sum in its trailer, and gives category subtotals in thousands that add up to the rounded total.
+This is a TCP server that turns a mainframe extract into a readable report. An extract is a binary file of fixed-width records, with text in EBCDIC and numbers that are often packed two digits to a byte. You send the server the COBOL copybook that describes the records, and then the file. It decodes each record, checks each batch against the count and sum in its trailer, and gives category subtotals in thousands that add up to the rounded total.
+
+The arithmetic and the verdicts are [proved](#whats-proved). Reading the commands and the COBOL, and most of the report's wording, are [only tested](#whats-only-tested).
+
+## Converting a file by its copybook
+Build the server, and start it:
 
     stet build
     tmp/main --listen 127.0.0.1:9000
 
 It saves nothing, and connections share nothing. There's no sign-in or encryption, so keep it on a trusted network.
 
-## An example
-In bash, with the server running:
+Run the rest in bash, in another terminal and an empty folder. A real extract comes with its copybook. These commands make a small pair to try, with three postings and a trailer of 16 bytes each:
+
+```bash
+cat > ledger.cpy <<'END-OF-FILE'
+000100* GENERAL LEDGER EXTRACT
+000200 01  GL-REC.
+000300     05  REC-TYPE            PIC X.
+000400     05  POSTING.
+000500         10  BRANCH          PIC 9(4) COMP.
+000600         10  KIND            PIC X(4).
+000700         10  AMT             PIC S9(7)V99 COMP-3.
+000800         10  FILLER          PIC X(4).
+000900     05  TOTALS REDEFINES POSTING COMP.
+001000         10  ITEMS           PIC 9(5).
+001100         10  NET             PIC S9(13)V99.
+END-OF-FILE
+
+{
+  printf '\xC4\x04\xD2\xC6\xC5\xC5\xE2\x00\x01\x40\x00\x0C\x40\x40\x40\x40'
+  printf '\xC4\x04\xD2\xD3\xD6\xC1\xD5\x00\x01\x45\x02\x5C\x40\x40\x40\x40'
+  printf '\xC4\x00\x4D\xD9\xC5\xD5\xE3\x00\x01\x30\x00\x0C\x40\x40\x40\x40'
+  printf '\xE3\x00\x00\x00\x03\x00\x00\x00\x00\x00\x06\x55\x31\x40\x40\x40'
+} > extract.bin
+```
+
+A copybook doesn't say which type code means which kind of record, or which fields are to be added up. You say that in a *layout* for each code:
 
 ```bash
 cat > layouts.txt <<'END-OF-FILE'
+LAYOUT posting DETAIL FROM GL-REC
+  CODE D IN REC-TYPE
+  MARK KIND CATEGORY
+  MARK AMT AMOUNT
+END
+LAYOUT control TRAILER FROM GL-REC
+  CODE T IN REC-TYPE
+  USE TOTALS
+  MARK ITEMS COUNT
+  MARK NET SUM
+END
+END-OF-FILE
+```
+
+Now send the records' length, the copybook, the layouts and the file, and print the report:
+
+```bash
+exec 3<>/dev/tcp/127.0.0.1/9000
+{
+  echo "LENGTH 16"
+  echo COPYBOOK; cat ledger.cpy; echo END-COPYBOOK
+  cat layouts.txt
+  echo START
+  echo "DATA $(wc -c < extract.bin)"; cat extract.bin
+  echo FINISH
+} >&3 &
+cat <&3
+```
+
+```text
+READY
+RECORD 1 posting BRANCH=1234 KIND="FEES" AMT=1400.00
+RECORD 2 posting BRANCH=1234 KIND="LOAN" AMT=1450.25
+RECORD 3 posting BRANCH=77 KIND="RENT" AMT=1300.00
+RECORD 4 control ITEMS=3 NET=4150.25
+BATCH 1 CONFIRMED count=3 sum=4150.25
+SUBTOTAL batch=1 category="FEES" exact=1400.00 thousands=1
+SUBTOTAL batch=1 category="LOAN" exact=1450.25 thousands=2
+SUBTOTAL batch=1 category="RENT" exact=1300.00 thousands=1
+TOTAL batch=1 exact=4150.25 thousands=4
+SUBTOTAL batch=all category="FEES" exact=1400.00 thousands=1
+SUBTOTAL batch=all category="LOAN" exact=1450.25 thousands=2
+SUBTOTAL batch=all category="RENT" exact=1300.00 thousands=1
+TOTAL batch=all exact=4150.25 thousands=4
+EXTRACT CONFIRMED records=4 bad_records=0 batches=1 rejected_batches=0
+```
+
+The last line is the verdict on the whole extract. The report comes back as the bytes go in, so a client that sends more than 8 MB has to read while it sends, as this one does.
+
+## Without a copybook
+You can also type a layout's fields, and send the records in hex. In this example, the second batch has a bad digit:
+
+```bash
+cat > typed.txt <<'END-OF-FILE'
 LENGTH 22
 LAYOUT posting DETAIL
   CODE D
@@ -32,7 +115,7 @@ START
 END-OF-FILE
 
 exec 3<>/dev/tcp/127.0.0.1/9000
-cat layouts.txt - >&3 <<'END-OF-FILE'
+cat typed.txt - >&3 <<'END-OF-FILE'
 HEX C4 F1F0F0F1 2F C6C5C5E2 0140000C D3D6C1D5 0145025C
 HEX C4 F1F0F0F2 1F D9C5D5E3 0130000C 40404040 40404040
 HEX E3 F0F0F2 000415025C 40404040404040404040404040
@@ -57,59 +140,6 @@ BAD 4 posting entry[1].amount: bad digit in X'00A0000C'
 RECORD 5 control records=1 total=0.00
 BATCH 2 REJECTED unreadable bad_records=1
 EXTRACT REJECTED records=5 bad_records=1 batches=2 rejected_batches=1
-```
-
-To convert a binary file, extract.bin:
-
-```bash
-exec 3<>/dev/tcp/127.0.0.1/9000
-{ cat layouts.txt; echo "DATA $(wc -c < extract.bin)"; cat extract.bin; echo FINISH; } >&3 &
-cat <&3
-```
-
-The report comes back as the bytes go in, so a client that sends more than 8 MB has to read while it sends, as this one does.
-
-## With a copybook
-In place of typing a layout's fields, send the COBOL copybook that came with the extract:
-
-```text
-LENGTH 16
-COPYBOOK
-000100* GENERAL LEDGER EXTRACT
-000200 01  GL-REC.
-000300     05  REC-TYPE            PIC X.
-000400     05  POSTING.
-000500         10  BRANCH          PIC 9(4) COMP.
-000600         10  KIND            PIC X(4).
-000700         10  AMT             PIC S9(7)V99 COMP-3.
-000800         10  FILLER          PIC X(4).
-000900     05  TOTALS REDEFINES POSTING COMP.
-001000         10  ITEMS           PIC 9(5).
-001100         10  NET             PIC S9(13)V99.
-END-COPYBOOK
-LAYOUT posting DETAIL FROM GL-REC
-  CODE D IN REC-TYPE
-  MARK KIND CATEGORY
-  MARK AMT AMOUNT
-END
-LAYOUT control TRAILER FROM GL-REC
-  CODE T IN REC-TYPE
-  USE TOTALS
-  MARK ITEMS COUNT
-  MARK NET SUM
-END
-START
-HEX C4 04D2 C6C5C5E2 000145025C 40404040
-HEX E3 00000001 0000000000023681 404040
-FINISH
-```
-
-```text
-READY
-RECORD 1 posting BRANCH=1234 KIND="FEES" AMT=1450.25
-RECORD 2 control ITEMS=1 NET=1450.25
-BATCH 1 CONFIRMED count=1 sum=1450.25
-…
 ```
 
 ## Pinning a category
@@ -253,6 +283,6 @@ These hold for any layouts that are accepted and any bytes, however they're spli
 - Which of the unpinned subtotals get rounded up, and which pins give way when some must.
 - Reading a `PIN` line: which are refused, that any category from a `SUBTOTAL` line is accepted, and that it's the one that gets pinned.
 
-test/model.py makes up 4,000 extracts, each with its own layouts and many with damaged, unknown, lost or cut-short records, and checks each whole report against separate Python code, without pins and then with some. Half have a file trailer in their layouts, and in some of those it's misplaced, or it or a batch is lost or repeated. test/copybooks.py does the same for 1,000 more, with most of their layouts written as copybooks, among redefinitions that aren't read, and with some tables unnamed. test/largest.py tries the limits.
+test/model.py makes up 4,000 extracts, each with its own layouts and many with damaged, unknown, lost or cut-short records, and checks each whole report against separate Python code, without pins and then with some. Half have a file trailer in their layouts, and in some of those it's misplaced, or it or a batch is lost or repeated. test/copybooks.py does the same for 1,000 more, with most of their layouts written as copybooks, among redefinitions that aren't read, and with some tables unnamed. test/largest.py tries the limits, and test/readme.py runs the examples above that are in bash.
 
 Outside the reading of a record, overflow and indexes are checked at run time, and so is the depth of the stack everywhere. A failure there would end only its own connection.
