@@ -156,10 +156,10 @@ SUBTOTAL batch=1 category="RENT" exact=1300.00 thousands=1
 TOTAL batch=1 exact=4150.25 thousands=4
 ```
 
-A half goes away from zero, and the other categories take up the rounding, in each batch and in `batch=all`. A pin changes no exact figure, `TOTAL` line or verdict. Each `PIN` line names one category, and these are refused, since they could never match:
-- Text with a `"` or `\` inside it that isn't part of `\"`, `\\`, or `\x` and two hex digits, such as `"CASH", "FEES"`.
-- Text with a space just before its closing quote.
-- A number with a needless leading zero, such as `0100`.
+A half goes away from zero, and the other categories take up the rounding, in each batch and in `batch=all`. A pin changes no exact figure, `TOTAL` line or verdict. Each `PIN` line names one category. Three kinds of pin could never match, so they're refused:
+- Text can't have a `"` or `\` inside it, as `"CASH", "FEES"` does, unless that's part of `\"`, `\\`, or `\x` and two hex digits.
+- Text can't have a space just before its closing quote.
+- A number can't have a needless leading zero, as `0100` does.
 
 Any other pin that matches no category does nothing, so mind its spelling.
 
@@ -171,18 +171,20 @@ A connection converts one extract. Each command is a line. Outside a copybook, b
 | Command | Meaning |
 |-|-|
 | `LENGTH n` | Every record has n bytes. This comes first. |
-| `LAYOUT name kind` … `END` | A layout, whose kind is `HEADER`, `DETAIL`, `TRAILER`, `FILE-TRAILER` for the file's own control record, or `OTHER` for any other record that's in no batch. Its parts go in order, and must cover all n bytes. |
-| `CODE code` | The type code that picks this layout, as text or as hex such as `X'01'`. It has the same place and size in every layout. |
-| `FIELD name picture [PACKED or BINARY] [role]` | EBCDIC text such as `X(8)`, or a number such as `S9(7)V99`, where `S` allows negatives and `V` is the implied point. A number is zoned (DISPLAY) unless it's `PACKED` (COMP-3) or `BINARY` (COMP). |
-| `GROUP name times [USING field]` … `END` | A repeated group, which may hold others. With `USING`, an earlier number beside the group says how many items are in use. The rest take up room, but aren't read. |
-| `SKIP n` | n bytes of filler. |
-| `COPYBOOK` … `END-COPYBOOK` | COBOL, outside any layout. There may be several. |
-| `LAYOUT name kind FROM record` … `END` | A layout whose parts come from an earlier level 01, as below. Both forms may be mixed. |
+| `LAYOUT name kind` … `END` | Describes one type of record. The kind is `HEADER`, `DETAIL`, `TRAILER`, `FILE-TRAILER` for the file's own control record, or `OTHER` for any other record that's in no batch. Its parts go in order, and must cover all n bytes. |
+| `CODE code` | Gives the type code that picks this layout, as text or as hex such as `X'01'`. It has the same place and size in every layout. |
+| `FIELD name picture [PACKED or BINARY] [role]` | Adds EBCDIC text such as `X(8)`, or a number such as `S9(7)V99`, where `S` allows negatives and `V` is the implied point. A number is zoned (DISPLAY) unless it's `PACKED` (COMP-3) or `BINARY` (COMP). The role is `AMOUNT`, `CATEGORY`, `COUNT`, `SUM` or `BATCHES`, as described below. |
+| `GROUP name times [USING field]` … `END` | Adds a repeated group, which may hold others. With `USING`, an earlier number beside the group says how many items are in use. The rest take up room, but aren't read. If that counter is negative or more than `times`, the record is bad. |
+| `SKIP n` | Adds n bytes of filler. |
+| `COPYBOOK` … `END-COPYBOOK` | Holds COBOL, and goes outside any layout. There may be several. |
+| `LAYOUT name kind FROM record` … `END` | Describes one type of record by an earlier level 01, as below. Both forms of layout may be mixed. |
 | `PIN category` | Rounds that category's subtotal to its own nearest thousand. It goes outside any layout or copybook. The category is the rest of the line, exactly as a `SUBTOTAL` line shows it, such as `"CASH"` or `100`. One that's neither in double quotes nor a number is refused. |
 | `START` | Ends the layouts. The reply is `READY`. |
 | `DATA n` | Exactly n raw bytes follow the line. Send as many of these as you like, split anywhere. |
-| `HEX digits` | The same, with the bytes in hex. Spaces may go between bytes, but a word with an odd number of digits gets an `ERROR`, and none of that line is read. |
+| `HEX digits` | Sends bytes in hex. Spaces may go between bytes, but a word with an odd number of digits gets an `ERROR`, and none of that line is read. |
 | `FINISH` | Ends the extract. The server finishes the report and closes the connection. |
+
+In a typed layout, the fields and groups that are side by side in one record or group need different names. Case counts there, and `FILLER` is a name like any other.
 
 Text is read as EBCDIC code page 037. Text in another code page is shown wrongly with no warning, so code page 273's `Ü` comes out as `!`.
 
@@ -194,18 +196,18 @@ In a detail, each `AMOUNT` field adds to the batch's sum, under the `CATEGORY` f
 
 A trailer has one `COUNT` field, for the number of detail records, and one `SUM` field.
 
-A file trailer has at least one of `BATCHES` (the number of batches), `COUNT` (the extract's detail records) and `SUM` (all of their amounts), each at most once and outside any group. Only `OTHER` records may follow it. **Without a `FILE-TRAILER` layout, a lost or repeated batch goes unnoticed,** and the extract is confirmed with the wrong totals. With one, it's noticed if it changes a figure that the file trailer states.
+A file trailer has at least one of `BATCHES` (the number of batches), `COUNT` (the extract's detail records) and `SUM` (all of their amounts), each at most once and outside any group. Only `OTHER` records may follow it. **Without a `FILE-TRAILER` layout, a lost or repeated batch goes unnoticed,** and the extract is confirmed with the wrong totals. Batch numbers aren't checked, so even with one, it's noticed only if it changes a figure that the file trailer states.
 
 ## Copybooks
 Columns 1 to 6, and 73 onward, are ignored. Column 7 is blank, or `*` or `/` for a comment. An entry may span lines, and ends at a period that's outside quotes and before a space or the line's end. Case doesn't matter, but names are shown as written. Each level 01 begins a record, and levels 02 to 49 nest. These clauses may come in any order, with COBOL's optional words and long spellings:
 
 | Clause | Meaning |
 |-|-|
-| `PIC` | Any picture that `FIELD` takes. |
-| `DISPLAY`, `COMP-3` or `PACKED-DECIMAL`, and `COMP`, `COMP-4` or `BINARY` | The usage. A group's applies to all under it. |
-| `OCCURS n` | A repeated group. On a field, the group and its one field share the name. Other groups aren't shown, but their fields are. |
-| `OCCURS m TO n DEPENDING ON name` | The same as `USING`, except that a counter below m is bad too. |
-| `REDEFINES name` | Another description of the item just before it. |
+| `PIC` | Takes any picture that `FIELD` takes. |
+| `DISPLAY`, `COMP-3` or `PACKED-DECIMAL`, and `COMP`, `COMP-4` or `BINARY` | Gives the usage. A group's applies to all under it. |
+| `OCCURS n` | Makes a *table*, which is a repeated group. On a field, the table and its one field share the name. Other groups are *plain*. They aren't shown, but their fields are. |
+| `OCCURS m TO n DEPENDING ON name` | Works like `USING`, except that a counter below m is bad too. |
+| `REDEFINES name` | Gives another description of the item just before it. |
 
 Level 88, `VALUE` and `INDEXED BY` are ignored, and fields that are unnamed or `FILLER` aren't read. `FILLER` isn't a name, so a record may have any number of unnamed or `FILLER` tables. Each one that holds something named is shown as `FILLER`, in order.
 
@@ -213,40 +215,45 @@ Only these commands may be in a `LAYOUT … FROM`, in any order:
 
 | Command | Meaning |
 |-|-|
-| `CODE code IN field` | The type code, and the field that holds it, which isn't shown. |
+| `CODE code IN field` | Gives the type code, and the field that holds it, which isn't shown. |
 | `MARK field role` | Gives a field one role. |
 | `USE item` | Reads the redefinition that is or holds the item, in place of the original. Any room left over is filler. |
-| `SKIP n` | n bytes of filler at the end of a short record. |
+| `SKIP n` | Adds n bytes of filler at the end of a short record. |
 
 ### What's refused
-Each gets an `ERROR` with its line. In a copybook, even in a record that no layout uses:
-- Any other clause or usage, such as `SYNC`, `SIGN`, `JUSTIFIED`, `BLANK WHEN ZERO`, `ASCENDING KEY`, `COMP-1`, `COMP-2` or `COMP-5`, and any other level or statement, such as 66, 77 or `COPY`. After `INDEXED BY` too, `COPY`, `REPLACE`, `EJECT`, `SKIP1` to `SKIP3`, `DATE FORMAT` and `EXEC SQL` are refused, and aren't taken for indexes.
-- Any other picture, such as one that's edited or has `P`, text that's packed or binary, and a binary number of more than 18 digits.
-- A tab, anything else in column 7 (so no continuation lines), a quote that isn't closed on its line, and a missing period.
-- An entry that isn't under a level 01, `OCCURS` on a level 01, a group with a `PIC`, a field without one, a clause that's given twice, and a usage that contradicts its group's.
-- A redefinition that's longer than the item that it names, or doesn't follow it.
-- `DEPENDING ON` inside another table, without `m TO`, or with a qualified name. Anything but filler after such a table, since COBOL moves it.
+Whatever breaks one of these rules gets an `ERROR` with its line.
 
-In a layout:
-- A name that's unknown, or ambiguous because the record has it twice. The same goes for two records of one name.
-- A `CODE` or `MARK` on anything but a field that's read, two of them on one field, and a code whose size isn't its field's.
-- Two `USE`s that compete for the same bytes, and one whose item is in no redefinition.
-- Reading two fields of one name, even in different groups.
-- A table can't share its name with another table or a field, even in another plain group. They may share it when one is inside a table that the other isn't in.
-- A counter that isn't an earlier whole number that's shown, outside any table.
-- Whatever would be refused in a typed layout.
+A copybook has to keep to the following, even in a record that no layout uses:
+- It can have only the clauses and usages above. So `SYNC`, `SIGN`, `JUSTIFIED`, `BLANK WHEN ZERO`, `ASCENDING KEY`, `COMP-1`, `COMP-2` and `COMP-5` are refused, among others.
+- It can't have any other level, such as 66 or 77, or any statement, such as `COPY`. That holds after `INDEXED BY` too, where `COPY`, `REPLACE`, `EJECT`, `SKIP1` to `SKIP3`, `DATE FORMAT` and `EXEC SQL` aren't taken for indexes.
+- A picture has to be one that `FIELD` takes, so it can't be edited or have `P`. Text can't be packed or binary, and a binary number can't have more than 18 digits.
+- The code can't have a tab. Column 7 can hold only a blank, `*` or `/`, so there are no continuation lines.
+- A quote has to be closed on its own line, and an entry has to end in a period.
+- Every entry has to be a level 01 or be under one, and a level 01 can't have `OCCURS`.
+- A field needs a `PIC`, and a group can't have one.
+- An entry can't give a clause twice, or have a usage that contradicts its group's.
+- A redefinition has to follow the item that it names, and can't be longer than that item.
+- `DEPENDING ON` needs `m TO`, can't have a qualified name, and can't be inside another table. Only filler may follow such a table, since COBOL moves whatever does.
+
+A layout from a copybook has to keep to the rules for a typed one, and to these:
+- Each name that it uses has to belong to just one item of its record, even if it reads only one of two that share the name. Likewise, the name after `FROM` has to belong to just one record.
+- A `CODE` or a `MARK` has to be on a field that's read, and a field can have only one of them. A code has to be the same size as its field.
+- A `USE` has to name a redefinition or an item in one, and two of them can't compete for the same bytes.
+- A table's counter has to be an earlier whole number that's shown, outside any table.
+- No two fields that it reads can share a name, wherever they are.
+- A table that it reads can't share its name with a table or a field that the report shows beside it. Plain groups aren't shown, so they don't keep names apart, but tables do. For example, a table `E` in `G` and a table `E` in `H` are refused if `G` and `H` are plain groups, and accepted if either is a table.
 
 ## The report
 | Line | Meaning |
 |-|-|
-| `RECORD n layout fields` | The nth record. |
+| `RECORD n layout fields` | Shows the nth record. |
 | `BAD n why` | The nth record couldn't be read. Any batch that it's in is rejected, and the report goes on. |
 | `BATCH n CONFIRMED …` | Its count and sum match its trailer. Its `SUBTOTAL` lines and its `TOTAL` follow. |
 | `BATCH n REJECTED why …` | The reason is `mismatch`, `unreadable` or `no-trailer`. It gets no subtotals. |
 | `FILE CONFIRMED batches=B count=C sum=S` | The file is whole. `FINISH` writes one `FILE` line if the layouts have a file trailer, after every record's and batch's lines. |
 | `FILE REJECTED why …` | The reason is the first that applies: `no-trailer` if no full-length record had a file trailer's code, `misplaced-trailer` if anything but `OTHER` records followed the first one, `unchecked` if a record was bad or a batch was rejected, or `mismatch`, with the file's figures and those that its trailer states. |
 | `EXTRACT CONFIRMED …` | The file was confirmed, even if it has no batches. Or, if the layouts have no file trailer, there was at least one batch, all were confirmed, and no record was bad. Subtotals for the whole extract, marked `batch=all`, come just before it. |
-| `EXTRACT REJECTED …` | Anything else. |
+| `EXTRACT REJECTED …` | The extract couldn't be confirmed. |
 | `ERROR why` | A command was wrong, a limit was passed, or the conversation broke off. The connection closes. |
 
 A report is complete only if it ends with an `EXTRACT` line.
@@ -256,7 +263,7 @@ A record has up to 32,760 bytes, a number 31 digits (18 if it's binary), a sum 3
 
 A first line that looks like an HTTP request is turned away, even if it's a comment such as `# GL HTTP/1.1`, so that a web page can't use the server. The only reply is `ERROR the input ended before FINISH`.
 
-A connection that's at every limit at once takes about 160 MB of memory, or 30 MB more if its `PIN` lines are as long as a command may be, and one is ended if it passes 256 MB. Connections aren't capped, so many large ones together can use up the machine's memory.
+A connection that's at every limit at once takes about 160 MB of memory, or 30 MB more if its `PIN` lines are as long as a command may be, and one is ended if it passes 256 MB. Connections aren't capped, beyond the server's own estimate of how many fit, so many large ones together can use up the machine's memory.
 
 ## What's proved
 These hold for any layouts that are accepted and any bytes, however they're split, up to the point where a report ends in `ERROR`. src/storage.stet, src/contents.stet and src/ledger.stet state the rules that the code is held to.
@@ -273,15 +280,16 @@ These hold for any layouts that are accepted and any bytes, however they're spli
 - **Pins.** All of the above holds whatever is pinned. Every pinned subtotal is at its own nearest thousand if the unpinned ones can take up the rounding, each moving by less than one thousand. If they can't, a pin gives way only where keeping it would break another pin or one of the rules for subtotals.
 
 ## What's only tested
-- That the layouts are the ones that the commands describe: each field's picture, place, size and role, which field is a category or a counter, that a trailer has just one count and one sum, and that a file trailer states at least one figure and none twice. The proofs start from the layouts as they were read.
-- Reading COBOL: its columns, clauses and levels, a group's usage, and how many bytes a picture takes, which the claims share with the code. Also that a layout from a copybook reads all of the fields that it should, that `CODE`, `MARK`, `USE` and `DEPENDING ON` pick the right ones, and that the code's field isn't read again.
-- That valid layouts are accepted, that a refusal names the right line, field and choices, and that only the limits above stop an extract with `ERROR`.
-- Reading `DATA`, `HEX` and a byte order mark, sending all of the report to a client of any pace, and that clients don't affect each other.
-- That the `SUBTOTAL` and `TOTAL` lines get into the report. The proofs cover when they're written and what they say.
-- The table of EBCDIC characters, which the claims share with the code, and that different texts never look the same.
-- The rest of the report's text: its lines' order, how a `RECORD` line is put together from its fields, the reason on a `BAD` line, what follows the verdict on a `BATCH` line, the figures on a `FILE` line, that it has no lines beyond those that are due, and the `batch=` label on subtotals.
-- Which of the unpinned subtotals get rounded up, and which pins give way when some must.
-- Reading a `PIN` line: which are refused, that any category from a `SUBTOTAL` line is accepted, and that it's the one that gets pinned.
+The proofs don't cover the following, so it rests on tests.
+
+- **Reading layouts.** The proofs start from the layouts as they were read. Tests check that those are the ones that the commands describe, in each field's picture, place, size and role, and in which field is a category or a counter. They also check that a trailer has just one count and one sum, and that a file trailer states at least one figure and none twice.
+- **Reading COBOL.** Tests check its columns, clauses and levels, and a group's usage. They check how many bytes a picture takes, since the claims share that with the code. They also check that a layout from a copybook reads all of the fields that it should, that `CODE`, `MARK`, `USE` and `DEPENDING ON` pick the right ones, and that the code's field isn't read again.
+- **Refusals.** Tests check that valid layouts are accepted, that names repeat only where they may, and that a refusal names the right line, field and choices. They also check that only the limits above stop an extract with `ERROR`.
+- **The connection.** Tests check that `DATA`, `HEX` and a byte order mark are read correctly, that a client of any pace is sent all of its report, and that clients don't affect each other.
+- **Text.** The claims share the table of EBCDIC characters with the code, so only tests check it. They also check that different texts never look the same.
+- **Subtotals.** The proofs cover when the `SUBTOTAL` and `TOTAL` lines are written and what they say. Tests check that those lines get into the report, with the right `batch=` label. They also check which of the unpinned subtotals get rounded up, and which pins give way when some must.
+- **The rest of the report.** Tests check the order of its lines, and that it has none beyond those that are due. They check how a `RECORD` line is put together from its fields, the reason on a `BAD` line, what follows the verdict on a `BATCH` line, and the figures on a `FILE` line.
+- **Reading pins.** Tests check which `PIN` lines are refused. They also check that any category from a `SUBTOTAL` line is accepted, and that it's the one that gets pinned.
 
 test/model.py makes up 4,000 extracts, each with its own layouts and many with damaged, unknown, lost or cut-short records, and checks each whole report against separate Python code, without pins and then with some. Half have a file trailer in their layouts, and in some of those it's misplaced, or it or a batch is lost or repeated. test/copybooks.py does the same for 1,000 more, with most of their layouts written as copybooks, among redefinitions that aren't read, and with some tables unnamed. test/largest.py tries the limits, and test/readme.py runs the examples above that are in bash.
 
