@@ -1,5 +1,5 @@
-// What an extract's bytes come to, by the rules in NOTES.md. This is only for claims, and never
-// runs.
+// What an extract's bytes come to, by the rules in README.md and NOTES.md. This is only for claims,
+// and never runs.
 import ./contents { Figure }
 import ./layout { Kind, Layouts, Role }
 import ./subtotals { Posting, Subtotals }
