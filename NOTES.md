@@ -35,7 +35,7 @@
 - A pin is compared with a category letter for letter, so `PIN -0`, `PIN "\xff"` (shown as `\xFF`) and `PIN "\xC1"` (shown as `A`) are accepted but never match. A number there is digits, with an optional `-` before them and an optional point between them.
 
 ### Copybooks
-- Columns are counted in characters. A tab is allowed in a comment's text or past column 72. A comma or semicolon before a space counts as a space.
+- Columns are counted in characters. A comma or semicolon before a space counts as a space.
 - In a copybook, a `PIN` line is read as COBOL. So it's refused, unless it passes for a sequence number or a comment, as `PIN 10` does.
 - After `INDEXED BY`, any word that could be a name is taken for an index, unless it begins a clause or statement that the program knows of. An item may still have a name such as `DATE` or `SKIP1`.
 - A group holds every entry up to the next one whose level is no higher than its own, so its parts needn't all have one level.

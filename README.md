@@ -227,7 +227,7 @@ A copybook has to keep to the following, even in a record that no layout uses:
 - It can have only the clauses and usages above. So `SYNC`, `SIGN`, `JUSTIFIED`, `BLANK WHEN ZERO`, `ASCENDING KEY`, `COMP-1`, `COMP-2` and `COMP-5` are refused, among others.
 - It can't have any other level, such as 66 or 77, or any statement, such as `COPY`. That holds after `INDEXED BY` too, where `COPY`, `REPLACE`, `EJECT`, `SKIP1` to `SKIP3`, `DATE FORMAT` and `EXEC SQL` aren't taken for indexes.
 - A picture has to be one that `FIELD` takes, so it can't be edited or have `P`. Text can't be packed or binary, and a binary number can't have more than 18 digits.
-- The code can't have a tab. Column 7 can hold only a blank, `*` or `/`, so there are no continuation lines.
+- It can't have a tab, except in a comment's text or past column 72. Column 7 can hold only a blank, `*` or `/`, so there are no continuation lines.
 - A quote has to be closed on its own line, and an entry has to end in a period.
 - Every entry has to be a level 01 or be under one, and a level 01 can't have `OCCURS`.
 - A field needs a `PIC`, and a group can't have one.
